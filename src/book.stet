@@ -1,0 +1,30 @@
+// The history of one venue's quotes for one symbol.
+import sorted
+import ./market { Quote, Timestamp }
+
+pub type Book { pub readonly quotes: sorted.SortedMap<Int, Quote> = sorted.SortedMap.new() }
+  claim @quotes.is_valid()
+  claim every entry in @quotes.entries() { entry.value.time == entry.key }
+
+pub fn Book.new() -> Book { Book {} }
+
+// Quotes may come in any order. Of two with the same timestamp, the one that's recorded last
+// stands.
+pub fn Book.record(edit self, quote: Quote) {
+  claim @quotes.get(quote.time) == quote
+  claim every other: Int {
+    other == quote.time or @quotes.get(other) == (old @quotes).get(other)
+  }
+
+  _ = @quotes.put(quote.time, quote)
+}
+
+// Returns the quote as it stood at `time`, however old it was by then.
+pub fn Book.at(self, time: Timestamp) -> Quote? {
+  claim if result is some(quote) { quote.time <= time and @quotes.get(quote.time) == quote }
+  claim every entry in @quotes.entries() {
+    if entry.value.time <= time { result is some(quote) and entry.value.time <= quote.time }
+  }
+
+  @quotes.iter().at_most(time).descending().first()?.value
+}

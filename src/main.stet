@@ -1,0 +1,45 @@
+// tradethrough --listen HOST:PORT [--data DIR]
+//
+// Finds executions that traded through another venue's quote, and hands them to analysts.
+import cli
+import error
+import net
+import system
+import server/config
+import server/listener
+import server/state_machine
+import ./desk { Desk, Engine }
+import ./talk
+
+data Options is cli.Cli {
+  listen: net.Address,  // where clients connect
+  data: cli.File?,      // the folder for the server's records (data by default)
+}
+
+fn serve(address: net.Address) fails error.Error {
+  has_listened = listener.serve(
+    address.host,
+    address.port,
+    talk.options,
+    port => Console.line("listening on {address.line_with_port(port)}"),
+    connection => talk.handle_connection(edit connection),
+    talk.send_goodbye,
+  )
+  if not has_listened { fail config.exit_error(1, "can't listen") }
+}
+
+fn main() {
+  system.private_file_modes()  // so that this machine's other users can't read what it saves
+  options = cli.read<Options>("tradethrough")
+  folder: Path = options.data?.path() else "data"
+  with Engine = state_machine.new() {
+    state_machine.run(
+      Engine,
+      folder,
+      Desk.new,
+      execute: Desk.execute,
+      look_up: Desk.look_up,
+      serve: () => serve(options.listen),
+    )
+  }
+}

@@ -1,0 +1,17 @@
+// What the feeds report.
+
+// Microseconds since the start of 1970, in UTC.
+pub type Timestamp = Int where 0 <= it <= 1 << 59
+
+// A price in ticks. Some feeds write 0 for an empty side, which mustn't pass for an offer.
+pub type Price = Int where it >= 1
+
+// A venue or a symbol. Lower case is refused, so that two feeds can't spell one name differently.
+pub type Code = Text where 1 <= it.size <= 32 and it.bytes.all(byte => is_code_byte(byte))
+
+fn is_code_byte(byte: u8) -> Bool { byte is 'A'..='Z' | '0'..='9' | '.' | '-' | '/' | '_' }
+
+// A venue's prices for one symbol, from `time` until its next quote. Either side may be empty.
+pub data Quote { time: Timestamp, bid: Price?, offer: Price? }
+
+pub data VenueQuote { symbol: Code, venue: Code, quote: Quote }

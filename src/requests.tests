@@ -1,0 +1,19 @@
+test "a quote may leave a side empty" {
+  quote = Quote { time: 7, bid: none, offer: 101 }
+  expect parse("QUOTE 7 BRK.B NYSE - 101")
+    == :quote(VenueQuote { symbol: "BRK.B", venue: "NYSE", quote })
+}
+
+test "a malformed quote is refused" {
+  line = each(
+    "",
+    "QUOTE 7 ACME NYSE 100",
+    "QUOTE 7 ACME NYSE 100 101 102",
+    "QUOTE -7 ACME NYSE 100 101",
+    "QUOTE 99999999999999999999 ACME NYSE 100 101",
+    "QUOTE 7 ACME nyse 100 101",
+    "QUOTE 7 ACME NYSE 100 0",
+    "QUOTE 7 ACME NYSE 1.5 101",
+  )
+  expect parse(line) is none
+}
