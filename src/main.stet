@@ -8,6 +8,7 @@ import system
 import server/config
 import server/listener
 import server/state_machine
+import ./access { Access }
 import ./desk { Desk, Engine }
 import ./talk
 
@@ -16,13 +17,13 @@ data Options is cli.Cli {
   data: cli.File?,      // the folder for the server's records (data by default)
 }
 
-fn serve(address: net.Address) fails error.Error {
+fn serve(address: net.Address, access: Access) fails error.Error {
   has_listened = listener.serve(
     address.host,
     address.port,
     talk.options,
     port => Console.line("listening on {address.line_with_port(port)}"),
-    connection => talk.handle_connection(edit connection),
+    connection => talk.handle_connection(edit connection, access),
     talk.send_goodbye,
   )
   if not has_listened { fail config.exit_error(1, "can't listen") }
@@ -31,6 +32,7 @@ fn serve(address: net.Address) fails error.Error {
 fn main() {
   system.private_file_modes()  // so that this machine's other users can't read what it saves
   options = cli.read<Options>("tradethrough")
+  access = Access.from_env()
   folder: Path = options.data?.path() else "data"
   with Engine = state_machine.new() {
     state_machine.run(
@@ -39,7 +41,7 @@ fn main() {
       Desk.new,
       execute: Desk.execute,
       look_up: Desk.look_up,
-      serve: () => serve(options.listen),
+      serve: () => serve(options.listen, access),
     )
   }
 }

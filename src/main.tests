@@ -1,8 +1,31 @@
 // These tests run the real main on a simulated network, disk and clock.
-import server/scenarios { kill, power_loss, send_sigterm, start, write_bytes }
+import server/scenarios { close, kill, power_loss, send_sigterm, start, wait, write_bytes }
+
+const server_settings: List<Str> = [
+  "--listen",
+  "127.0.0.1:8090",
+  "QUOTE_FEEDS=sip:sip-0123456789abcdef",
+  "EXECUTION_FEEDS=oms:oms-0123456789abcdef",
+  "ANALYSTS=ann:ann-0123456789abcdef,bob:bob-0123456789abcdef,cy:cy-0123456789abcdef",
+  "SUPERVISORS=sue:sue-0123456789abcdef",
+]
+
+// Each of these has a connection of the same name.
+const clients: List<(Str, Str)> = [("sip", "quotes"), ("sue", "supervisor")]
 
 fn with_server(scenario: fn()) {
-  scenarios.run(main, settings: ["--listen", "127.0.0.1:8090"], scenario)
+  scenarios.run(main, settings: server_settings, () => {
+    sign_in_everyone()
+    scenario()
+  })
+}
+
+fn sign_in(name: Str, role: Str) {
+  expect send(name, "LOGIN {role} {name}-0123456789abcdef\n") == "OK {name}\n"
+}
+
+fn sign_in_everyone() {
+  for (name, role) in clients { sign_in(name, role) }
 }
 
 // Sends text on the named connection, which stays open, and returns what arrives within a second.
@@ -19,21 +42,50 @@ fn restart(stop: Stop) {
     :power_loss => power_loss()
   }
 
+  for (name, _) in clients { close(name) }
   start([])
+  sign_in_everyone()
 }
 
 test "quotes survive a restart" with scenarios {
   with_server(() => {
-    expect send("a", "QUOTE 10 ACME NYSE 99 101\nQUOTE 20 ACME NYSE 99 -\n") == "OK\nOK\n"
+    expect send("sip", "QUOTE 10 ACME NYSE 99 101\nQUOTE 20 ACME NYSE 99 -\n") == "OK\nOK\n"
     restart(each(Stop.all))
-    expect send("b", "STATUS\n") == "OK quotes=2\n"
+    expect send("sue", "STATUS\n") == "OK quotes=2\n"
   })
 }
 
 test "a malformed line ends the connection, and nothing after it is run" with scenarios {
   with_server(() => {
-    reply = write_bytes("a", "QUOTE 10 ACME\nQUOTE 20 ACME NYSE 99 101\n", 1s)
+    reply = write_bytes("sip", "QUOTE 10 ACME\nQUOTE 20 ACME NYSE 99 101\n", 1s)
     expect reply.bytes() == "ERR syntax\n" and reply.is_closed()
-    expect send("b", "STATUS\n") == "OK quotes=0\n"
+    expect send("sue", "STATUS\n") == "OK quotes=0\n"
+  })
+}
+
+test "a client needs a token for its role" with scenarios {
+  with_server(() => {
+    (line, refusal) = each(
+      ("STATUS", "ERR syntax\n"),
+      ("LOGIN supervisor guess", "ERR denied\n"),
+      ("LOGIN supervisor ann-0123456789abcdef", "ERR denied\n"),
+      ("LOGIN quotes oms-0123456789abcdef", "ERR denied\n"),
+    )
+    reply = write_bytes("stranger", "{line}\nSTATUS\n", 1s)
+    expect reply.bytes() == refusal and reply.is_closed()
+  })
+}
+
+test "a client can't make another role's requests" with scenarios {
+  with_server(() => {
+    (name, line) = each(("sue", "QUOTE 10 ACME NYSE 99 101"), ("sip", "STATUS"))
+    expect send(name, "{line}\n") == "ERR syntax\n"
+  })
+}
+
+test "a client that has signed in may stay quiet" with scenarios {
+  with_server(() => {
+    wait(2h, jumps: 10)
+    expect send("sip", "QUOTE 10 ACME NYSE 99 101\n") == "OK\n"
   })
 }

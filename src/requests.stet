@@ -1,21 +1,43 @@
-// Parses the lines that clients send. README.md describes them.
+// Parses the lines that clients send, which README.md describes. Each role has its own parser, so
+// it can't make another role's requests.
+import server/listener
+import ./access { Role }
 import ./market { Code, Price, Quote, Timestamp, VenueQuote }
 
-pub const max_line_size = 4_096
+const max_line_size = 4_096
 
-pub type Request = quote(VenueQuote) | status
+// The line isn't a request that this client can make.
+pub data BadRequest {}
 
-pub fn parse(line: [u8]) -> Request? {
-  match (try line.utf8()).words().list() {
-    ["QUOTE", time, symbol, venue, bid, offer] => {
-      quote = Quote {
-        time: try parse_timestamp(time),
-        bid: if bid == "-" { none } else { try parse_price(bid) },
-        offer: if offer == "-" { none } else { try parse_price(offer) },
-      }
+// Waits for the next line, and parses it.
+pub fn read<T: Owned>(edit connection: listener.Connection, parse: fn(Str) -> T?) -> T {
+  connection.mark_idle()  // A shutdown doesn't wait for a connection that is between requests.
+  line = connection.read_line(max_line_size)
+  parse(line.utf8() else fail BadRequest {}) else fail BadRequest {}
+}
 
-      :quote(VenueQuote { symbol: try Code.of(symbol), venue: try Code.of(venue), quote })
-    }
+pub data Login { role: Role, token: Text }
+
+pub fn parse_login(line: Str) -> Login? {
+  ["LOGIN", role, token] = line.words().list() else return none
+  Login { role: try Role.from_name(role), token }
+}
+
+pub fn parse_quote(line: Str) -> VenueQuote? {
+  ["QUOTE", time, symbol, venue, bid, offer] = line.words().list() else return none
+  quote = Quote {
+    time: try parse_timestamp(time),
+    bid: if bid == "-" { none } else { try parse_price(bid) },
+    offer: if offer == "-" { none } else { try parse_price(offer) },
+  }
+
+  VenueQuote { symbol: try Code.of(symbol), venue: try Code.of(venue), quote }
+}
+
+pub type SupervisorRequest = status
+
+pub fn parse_supervisor(line: Str) -> SupervisorRequest? {
+  match line.words().list() {
     ["STATUS"] => :status
     else => none
   }

@@ -1,11 +1,12 @@
-// Handles one connection. Nothing is confirmed or shown to a client until it's on disk.
+// Signs a client in, hands its connection to the code for its role, and says why it ended.
 import error
 import logging
 import net
 import server/listener
-import server/state_machine
-import ./desk { Engine }
-import ./requests { Request }
+import ./access { Access }
+import ./feeds
+import ./requests { BadRequest }
+import ./supervisors
 
 pub const options: listener.Options = listener.Options {
   request_read_timeout: 30s,
@@ -13,33 +14,34 @@ pub const options: listener.Options = listener.Options {
   files_per_connection: 0,
 }
 
-pub fn handle_connection(edit connection: listener.Connection) {
-  loop {
-    connection.mark_idle()
-    line = connection.read_line(requests.max_line_size)
-    request = requests.parse(line) else return connection.send("ERR syntax\n")
-    reply = respond(request) catch e {
-      logging.error("can't serve a request", [("cause", "{e}")])
-      return connection.send("ERR down\n")
+pub fn handle_connection(edit connection: listener.Connection, access: Access) {
+  sign_in_and_serve(edit connection, access) catch e {
+    match e {
+      BadRequest(_) => connection.send("ERR syntax\n")
+      error.Error(failure) => {
+        logging.error("can't serve a request", [("cause", "{failure}")])
+        connection.send("ERR down\n")
+      }
+      listener.EndReason(reason) => fail reason
     }
-
-    connection.send("{reply}\n")
   }
 }
 
-fn respond(request: Request) -> Text fails error.Error {
-  match request {
-    :quote(quoted) => {
-      _ = state_machine.execute(Engine, :add_quote(quoted)) catch desk.Refusal(_) {
-        panic("a quote is never refused")
-      }
+fn sign_in_and_serve(edit connection: listener.Connection, access: Access) {
+  login = requests.read(edit connection, requests.parse_login)
+  name = match access.verify(connection.socket, login.role, login.token) {
+    :valid(owner) => owner
+    :invalid => return connection.send("ERR denied\n")
+    :try_later => return connection.send("ERR busy\n")
+  }
 
-      "OK"
-    }
-    :status => {
-      :status(status) = state_machine.look_up(Engine, :status)
-      "OK quotes={status.quotes}"
-    }
+  // A market can be quiet, and a review can be long. TCP keepalive drops a dead client.
+  connection.idle_timeout = forever
+  connection.send("OK {name}\n")
+  match login.role {
+    :quotes => feeds.serve(edit connection)
+    :supervisor => supervisors.serve(edit connection)
+    :executions | :analyst => {}
   }
 }
 
