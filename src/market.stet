@@ -15,3 +15,17 @@ fn is_code_byte(byte: u8) -> Bool { byte is 'A'..='Z' | '0'..='9' | '.' | '-' | 
 pub data Quote { time: Timestamp, bid: Price?, offer: Price? }
 
 pub data VenueQuote { symbol: Code, venue: Code, quote: Quote }
+
+pub type Side = buy | sell
+
+// The venue's name for an execution.
+pub type ExecutionId = Text where 1 <= it.size <= 64 and it.bytes.all(byte => byte is '!'..='~')
+
+pub data Execution {
+  time: Timestamp,
+  symbol: Code,
+  venue: Code,
+  side: Side,
+  price: Price,
+  id: ExecutionId,
+}
