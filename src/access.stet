@@ -30,6 +30,8 @@ fn Access.tokens(self, role: Role) -> read config.Tokens {
   }
 }
 
+pub fn Access.names(self, role: Role) -> List<Text> { @tokens(role).names() }
+
 // A valid outcome holds the name of the token's owner.
 pub fn Access.verify(
   self,

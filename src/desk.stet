@@ -2,8 +2,13 @@
 // restart runs the logged commands again, so nothing here may use the clock or any other port.
 import bytes { Bytes }
 import server/state_machine
-import ./market { VenueQuote }
+import ./market { Report, Timestamp }
 import ./monitor { Monitor }
+import ./refusal { Refusal }
+
+// How far a feed's clock may be ahead of the server's. Without a limit, one mark in the wrong unit
+// would make everything after it late, for good.
+const max_clock_lead = 1m
 
 pub shared port Engine = state_machine.Machine<Desk, Command, Query, Answer, Refusal, Finding>
 
@@ -13,30 +18,43 @@ pub fn Desk.new() -> Desk { Desk {} }
 
 // ## Commands
 
-pub type Command = add_quote(VenueQuote)
+pub type Command = configure(monitor.Settings) | report(feed: Text, report: Report, now: Moment)
+
 pub Command is Bytes
 
 pub type Answer = done
-pub data Refusal {}
 
 pub fn Desk.execute(edit self, command: Command) -> Answer fails Refusal {
   match command {
-    :add_quote(quoted) => @monitor.add_quote(quoted)
+    :configure(settings) => @monitor.configure(settings)
+    :report(feed, report, now) => @take_report(feed, report, now)
   }
 
   :done
+}
+
+fn Desk.take_report(edit self, feed: Str, report: Report, now: Moment) {
+  if report.time() > (now + max_clock_lead).micros() { fail Refusal.future }
+  match report {
+    :quote(quoted) => @monitor.add_quote(feed, quoted)
+    :quotes_complete(before) => @monitor.complete_quotes(feed, before)
+  }
 }
 
 // ## Queries
 
 pub type Query = status
 pub type Finding = status(Status)
-pub data Status { quotes: Int }
+pub data Status { quotes: Int, quotes_complete: Timestamp }
 
 pub fn Desk.look_up(self, query: Query) -> Finding {
   match query {
-    :status => :status(Status { quotes: @monitor.quote_count() })
+    :status => :status(@status())
   }
+}
+
+fn Desk.status(self) -> Status {
+  Status { quotes: @monitor.quote_count(), quotes_complete: @monitor.quote_feeds.complete_before }
 }
 
 // ## Snapshots

@@ -2,13 +2,15 @@
 import server/listener
 import server/state_machine
 import ./desk { Engine }
+import ./refusal { Refusal }
 import ./requests
 
-pub fn serve(edit connection: listener.Connection) {
+pub fn serve(edit connection: listener.Connection, feed: Str) {
   loop {
-    quoted = requests.read(edit connection, requests.parse_quote)
-    _ = state_machine.execute(Engine, :add_quote(quoted)) catch desk.Refusal(_) {
-      panic("a quote is never refused")
+    report = requests.read(edit connection, requests.parse_quote_feed)
+    _ = state_machine.execute(Engine, :report(feed, report, Clock.now())) catch Refusal(reason) {
+      connection.send("ERR {reason.name}\n")
+      continue
     }
 
     connection.send("OK\n")

@@ -10,6 +10,8 @@ import server/listener
 import server/state_machine
 import ./access { Access }
 import ./desk { Desk, Engine }
+import ./monitor
+import ./refusal { Refusal }
 import ./talk
 
 data Options is cli.Cli {
@@ -17,7 +19,17 @@ data Options is cli.Cli {
   data: cli.File?,      // the folder for the server's records (data by default)
 }
 
+// The settings are saved as a command, so that a restart replays each report under the settings
+// that it was first run with.
+fn configure(access: Access) {
+  settings = monitor.Settings { quote_feeds: access.names(:quotes) }
+  _ = state_machine.execute(Engine, :configure(settings)) catch Refusal(_) {
+    panic("settings are never refused")
+  }
+}
+
 fn serve(address: net.Address, access: Access) fails error.Error {
+  configure(access)
   has_listened = listener.serve(
     address.host,
     address.port,

@@ -47,11 +47,12 @@ fn restart(stop: Stop) {
   sign_in_everyone()
 }
 
-test "quotes survive a restart" with scenarios {
+test "quotes and marks survive a restart" with scenarios {
   with_server(() => {
     expect send("sip", "QUOTE 10 ACME NYSE 99 101\nQUOTE 20 ACME NYSE 99 -\n") == "OK\nOK\n"
+    expect send("sip", "COMPLETE 15\n") == "OK\n"
     restart(each(Stop.all))
-    expect send("sue", "STATUS\n") == "OK quotes=2\n"
+    expect send("sue", "STATUS\n") == "OK quotes=2 quotes_complete=15\n"
   })
 }
 
@@ -59,7 +60,7 @@ test "a malformed line ends the connection, and nothing after it is run" with sc
   with_server(() => {
     reply = write_bytes("sip", "QUOTE 10 ACME\nQUOTE 20 ACME NYSE 99 101\n", 1s)
     expect reply.bytes() == "ERR syntax\n" and reply.is_closed()
-    expect send("sue", "STATUS\n") == "OK quotes=0\n"
+    expect send("sue", "STATUS\n") == "OK quotes=0 quotes_complete=0\n"
   })
 }
 
@@ -87,5 +88,21 @@ test "a client that has signed in may stay quiet" with scenarios {
   with_server(() => {
     wait(2h, jumps: 10)
     expect send("sip", "QUOTE 10 ACME NYSE 99 101\n") == "OK\n"
+  })
+}
+
+test "a quote from before its feed's mark is refused" with scenarios {
+  with_server(() => {
+    expect send("sip", "COMPLETE 20\nQUOTE 19 ACME NYSE 99 101\nQUOTE 20 ACME NYSE 99 101\n")
+      == "OK\nERR late\nOK\n"
+  })
+}
+
+test "a timestamp over a minute ahead is refused, so it can't block a feed" with scenarios {
+  with_server(() => {
+    now = scenarios.checkpoint().at * 1_000
+    expect send("sip", "COMPLETE {now + 61_000_000}\nQUOTE {now + 61_000_000} ACME NYSE 99 101\n")
+      == "ERR future\nERR future\n"
+    expect send("sip", "QUOTE {now} ACME NYSE 99 101\nCOMPLETE {now + 59_000_000}\n") == "OK\nOK\n"
   })
 }

@@ -29,3 +29,13 @@ pub data Execution {
   price: Price,
   id: ExecutionId,
 }
+
+// One line of a feed.
+pub type Report = quote(VenueQuote) | quotes_complete(before: Timestamp)
+
+pub fn Report.time(self) -> Timestamp {
+  match self {
+    :quote(quoted) => quoted.quote.time
+    :quotes_complete(before) => before
+  }
+}

@@ -2,7 +2,7 @@
 // it can't make another role's requests.
 import server/listener
 import ./access { Role }
-import ./market { Code, Price, Quote, Timestamp, VenueQuote }
+import ./market { Code, Price, Quote, Report, Timestamp, VenueQuote }
 
 const max_line_size = 4_096
 
@@ -23,15 +23,20 @@ pub fn parse_login(line: Str) -> Login? {
   Login { role: try Role.from_name(role), token }
 }
 
-pub fn parse_quote(line: Str) -> VenueQuote? {
-  ["QUOTE", time, symbol, venue, bid, offer] = line.words().list() else return none
-  quote = Quote {
-    time: try parse_timestamp(time),
-    bid: if bid == "-" { none } else { try parse_price(bid) },
-    offer: if offer == "-" { none } else { try parse_price(offer) },
-  }
+pub fn parse_quote_feed(line: Str) -> Report? {
+  match line.words().list() {
+    ["QUOTE", time, symbol, venue, bid, offer] => {
+      quote = Quote {
+        time: try parse_timestamp(time),
+        bid: if bid == "-" { none } else { try parse_price(bid) },
+        offer: if offer == "-" { none } else { try parse_price(offer) },
+      }
 
-  VenueQuote { symbol: try Code.of(symbol), venue: try Code.of(venue), quote }
+      :quote(VenueQuote { symbol: try Code.of(symbol), venue: try Code.of(venue), quote })
+    }
+    ["COMPLETE", time] => :quotes_complete(try parse_timestamp(time))
+    else => none
+  }
 }
 
 pub type SupervisorRequest = status

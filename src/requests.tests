@@ -1,7 +1,7 @@
 test "a quote may leave a side empty" {
   quote = Quote { time: 7, bid: none, offer: 101 }
-  expect parse_quote("QUOTE 7 BRK.B NYSE - 101")
-    == VenueQuote { symbol: "BRK.B", venue: "NYSE", quote }
+  expect parse_quote_feed("QUOTE 7 BRK.B NYSE - 101")
+    == :quote(VenueQuote { symbol: "BRK.B", venue: "NYSE", quote })
 }
 
 test "a malformed quote is refused" {
@@ -15,5 +15,5 @@ test "a malformed quote is refused" {
     "QUOTE 7 ACME NYSE 100 0",
     "QUOTE 7 ACME NYSE 1.5 101",
   )
-  expect parse_quote(line) is none
+  expect parse_quote_feed(line) is none
 }

@@ -16,5 +16,5 @@ pub fn serve(edit connection: listener.Connection) {
 
 fn status() -> Text {
   :status(found) = state_machine.look_up(Engine, :status)
-  "OK quotes={found.quotes}\n"
+  "OK quotes={found.quotes} quotes_complete={found.quotes_complete}\n"
 }

@@ -39,7 +39,7 @@ fn sign_in_and_serve(edit connection: listener.Connection, access: Access) {
   connection.idle_timeout = forever
   connection.send("OK {name}\n")
   match login.role {
-    :quotes => feeds.serve(edit connection)
+    :quotes => feeds.serve(edit connection, name)
     :supervisor => supervisors.serve(edit connection)
     :executions | :analyst => {}
   }
