@@ -2,9 +2,11 @@
 // restart runs the logged commands again, so nothing here may use the clock or any other port.
 import bytes { Bytes }
 import server/state_machine
+import ./alerts { Alert, Alerts }
 import ./market { Report, Timestamp }
 import ./monitor { Monitor }
 import ./refusal { Refusal }
+import ./trade_through { TradeThrough }
 
 // How far a feed's clock may be ahead of the server's. Without a limit, one mark in the wrong unit
 // would make everything after it late, for good.
@@ -12,13 +14,17 @@ const max_clock_lead = 1m
 
 pub shared port Engine = state_machine.Machine<Desk, Command, Query, Answer, Refusal, Finding>
 
-pub type Desk { monitor: Monitor = Monitor.new() }
+pub type Desk { monitor: Monitor = Monitor.new(), alerts: Alerts = Alerts.new() }
 
 pub fn Desk.new() -> Desk { Desk {} }
 
+pub fn mismatch() -> never { panic("each command and query has its own kind of result") }
+
 // ## Commands
 
-pub type Command = configure(monitor.Settings) | report(feed: Text, report: Report, now: Moment)
+pub type Command =
+  | configure(settings: monitor.Settings, now: Moment)
+  | report(feed: Text, report: Report, now: Moment)
 
 pub Command is Bytes
 
@@ -26,7 +32,7 @@ pub type Answer = done
 
 pub fn Desk.execute(edit self, command: Command) -> Answer fails Refusal {
   match command {
-    :configure(settings) => @monitor.configure(settings)
+    :configure(settings, now) => @raise_all(@monitor.configure(settings), now)
     :report(feed, report, now) => @take_report(feed, report, now)
   }
 
@@ -37,39 +43,58 @@ fn Desk.take_report(edit self, feed: Str, report: Report, now: Moment) {
   if report.time() > (now + max_clock_lead).micros() { fail Refusal.future }
   match report {
     :quote(quoted) => @monitor.add_quote(feed, quoted)
-    :quotes_complete(before) => @monitor.complete_quotes(feed, before)
+    :quotes_complete(before) => @raise_all(@monitor.complete_quotes(feed, before), now)
+    :execution(execution) => {
+      if @monitor.add_execution(execution) is some(found) { @alerts.raise(found, now) }
+    }
   }
+}
+
+fn Desk.raise_all(edit self, trade_throughs: [TradeThrough], now: Moment) {
+  for found in trade_throughs { @alerts.raise(found, now) }
 }
 
 // ## Queries
 
-pub type Query = status
-pub type Finding = status(Status)
-pub data Status { quotes: Int, quotes_complete: Timestamp }
+pub type Query = settings | status | alert(id: Size)
+pub type Finding = settings(monitor.Settings) | status(Status) | alert(Alert?)
+
+pub data Status { quotes: Int, quotes_complete: Timestamp, waiting_executions: Int, alerts: Int }
 
 pub fn Desk.look_up(self, query: Query) -> Finding {
   match query {
+    :settings => :settings(@monitor.settings)
     :status => :status(@status())
+    :alert(id) => :alert(@alerts.get(id))
   }
 }
 
 fn Desk.status(self) -> Status {
-  Status { quotes: @monitor.quote_count(), quotes_complete: @monitor.quote_feeds.complete_before }
+  Status {
+    quotes: @monitor.quote_count(),
+    quotes_complete: @monitor.quote_feeds.complete_before,
+    waiting_executions: @monitor.waiting_count(),
+    alerts: @alerts.all.size,
+  }
 }
 
 // ## Snapshots
 
-pub type SavedRow = monitor(monitor.Row)
+pub type SavedRow = monitor(monitor.Row) | alert(Alert)
 pub SavedRow is Bytes
 
 pub Desk is state_machine.InRows {
   Row = SavedRow
 
-  fn each_row(self, save: fn(take SavedRow)) { @monitor.each_row(row => save(:monitor(row))) }
+  fn each_row(self, save: fn(take SavedRow)) {
+    @monitor.each_row(row => save(:monitor(row)))
+    for alert in @alerts.all { save(:alert(alert)) }
+  }
 
   fn restore(edit self, row: SavedRow) {
     match row {
       :monitor(part) => @monitor.restore(part)
+      :alert(alert) => @alerts.raise(alert.trade_through, alert.raised_at)
     }
   }
 }

@@ -2,14 +2,16 @@
 import server/listener
 import server/state_machine
 import ./desk { Engine }
+import ./market { Report }
 import ./refusal { Refusal }
+import ./replies
 import ./requests
 
-pub fn serve(edit connection: listener.Connection, feed: Str) {
+pub fn serve(edit connection: listener.Connection, feed: Str, parse: fn(Str) -> Report?) {
   loop {
-    report = requests.read(edit connection, requests.parse_quote_feed)
+    report = requests.read(edit connection, parse)
     _ = state_machine.execute(Engine, :report(feed, report, Clock.now())) catch Refusal(reason) {
-      connection.send("ERR {reason.name}\n")
+      connection.send(replies.refusal_line(reason))
       continue
     }
 

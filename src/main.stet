@@ -1,4 +1,4 @@
-// tradethrough --listen HOST:PORT [--data DIR]
+// tradethrough --listen HOST:PORT --cutoff MICROSECONDS [--data DIR]
 //
 // Finds executions that traded through another venue's quote, and hands them to analysts.
 import cli
@@ -13,23 +13,25 @@ import ./desk { Desk, Engine }
 import ./monitor
 import ./refusal { Refusal }
 import ./talk
+import ./trade_through { Cutoff }
 
 data Options is cli.Cli {
   listen: net.Address,  // where clients connect
+  cutoff: Cutoff,       // the greatest age of a fresh quote, in microseconds
   data: cli.File?,      // the folder for the server's records (data by default)
 }
 
 // The settings are saved as a command, so that a restart replays each report under the settings
 // that it was first run with.
-fn configure(access: Access) {
-  settings = monitor.Settings { quote_feeds: access.names(:quotes) }
-  _ = state_machine.execute(Engine, :configure(settings)) catch Refusal(_) {
+fn configure(settings: monitor.Settings) {
+  // With nothing to save, the server can start on a full disk and answer queries.
+  if state_machine.look_up(Engine, :settings) == :settings(settings) { return }
+  _ = state_machine.execute(Engine, :configure(settings, Clock.now())) catch Refusal(_) {
     panic("settings are never refused")
   }
 }
 
 fn serve(address: net.Address, access: Access) fails error.Error {
-  configure(access)
   has_listened = listener.serve(
     address.host,
     address.port,
@@ -53,7 +55,10 @@ fn main() {
       Desk.new,
       execute: Desk.execute,
       look_up: Desk.look_up,
-      serve: () => serve(options.listen, access),
+      serve: () => {
+        configure(monitor.Settings { cutoff: options.cutoff, quote_feeds: access.names(:quotes) })
+        serve(options.listen, access)
+      },
     )
   }
 }

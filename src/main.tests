@@ -4,6 +4,8 @@ import server/scenarios { close, kill, power_loss, send_sigterm, start, wait, wr
 const server_settings: List<Str> = [
   "--listen",
   "127.0.0.1:8090",
+  "--cutoff",
+  "100",
   "QUOTE_FEEDS=sip:sip-0123456789abcdef",
   "EXECUTION_FEEDS=oms:oms-0123456789abcdef",
   "ANALYSTS=ann:ann-0123456789abcdef,bob:bob-0123456789abcdef,cy:cy-0123456789abcdef",
@@ -11,7 +13,7 @@ const server_settings: List<Str> = [
 ]
 
 // Each of these has a connection of the same name.
-const clients: List<(Str, Str)> = [("sip", "quotes"), ("sue", "supervisor")]
+const clients: List<(Str, Str)> = [("sip", "quotes"), ("oms", "executions"), ("sue", "supervisor")]
 
 fn with_server(scenario: fn()) {
   scenarios.run(main, settings: server_settings, () => {
@@ -33,9 +35,16 @@ fn send(connection: Str, text: Str) -> Text {
   write_bytes(connection, text, 1s).bytes().utf8_lossy()
 }
 
+// Returns the value of a reply's `name=value`.
+fn field(reply: Str, name: Str) -> Text? {
+  reply.words().filter_map(word => word.strip_prefix("{name}=")).first()
+}
+
+fn status(name: Str) -> Int? { field(send("sue", "STATUS\n"), name)?.to_int() }
+
 type Stop = sigterm | kill | power_loss
 
-fn restart(stop: Stop) {
+fn restart(stop: Stop, changed_settings: [Text] = []) {
   match stop {
     :sigterm => send_sigterm()
     :kill => kill()
@@ -43,7 +52,7 @@ fn restart(stop: Stop) {
   }
 
   for (name, _) in clients { close(name) }
-  start([])
+  start(changed_settings)
   sign_in_everyone()
 }
 
@@ -52,7 +61,7 @@ test "quotes and marks survive a restart" with scenarios {
     expect send("sip", "QUOTE 10 ACME NYSE 99 101\nQUOTE 20 ACME NYSE 99 -\n") == "OK\nOK\n"
     expect send("sip", "COMPLETE 15\n") == "OK\n"
     restart(each(Stop.all))
-    expect send("sue", "STATUS\n") == "OK quotes=2 quotes_complete=15\n"
+    expect status("quotes") == 2 and status("quotes_complete") == 15
   })
 }
 
@@ -60,7 +69,7 @@ test "a malformed line ends the connection, and nothing after it is run" with sc
   with_server(() => {
     reply = write_bytes("sip", "QUOTE 10 ACME\nQUOTE 20 ACME NYSE 99 101\n", 1s)
     expect reply.bytes() == "ERR syntax\n" and reply.is_closed()
-    expect send("sue", "STATUS\n") == "OK quotes=0 quotes_complete=0\n"
+    expect status("quotes") == 0
   })
 }
 
@@ -104,5 +113,47 @@ test "a timestamp over a minute ahead is refused, so it can't block a feed" with
     expect send("sip", "COMPLETE {now + 61_000_000}\nQUOTE {now + 61_000_000} ACME NYSE 99 101\n")
       == "ERR future\nERR future\n"
     expect send("sip", "QUOTE {now} ACME NYSE 99 101\nCOMPLETE {now + 59_000_000}\n") == "OK\nOK\n"
+  })
+}
+
+// ## Raising alerts
+
+test "an execution waits for the quotes at its instant, even through a restart" with scenarios {
+  with_server(() => {
+    expect send("sip", "QUOTE 10 ACME NYSE 99 105\nCOMPLETE 50\n") == "OK\nOK\n"
+    expect send("oms", "EXECUTION 50 ACME IEX buy 103 e1\n") == "OK\n"
+    restart(each(Stop.all))
+    expect status("waiting_executions") == 1
+    expect send("sue", "SHOW 1\n") == "ERR unknown\n"
+
+    _ = send("sip", "QUOTE 51 ACME NYSE 99 104\nQUOTE 50 ACME NYSE 99 102\nCOMPLETE 51\n")
+    expect status("waiting_executions") == 0
+    expect send("sue", "SHOW 1\n").starts_with(
+      "ALERT 1 execution=e1 time=50 symbol=ACME venue=IEX side=buy price=103 "
+        + "best_venue=NYSE best_price=102 best_time=50 raised="
+    )
+  })
+}
+
+test "an execution that's sent again raises no second alert" with scenarios {
+  with_server(() => {
+    _ = send("sip", "QUOTE 10 ACME NYSE 99 101\nCOMPLETE 60\n")
+    expect send("oms", "EXECUTION 50 ACME IEX sell 98 e1\n") == "OK\n"
+    restart(each(Stop.all))
+    expect send("oms", "EXECUTION 50 ACME IEX sell 98 e1\nEXECUTION 50 ACME IEX sell 97 e1\n")
+      == "OK\nERR conflict\n"
+    expect status("alerts") == 1
+  })
+}
+
+test "an execution waits for every quote feed, until a silent one is removed" with scenarios {
+  with_server(() => {
+    restart(:sigterm, ["QUOTE_FEEDS=sip:sip-0123456789abcdef,bats:bats-0123456789abcdef"])
+    _ = send("sip", "QUOTE 10 ACME NYSE 99 101\nCOMPLETE 60\n")
+    _ = send("oms", "EXECUTION 50 ACME IEX sell 98 e1\n")
+    expect status("alerts") == 0
+
+    restart(:kill, ["QUOTE_FEEDS=sip:sip-0123456789abcdef"])
+    expect status("alerts") == 1
   })
 }

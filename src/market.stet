@@ -31,11 +31,12 @@ pub data Execution {
 }
 
 // One line of a feed.
-pub type Report = quote(VenueQuote) | quotes_complete(before: Timestamp)
+pub type Report = quote(VenueQuote) | quotes_complete(before: Timestamp) | execution(Execution)
 
 pub fn Report.time(self) -> Timestamp {
   match self {
     :quote(quoted) => quoted.quote.time
     :quotes_complete(before) => before
+    :execution(execution) => execution.time
   }
 }

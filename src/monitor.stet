@@ -1,20 +1,35 @@
-// Follows the feeds, and keeps each venue's quotes.
+// Follows the feeds, and judges each execution once, as soon as the quotes for its instant are
+// complete.
+import sorted
 import ./book { Book }
-import ./market { Code, Timestamp, VenueQuote }
+import ./market { Code, Execution, Timestamp, VenueQuote }
 import ./progress { Progress }
 import ./refusal { Refusal }
+import ./trade_through { Cutoff, TradeThrough }
 
-pub data Settings { quote_feeds: List<Text> }
+pub data Settings { cutoff: Cutoff = 0, quote_feeds: List<Text> = [] }
+
+// An execution's time, venue and id.
+type ExecutionKey = (Int, Text, Text)
 
 pub type Monitor {
-  books: Map<Code, Map<Code, Book>> = Map(),  // by symbol, and then by venue
+  pub readonly settings: Settings = Settings {},
   pub readonly quote_feeds: Progress = Progress.new(),
+  books: Map<Code, Map<Code, Book>> = Map(),  // by symbol, and then by venue
+
+  // Those before `quote_feeds.complete_before` have been judged, and the rest are waiting. The
+  // judged ones stay, so that one that's sent again doesn't raise a second alert.
+  executions: sorted.SortedMap<ExecutionKey, Execution> = sorted.SortedMap.new(),
 }
 
 pub fn Monitor.new() -> Monitor { Monitor {} }
 
-pub fn Monitor.configure(edit self, settings: Settings) {
+// Removing a slow feed can release executions, so this returns their trade-throughs.
+pub fn Monitor.configure(edit self, settings: Settings) -> List<TradeThrough> {
+  judged_before = @quote_feeds.complete_before
+  @settings = settings
   @quote_feeds.set_feeds(settings.quote_feeds)
+  @judge_since(judged_before)
 }
 
 // ## Quotes
@@ -34,8 +49,11 @@ fn Monitor.record(edit self, quoted: VenueQuote) {
   venues.get_or_insert_by(quoted.venue, () => Book.new()).record(quoted.quote)
 }
 
-pub fn Monitor.complete_quotes(edit self, feed: Str, before: Timestamp) {
+// Returns the trade-throughs among the executions that were waiting for this.
+pub fn Monitor.complete_quotes(edit self, feed: Str, before: Timestamp) -> List<TradeThrough> {
+  judged_before = @quote_feeds.complete_before
   @quote_feeds.advance(feed, before)
+  @judge_since(judged_before)
 }
 
 pub fn Monitor.quote_count(self) -> Int {
@@ -47,12 +65,52 @@ pub fn Monitor.quote_count(self) -> Int {
   count
 }
 
+// ## Executions
+
+// Returns its trade-through, if it's new, can be judged already, and has one.
+pub fn Monitor.add_execution(edit self, execution: Execution) -> TradeThrough? {
+  // No execution is flagged while a quote for its instant may still come.
+  claim if succeeds and result is not none { execution.time < @quote_feeds.complete_before }
+
+  key = key_of(execution)
+  if @executions.get(key) is some(known) {
+    if known != execution { fail Refusal.conflict }
+    return none
+  }
+
+  _ = @executions.put(key, execution)
+  if execution.time < @quote_feeds.complete_before { @judge(execution) } else { none }
+}
+
+pub fn Monitor.waiting_count(self) -> Int {
+  @executions.iter().at_least(first_key_at(@quote_feeds.complete_before)).count()
+}
+
+// Judges the executions from `start` up to where the quotes are complete, earliest first.
+fn Monitor.judge_since(self, start: Timestamp) -> List<TradeThrough> {
+  @executions.iter()
+    .at_least(first_key_at(start))
+    .less_than(first_key_at(@quote_feeds.complete_before))
+    .filter_map((_, execution) => @judge(execution))
+}
+
+fn Monitor.judge(self, execution: Execution) -> TradeThrough? {
+  trade_through.find(execution, try @books.get(execution.symbol), @settings.cutoff)
+}
+
+fn key_of(execution: Execution) -> ExecutionKey { (execution.time, execution.venue, execution.id) }
+
+fn first_key_at(time: Timestamp) -> ExecutionKey { (time, "", "") }
+
 // ## Snapshots
 
-pub type Row = quote_feeds(Progress) | quote(VenueQuote)
+pub type Row = settings(Settings) | quote_feeds(Progress) | quote(VenueQuote) | execution(Execution)
 
 pub fn Monitor.each_row(self, save: fn(take Row)) {
+  save(:settings(@settings))
   save(:quote_feeds(@quote_feeds))
+  for entry in @executions.iter() { save(:execution(entry.value)) }
+
   for symbol, venues in @books {
     for venue, book in venues {
       for entry in book.quotes.iter() {
@@ -64,7 +122,9 @@ pub fn Monitor.each_row(self, save: fn(take Row)) {
 
 pub fn Monitor.restore(edit self, row: Row) {
   match row {
+    :settings(settings) => @settings = settings
     :quote_feeds(progress) => @quote_feeds = progress
     :quote(quoted) => @record(quoted)
+    :execution(execution) => _ = @executions.put(key_of(execution), execution)
   }
 }

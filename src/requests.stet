@@ -2,7 +2,7 @@
 // it can't make another role's requests.
 import server/listener
 import ./access { Role }
-import ./market { Code, Price, Quote, Report, Timestamp, VenueQuote }
+import ./market { Code, Execution, ExecutionId, Price, Quote, Report, Side, Timestamp, VenueQuote }
 
 const max_line_size = 4_096
 
@@ -39,11 +39,26 @@ pub fn parse_quote_feed(line: Str) -> Report? {
   }
 }
 
-pub type SupervisorRequest = status
+pub fn parse_execution_feed(line: Str) -> Report? {
+  match line.words().list() {
+    ["EXECUTION", time, symbol, venue, side, price, id] => :execution(Execution {
+      time: try parse_timestamp(time),
+      symbol: try Code.of(symbol),
+      venue: try Code.of(venue),
+      side: try Side.from_name(side),
+      price: try parse_price(price),
+      id: try ExecutionId.of(id),
+    })
+    else => none
+  }
+}
+
+pub type SupervisorRequest = status | show(id: Size)
 
 pub fn parse_supervisor(line: Str) -> SupervisorRequest? {
   match line.words().list() {
     ["STATUS"] => :status
+    ["SHOW", id] => :show(try parse_id(id))
     else => none
   }
 }
@@ -51,3 +66,5 @@ pub fn parse_supervisor(line: Str) -> SupervisorRequest? {
 fn parse_timestamp(word: Str) -> Timestamp? { Timestamp.of(try word.parse_digits(10)) }
 
 fn parse_price(word: Str) -> Price? { Price.of(try word.parse_digits(10)) }
+
+fn parse_id(word: Str) -> Size? { Size.of(try word.parse_digits(10)) }

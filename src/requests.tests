@@ -17,3 +17,13 @@ test "a malformed quote is refused" {
   )
   expect parse_quote_feed(line) is none
 }
+
+test "a malformed execution is refused" {
+  line = each(
+    "EXECUTION 7 ACME NYSE buy 100",
+    "EXECUTION 7 ACME NYSE short 100 e1",
+    "EXECUTION 7 ACME NYSE buy - e1",
+    "EXECUTION 7 ACME NYSE buy 100 é1",
+  )
+  expect parse_execution_feed(line) is none
+}

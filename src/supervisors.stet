@@ -2,12 +2,14 @@
 import server/listener
 import server/state_machine
 import ./desk { Engine }
+import ./replies
 import ./requests
 
 pub fn serve(edit connection: listener.Connection) {
   loop {
     reply = match requests.read(edit connection, requests.parse_supervisor) {
       :status => status()
+      :show(id) => show(id)
     }
 
     connection.send(reply)
@@ -15,6 +17,16 @@ pub fn serve(edit connection: listener.Connection) {
 }
 
 fn status() -> Text {
-  :status(found) = state_machine.look_up(Engine, :status)
-  "OK quotes={found.quotes} quotes_complete={found.quotes_complete}\n"
+  :status(found) = state_machine.look_up(Engine, :status) else desk.mismatch()
+  fields = [
+    "quotes={found.quotes} quotes_complete={found.quotes_complete}",
+    "waiting_executions={found.waiting_executions} alerts={found.alerts}",
+  ]
+
+  "OK {fields.join(" ")}\n"
+}
+
+fn show(id: Size) -> Text {
+  :alert(found) = state_machine.look_up(Engine, :alert(id)) else desk.mismatch()
+  replies.alert_line(found else return replies.refusal_line(:unknown))
 }

@@ -20,7 +20,7 @@ def start_server():
     }
     tokens = {key: ",".join(f"{name}:{token(name)}" for name in names[key]) for key in names}
     server = subprocess.Popen(
-        [os.environ["PROGRAM"], "--listen", f"127.0.0.1:{PORT}"],
+        [os.environ["PROGRAM"], "--listen", f"127.0.0.1:{PORT}", "--cutoff", "1000"],
         env=os.environ | tokens,
         stdout=subprocess.PIPE,
     )
