@@ -1,14 +1,57 @@
-// Every alert that has been raised, and its review.
+// Every alert that has been raised, and its review. Alerts are assigned in the order that they were
+// raised, and an analyst holds one at a time.
+import ./refusal { Refusal }
 import ./trade_through { TradeThrough }
+
+pub type Verdict = violation | exempt | bad_data
+
+// It's shown on one line to other people, so it can't hold control characters.
+pub type Note = Text where not it.is_blank() and not it.chars.any(c => c.is_unsafe_to_print())
+
+pub data Disposition { verdict: Verdict, note: Note, recorded_at: Moment }
+
+pub type Stage =
+  | unassigned
+  | assigned(analyst: Text)
+  | closed(analyst: Text, disposition: Disposition)
 
 pub data Alert {
   id: Int,  // They count up from 1.
   trade_through: TradeThrough,
   raised_at: Moment,
+  stage: Stage = :unassigned,
 }
 
-pub type Alerts { pub readonly all: List<Alert> = [] }
-  claim every i, alert in @all { alert.id == i + 1 }
+pub type Alerts {
+  pub readonly all: List<Alert> = [],
+  pub readonly assigned_count: Size = 0,
+  held: Map<Text, Size> = Map(),  // for each analyst who has an open alert, its position in `all`
+}
+  claim @assigned_count <= @all.size
+  claim every i, alert in @all {
+    alert.id == i + 1 and (alert.stage is :unassigned) == (i >= @assigned_count)
+  }
+  claim every analyst, i in @held { i < @all.size and @all[i].stage == :assigned(analyst) }
+  claim every i, alert in @all {
+    if alert.stage is :assigned(analyst) { @held.get(analyst) == i }
+  }
+
+  // No alert is lost or altered, given to a second analyst, or given a second disposition.
+  claim every method {
+    @all.size >= (old @all).size and every i, before in old @all { may_become(before, @all[i]) }
+  }
+
+spec fn may_become(before: Alert, after: Alert) -> Bool {
+  after.trade_through == before.trade_through
+    and after.raised_at == before.raised_at
+    and match before.stage {
+      :unassigned => after.stage is not :closed(_, _)
+      :assigned(analyst) => {
+        after.stage == before.stage or (after.stage is :closed(closer, _) and closer == analyst)
+      }
+      :closed(_, _) => after.stage == before.stage
+    }
+}
 
 pub fn Alerts.new() -> Alerts { Alerts {} }
 
@@ -16,4 +59,60 @@ pub fn Alerts.get(self, id: Size) -> Alert? { @all.get(id - 1) }
 
 pub fn Alerts.raise(edit self, trade_through: TradeThrough, now: Moment) {
   @all.push(Alert { id: @all.size + 1, trade_through, raised_at: now })
+}
+
+pub fn Alerts.held_by(self, analyst: Str) -> Alert? { @all[try @held.get(analyst)] }
+
+// Returns the alert that the analyst holds, so that a lost reply loses nothing. If they hold none,
+// it gives them the oldest that nobody has.
+pub fn Alerts.assign(edit self, analyst: Str) -> Alert? {
+  claim if result is some(alert) {
+    @all.get(alert.id - 1) == alert and alert.stage is :assigned(holder) and holder == analyst
+  }
+
+  claim if result is none {
+    every alert in @all { alert.stage is not :unassigned }
+  }
+
+  if not @held.has(analyst) and @assigned_count < @all.size {
+    @all[@assigned_count].stage = :assigned(analyst)
+    @held[analyst] = @assigned_count
+    @assigned_count += 1
+  }
+
+  @held_by(analyst)
+}
+
+pub fn Alerts.close(edit self, analyst: Str, id: Size, disposition: Disposition) {
+  claim succeeds == ((old @all).get(id - 1)?.stage is some(:assigned(holder)) and holder == analyst)
+  claim if succeeds {
+    @all[id - 1].stage is :closed(_, recorded) and recorded == disposition
+  }
+
+  claim if fails { identical(self, old self) }
+
+  match @get(id)?.stage else fail Refusal.unknown {
+    :assigned(holder) if holder == analyst => {}
+    :closed(closer, _) if closer == analyst => fail Refusal.closed
+    :unassigned | :assigned(_) | :closed(_, _) => fail Refusal.not_yours
+  }
+
+  @all[id - 1].stage = :closed(analyst, disposition)
+  @held.swap_remove(analyst)
+}
+
+// Brings back a saved alert by repeating its history, so the rules above cover this too. Alerts
+// have to be restored in order.
+pub fn restore(edit alerts: Alerts, saved: Alert) {
+  alerts.raise(saved.trade_through, saved.raised_at)
+  match saved.stage {
+    :unassigned => {}
+    :assigned(analyst) => _ = alerts.assign(analyst)
+    :closed(analyst, disposition) => {
+      _ = alerts.assign(analyst)
+      alerts.close(analyst, alerts.all.size, disposition) catch _ {
+        panic("an analyst holds the alert that they were just given")
+      }
+    }
+  }
 }

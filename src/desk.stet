@@ -2,7 +2,7 @@
 // restart runs the logged commands again, so nothing here may use the clock or any other port.
 import bytes { Bytes }
 import server/state_machine
-import ./alerts { Alert, Alerts }
+import ./alerts { Alert, Alerts, Disposition }
 import ./market { Report, Timestamp }
 import ./monitor { Monitor }
 import ./refusal { Refusal }
@@ -12,28 +12,28 @@ import ./trade_through { TradeThrough }
 // would make everything after it late, for good.
 const max_clock_lead = 1m
 
-pub shared port Engine = state_machine.Machine<Desk, Command, Query, Answer, Refusal, Finding>
-
 pub type Desk { monitor: Monitor = Monitor.new(), alerts: Alerts = Alerts.new() }
 
 pub fn Desk.new() -> Desk { Desk {} }
-
-pub fn mismatch() -> never { panic("each command and query has its own kind of result") }
 
 // ## Commands
 
 pub type Command =
   | configure(settings: monitor.Settings, now: Moment)
   | report(feed: Text, report: Report, now: Moment)
+  | assign(analyst: Text)
+  | close(analyst: Text, id: Size, disposition: Disposition)
 
 pub Command is Bytes
 
-pub type Answer = done
+pub type Answer = done | assigned(Alert?)
 
 pub fn Desk.execute(edit self, command: Command) -> Answer fails Refusal {
   match command {
     :configure(settings, now) => @raise_all(@monitor.configure(settings), now)
     :report(feed, report, now) => @take_report(feed, report, now)
+    :assign(analyst) => return :assigned(@alerts.assign(analyst))
+    :close(analyst, id, disposition) => @alerts.close(analyst, id, disposition)
   }
 
   :done
@@ -94,7 +94,7 @@ pub Desk is state_machine.InRows {
   fn restore(edit self, row: SavedRow) {
     match row {
       :monitor(part) => @monitor.restore(part)
-      :alert(alert) => @alerts.raise(alert.trade_through, alert.raised_at)
+      :alert(alert) => alerts.restore(edit @alerts, alert)
     }
   }
 }

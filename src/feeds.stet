@@ -1,7 +1,6 @@
 // Serves a feed that has signed in.
 import server/listener
-import server/state_machine
-import ./desk { Engine }
+import ./engine
 import ./market { Report }
 import ./refusal { Refusal }
 import ./replies
@@ -10,7 +9,7 @@ import ./requests
 pub fn serve(edit connection: listener.Connection, feed: Str, parse: fn(Str) -> Report?) {
   loop {
     report = requests.read(edit connection, parse)
-    _ = state_machine.execute(Engine, :report(feed, report, Clock.now())) catch Refusal(reason) {
+    _ = engine.execute(:report(feed, report, Clock.now())) catch Refusal(reason) {
       connection.send(replies.refusal_line(reason))
       continue
     }

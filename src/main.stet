@@ -9,9 +9,9 @@ import server/config
 import server/listener
 import server/state_machine
 import ./access { Access }
-import ./desk { Desk, Engine }
+import ./desk { Desk }
+import ./engine { Engine }
 import ./monitor
-import ./refusal { Refusal }
 import ./talk
 import ./trade_through { Cutoff }
 
@@ -25,10 +25,8 @@ data Options is cli.Cli {
 // that it was first run with.
 fn configure(settings: monitor.Settings) {
   // With nothing to save, the server can start on a full disk and answer queries.
-  if state_machine.look_up(Engine, :settings) == :settings(settings) { return }
-  _ = state_machine.execute(Engine, :configure(settings, Clock.now())) catch Refusal(_) {
-    panic("settings are never refused")
-  }
+  if engine.look_up(:settings) == :settings(settings) { return }
+  _ = engine.execute_unrefused(:configure(settings, Clock.now()))
 }
 
 fn serve(address: net.Address, access: Access) fails error.Error {

@@ -13,7 +13,14 @@ const server_settings: List<Str> = [
 ]
 
 // Each of these has a connection of the same name.
-const clients: List<(Str, Str)> = [("sip", "quotes"), ("oms", "executions"), ("sue", "supervisor")]
+const clients: List<(Str, Str)> = [
+  ("sip", "quotes"),
+  ("oms", "executions"),
+  ("ann", "analyst"),
+  ("bob", "analyst"),
+  ("cy", "analyst"),
+  ("sue", "supervisor"),
+]
 
 fn with_server(scenario: fn()) {
   scenarios.run(main, settings: server_settings, () => {
@@ -88,7 +95,13 @@ test "a client needs a token for its role" with scenarios {
 
 test "a client can't make another role's requests" with scenarios {
   with_server(() => {
-    (name, line) = each(("sue", "QUOTE 10 ACME NYSE 99 101"), ("sip", "STATUS"))
+    (name, line) = each(
+      ("sue", "QUOTE 10 ACME NYSE 99 101"),
+      ("sip", "STATUS"),
+      ("oms", "QUOTE 10 ACME NYSE 99 101"),
+      ("ann", "SHOW 1"),
+      ("sue", "CLOSE 1 exempt ISO"),
+    )
     expect send(name, "{line}\n") == "ERR syntax\n"
   })
 }
@@ -155,5 +168,56 @@ test "an execution waits for every quote feed, until a silent one is removed" wi
 
     restart(:kill, ["QUOTE_FEEDS=sip:sip-0123456789abcdef"])
     expect status("alerts") == 1
+  })
+}
+
+// ## Reviewing alerts
+
+fn complete_quotes() {
+  expect send("sip", "QUOTE 10 ACME NYSE 99 101\nCOMPLETE 100\n") == "OK\nOK\n"
+}
+
+// After `complete_quotes`, each of these raises an alert at once.
+fn trade_through_line(id: Str, venue: Str = "IEX") -> Text {
+  "EXECUTION 50 ACME {venue} buy 102 {id}\n"
+}
+
+fn raise_alerts(count: Int) {
+  complete_quotes()
+  for i in 1..=count { expect send("oms", trade_through_line("e{i}")) == "OK\n" }
+}
+
+fn alert_id(reply: Str) -> Int? { (try reply.strip_prefix("ALERT ")).cut(' ').0.to_int() }
+
+test "an alert stays with its analyst until they close it, even through a restart" with scenarios {
+  with_server(() => {
+    stop = each(Stop.all)
+    raise_alerts(3)
+    expect alert_id(send("ann", "NEXT\n")) == 1
+    restart(stop)
+    expect alert_id(send("bob", "NEXT\n")) == 2
+    expect alert_id(send("ann", "NEXT\n")) == 1
+
+    expect send("ann", "CLOSE 1 exempt an ISO order\n") == "OK\n"
+    closed = send("sue", "SHOW 1\n")
+    expect field(closed, "analyst") == "ann"
+    expect closed.ends_with(" verdict=exempt note=an ISO order\n")
+    expect alert_id(send("ann", "NEXT\n")) == 3
+
+    restart(stop)
+    expect send("sue", "SHOW 1\n") == closed
+    expect alert_id(send("ann", "NEXT\n")) == 3
+    expect send("cy", "NEXT\n") == "NONE\n"
+  })
+}
+
+test "only its analyst can close an alert, and only once" with scenarios {
+  with_server(() => {
+    raise_alerts(2)
+    _ = send("ann", "NEXT\n")
+    expect send("bob", "CLOSE 1 exempt a\nCLOSE 2 exempt a\nCLOSE 3 exempt a\nCLOSE 0 exempt a\n")
+      == "ERR not_yours\nERR not_yours\nERR unknown\nERR unknown\n"
+    expect send("ann", "CLOSE 1 violation first\nCLOSE 1 exempt second\n") == "OK\nERR closed\n"
+    expect field(send("sue", "SHOW 1\n"), "note") == "first"
   })
 }

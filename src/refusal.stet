@@ -1,6 +1,8 @@
 // Why a well-formed request was refused. The client gets `ERR` and the case's name.
 pub type Refusal =
-  | late      // It's stamped before a time that was already declared complete.
-  | future    // It's stamped well after the server's own time.
-  | conflict  // Another execution has the same time, venue and id.
-  | unknown   // No alert has that id.
+  | late       // It's stamped before a time that was already declared complete.
+  | future     // It's stamped well after the server's own time.
+  | conflict   // Another execution has the same time, venue and id.
+  | unknown    // No alert has that id.
+  | not_yours  // The alert wasn't given to this analyst.
+  | closed     // The analyst has already recorded the alert's disposition.

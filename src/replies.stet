@@ -1,5 +1,5 @@
 // The lines that several kinds of client are sent.
-import ./alerts { Alert }
+import ./alerts { Alert, Stage }
 import ./refusal { Refusal }
 
 pub fn refusal_line(reason: Refusal) -> Text { "ERR {reason.name}\n" }
@@ -13,7 +13,19 @@ pub fn alert_line(alert: Alert) -> Text {
     "venue={execution.venue} side={execution.side.name} price={execution.price}",
     "best_venue={best.venue} best_price={best.price} best_time={best.time}",
     "raised={alert.raised_at.micros()}",
+    stage_fields(alert.stage),
   ]
 
   "{fields.join(" ")}\n"
+}
+
+fn stage_fields(stage: Stage) -> Text {
+  match stage {
+    :unassigned => "stage=unassigned"
+    :assigned(analyst) => "stage=assigned analyst={analyst}"
+    :closed(analyst, disposition) => {
+      "stage=closed analyst={analyst} closed={disposition.recorded_at.micros()} "
+        + "verdict={disposition.verdict.name} note={disposition.note}"
+    }
+  }
 }

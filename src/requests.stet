@@ -2,6 +2,7 @@
 // it can't make another role's requests.
 import server/listener
 import ./access { Role }
+import ./alerts { Note, Verdict }
 import ./market { Code, Execution, ExecutionId, Price, Quote, Report, Side, Timestamp, VenueQuote }
 
 const max_line_size = 4_096
@@ -51,6 +52,26 @@ pub fn parse_execution_feed(line: Str) -> Report? {
     })
     else => none
   }
+}
+
+pub type AnalystRequest = next | close(id: Size, verdict: Verdict, note: Note)
+
+pub fn parse_analyst(line: Str) -> AnalystRequest? {
+  match line.words().list() {
+    ["NEXT"] => :next
+    ["CLOSE", id, verdict, ..] => {
+      :close(try parse_id(id), try Verdict.from_name(verdict), try Note.of(after_words(line, 3)))
+    }
+    else => none
+  }
+}
+
+// Returns the rest of the line as it was spaced.
+fn after_words(line: Str, count: Int) -> Str {
+  var rest = line.trim()
+  for word in line.words().list().first_items(count) { rest = rest.trim_prefix(word).trim_start() }
+
+  rest
 }
 
 pub type SupervisorRequest = status | show(id: Size)

@@ -27,3 +27,13 @@ test "a malformed execution is refused" {
   )
   expect parse_execution_feed(line) is none
 }
+
+test "a note is the rest of its line" {
+  expect parse_analyst(" CLOSE  7 exempt exempt:  ISO, per Zoë ")
+    == :close(7, :exempt, "exempt:  ISO, per Zoë")
+}
+
+test "a disposition needs a verdict and a printable note" {
+  line = each("CLOSE 7 exempt", "CLOSE 7 exempt  ", "CLOSE 7 fine why", "CLOSE 7 exempt a\rOK")
+  expect parse_analyst(line) is none
+}

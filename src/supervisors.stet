@@ -1,7 +1,6 @@
 // Serves a supervisor who has signed in.
 import server/listener
-import server/state_machine
-import ./desk { Engine }
+import ./engine
 import ./replies
 import ./requests
 
@@ -17,7 +16,7 @@ pub fn serve(edit connection: listener.Connection) {
 }
 
 fn status() -> Text {
-  :status(found) = state_machine.look_up(Engine, :status) else desk.mismatch()
+  :status(found) = engine.look_up(:status) else engine.mismatch()
   fields = [
     "quotes={found.quotes} quotes_complete={found.quotes_complete}",
     "waiting_executions={found.waiting_executions} alerts={found.alerts}",
@@ -27,6 +26,6 @@ fn status() -> Text {
 }
 
 fn show(id: Size) -> Text {
-  :alert(found) = state_machine.look_up(Engine, :alert(id)) else desk.mismatch()
+  :alert(found) = engine.look_up(:alert(id)) else engine.mismatch()
   replies.alert_line(found else return replies.refusal_line(:unknown))
 }

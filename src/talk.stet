@@ -4,6 +4,7 @@ import logging
 import net
 import server/listener
 import ./access { Access }
+import ./analysts
 import ./feeds
 import ./requests { BadRequest }
 import ./supervisors
@@ -42,7 +43,7 @@ fn sign_in_and_serve(edit connection: listener.Connection, access: Access) {
     :quotes => feeds.serve(edit connection, name, requests.parse_quote_feed)
     :executions => feeds.serve(edit connection, name, requests.parse_execution_feed)
     :supervisor => supervisors.serve(edit connection)
-    :analyst => {}
+    :analyst => analysts.serve(edit connection, name)
   }
 }
 
