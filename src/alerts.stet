@@ -24,7 +24,7 @@ pub data Alert {
 
 pub type Alerts {
   pub readonly all: List<Alert> = [],
-  pub readonly assigned_count: Size = 0,
+  assigned_count: Size = 0,
   held: Map<Text, Size> = Map(),  // for each analyst who has an open alert, its position in `all`
 }
   claim @assigned_count <= @all.size
@@ -56,6 +56,11 @@ spec fn may_become(before: Alert, after: Alert) -> Bool {
 pub fn Alerts.new() -> Alerts { Alerts {} }
 
 pub fn Alerts.get(self, id: Size) -> Alert? { @all.get(id - 1) }
+
+// How many alerts have ever been raised, and how many of those have been given to an analyst.
+pub data Tally { raised: Size, assigned: Size }
+
+pub fn Alerts.tally(self) -> Tally { Tally { raised: @all.size, assigned: @assigned_count } }
 
 pub fn Alerts.raise(edit self, trade_through: TradeThrough, now: Moment) {
   @all.push(Alert { id: @all.size + 1, trade_through, raised_at: now })

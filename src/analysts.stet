@@ -1,15 +1,20 @@
 // Serves an analyst who has signed in.
+import error
 import server/listener
 import ./alerts { Alert, Disposition }
 import ./engine
 import ./refusal { Refusal }
 import ./replies
 import ./requests
+import ./waiting_line { WaitingLine }
 
 pub fn serve(edit connection: listener.Connection, analyst: Str) {
   loop {
     reply = match requests.read(edit connection, requests.parse_analyst) {
-      :next => assign(analyst).map(alert => replies.alert_line(alert)) else "NONE\n"
+      :next(timeout) => match next_alert(edit connection, analyst, timeout) {
+        some(alert) => replies.alert_line(alert)
+        none => "NONE\n"
+      }
       :close(id, verdict, note) => {
         close(analyst, id, Disposition { verdict, note, recorded_at: Clock.now() })
       }
@@ -19,9 +24,25 @@ pub fn serve(edit connection: listener.Connection, analyst: Str) {
   }
 }
 
-fn assign(analyst: Str) -> Alert? {
-  :assigned(alert) = engine.execute_unrefused(:assign(analyst)) else engine.mismatch()
-  alert
+fn next_alert(edit connection: listener.Connection, analyst: Str, timeout: Duration) -> Alert? {
+  connection.flush()
+  :held(held, tally) = engine.look_up(:held_by(analyst)) else engine.mismatch()
+  if held is not none { return held }
+
+  WaitingLine.observe(tally)  // The announcer may not have caught up yet.
+  match try waiting_line.wait(edit connection, timeout, () => take_turn(analyst)) {
+    :assigned(alert) => alert
+    :failed(failure) => fail failure
+  }
+}
+
+type Turn = assigned(Alert) | failed(error.Error)
+
+fn take_turn(analyst: Str) -> Turn? {
+  answer = engine.execute_unrefused(:assign(analyst)) catch failure { return :failed(failure) }
+  :assigned(alert, tally) = answer else engine.mismatch()
+  WaitingLine.observe(tally)
+  :assigned(try alert)
 }
 
 fn close(analyst: Str, id: Size, disposition: Disposition) -> Text {

@@ -2,7 +2,7 @@
 // restart runs the logged commands again, so nothing here may use the clock or any other port.
 import bytes { Bytes }
 import server/state_machine
-import ./alerts { Alert, Alerts, Disposition }
+import ./alerts { Alert, Alerts, Disposition, Tally }
 import ./market { Report, Timestamp }
 import ./monitor { Monitor }
 import ./refusal { Refusal }
@@ -26,13 +26,16 @@ pub type Command =
 
 pub Command is Bytes
 
-pub type Answer = done | assigned(Alert?)
+pub type Answer = done | assigned(Alert?, Tally)
 
 pub fn Desk.execute(edit self, command: Command) -> Answer fails Refusal {
   match command {
     :configure(settings, now) => @raise_all(@monitor.configure(settings), now)
     :report(feed, report, now) => @take_report(feed, report, now)
-    :assign(analyst) => return :assigned(@alerts.assign(analyst))
+    :assign(analyst) => {
+      alert = @alerts.assign(analyst)
+      return :assigned(alert, @alerts.tally())
+    }
     :close(analyst, id, disposition) => @alerts.close(analyst, id, disposition)
   }
 
@@ -56,8 +59,14 @@ fn Desk.raise_all(edit self, trade_throughs: [TradeThrough], now: Moment) {
 
 // ## Queries
 
-pub type Query = settings | status | alert(id: Size)
-pub type Finding = settings(monitor.Settings) | status(Status) | alert(Alert?)
+pub type Query = settings | status | alert(id: Size) | tally | held_by(analyst: Text)
+
+pub type Finding =
+  | settings(monitor.Settings)
+  | status(Status)
+  | alert(Alert?)
+  | tally(Tally)
+  | held(Alert?, Tally)
 
 pub data Status { quotes: Int, quotes_complete: Timestamp, waiting_executions: Int, alerts: Int }
 
@@ -66,6 +75,8 @@ pub fn Desk.look_up(self, query: Query) -> Finding {
     :settings => :settings(@monitor.settings)
     :status => :status(@status())
     :alert(id) => :alert(@alerts.get(id))
+    :tally => :tally(@alerts.tally())
+    :held_by(analyst) => :held(@alerts.held_by(analyst), @alerts.tally())
   }
 }
 

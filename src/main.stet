@@ -9,11 +9,13 @@ import server/config
 import server/listener
 import server/state_machine
 import ./access { Access }
+import ./announcer
 import ./desk { Desk }
 import ./engine { Engine }
 import ./monitor
 import ./talk
 import ./trade_through { Cutoff }
+import ./waiting_line { Line, WaitingLine }
 
 data Options is cli.Cli {
   listen: net.Address,  // where clients connect
@@ -37,6 +39,7 @@ fn serve(address: net.Address, access: Access) fails error.Error {
     port => Console.line("listening on {address.line_with_port(port)}"),
     connection => talk.handle_connection(edit connection, access),
     talk.send_goodbye,
+    background: announcer.run,
   )
   if not has_listened { fail config.exit_error(1, "can't listen") }
 }
@@ -46,7 +49,7 @@ fn main() {
   options = cli.read<Options>("tradethrough")
   access = Access.from_env()
   folder: Path = options.data?.path() else "data"
-  with Engine = state_machine.new() {
+  with Engine = state_machine.new(), WaitingLine = Line.new() {
     state_machine.run(
       Engine,
       folder,

@@ -1,5 +1,9 @@
 // These tests run the real main on a simulated network, disk and clock.
-import server/scenarios { close, kill, power_loss, send_sigterm, start, wait, write_bytes }
+import concurrency_check
+import tasks
+import server/scenarios {
+  checkpoint, close, kill, power_loss, send_sigterm, start, wait, write_bytes,
+}
 
 const server_settings: List<Str> = [
   "--listen",
@@ -41,6 +45,8 @@ fn sign_in_everyone() {
 fn send(connection: Str, text: Str) -> Text {
   write_bytes(connection, text, 1s).bytes().utf8_lossy()
 }
+
+fn receive(connection: Str) -> Text { send(connection, "") }
 
 // Returns the value of a reply's `name=value`.
 fn field(reply: Str, name: Str) -> Text? {
@@ -122,7 +128,7 @@ test "a quote from before its feed's mark is refused" with scenarios {
 
 test "a timestamp over a minute ahead is refused, so it can't block a feed" with scenarios {
   with_server(() => {
-    now = scenarios.checkpoint().at * 1_000
+    now = checkpoint().at * 1_000
     expect send("sip", "COMPLETE {now + 61_000_000}\nQUOTE {now + 61_000_000} ACME NYSE 99 101\n")
       == "ERR future\nERR future\n"
     expect send("sip", "QUOTE {now} ACME NYSE 99 101\nCOMPLETE {now + 59_000_000}\n") == "OK\nOK\n"
@@ -207,7 +213,7 @@ test "an alert stays with its analyst until they close it, even through a restar
     restart(stop)
     expect send("sue", "SHOW 1\n") == closed
     expect alert_id(send("ann", "NEXT\n")) == 3
-    expect send("cy", "NEXT\n") == "NONE\n"
+    expect send("cy", "NEXT 0\n") == "NONE\n"
   })
 }
 
@@ -219,5 +225,133 @@ test "only its analyst can close an alert, and only once" with scenarios {
       == "ERR not_yours\nERR not_yours\nERR unknown\nERR unknown\n"
     expect send("ann", "CLOSE 1 violation first\nCLOSE 1 exempt second\n") == "OK\nERR closed\n"
     expect field(send("sue", "SHOW 1\n"), "note") == "first"
+  })
+}
+
+// ## Waiting for alerts
+
+test "analysts get alerts in the order that they began to wait" with scenarios {
+  with_server(() => {
+    _ = send("sip", "QUOTE 10 ACME NYSE 99 101\n")
+    _ = send("oms", trade_through_line("e1") + trade_through_line("e2"))
+    for name in ["cy", "ann", "bob"] { expect send(name, "NEXT\n") == "" }
+    wait(1h, jumps: 10)
+
+    before = checkpoint().at
+    _ = send("sip", "COMPLETE 100\n")
+    expect alert_id(receive("cy")) == 1 and alert_id(receive("ann")) == 2
+    elapsed_ms = checkpoint().at - before
+    expect elapsed_ms < 500
+    expect receive("bob") == ""
+
+    _ = send("oms", trade_through_line("e3"))
+    expect alert_id(receive("bob")) == 3
+  })
+}
+
+test "an analyst who timed out or hung up isn't given an alert" with scenarios {
+  with_server(() => {
+    expect send("ann", "NEXT 3\n") == ""
+    expect send("bob", "NEXT\n") == ""
+    close("bob")
+    wait(1s)
+    expect receive("ann") == "NONE\n"
+
+    raise_alerts(1)
+    expect field(send("sue", "SHOW 1\n"), "stage") == "unassigned"
+    expect alert_id(send("cy", "NEXT 0\n")) == 1
+  })
+}
+
+test "an analyst who waits on two connections doesn't keep an alert from the others"
+    with scenarios {
+  with_server(() => {
+    _ = send("ann-2", "LOGIN analyst ann-0123456789abcdef\n")
+    for name in ["ann", "ann-2", "bob"] { expect send(name, "NEXT\n") == "" }
+    raise_alerts(2)
+    expect ["ann", "ann-2", "bob"].map(name => alert_id(receive(name)) else 0) == [1, 1, 2]
+  })
+}
+
+// Stops the server, and returns how long that took.
+fn shut_down() -> Duration {
+  since = checkpoint()
+  send_sigterm()
+  expect since.exit_codes() == [0]
+  Duration.from_ms(checkpoint().at - since.at)
+}
+
+test "a shutdown doesn't wait for idle clients" with scenarios {
+  with_server(() => { expect shut_down() < 200ms })
+}
+
+test "a shutdown ends an analyst's wait" with scenarios {
+  with_server(() => {
+    expect send("ann", "NEXT\n") == ""
+    expect shut_down() < 1s + 200ms  // A waiter looks for a shutdown once a second.
+    expect receive("ann") == "NONE\n"
+  })
+}
+
+// ## Clients that act at once
+
+type Step = trade(id: Text) | next(analyst: Text) | close(analyst: Text, id: Int)
+
+// Returns the first two words of the reply, such as "ALERT 1".
+fn perform(step: Step) -> Text {
+  reply = match step {
+    :trade(id) => send("oms", trade_through_line(id))
+    :next(analyst) => write_bytes(analyst, "NEXT 2\n", 5s).bytes().utf8_lossy()
+    :close(analyst, id) => send(analyst, "CLOSE {id} violation checked\n")
+  }
+
+  reply.words().list().first_items(2).join(" ")
+}
+
+// A desk that serves one request at a time. It has each alert's analyst, in order.
+data SerialDesk { raised: Int, analysts: List<Text> = [], closed: Set<Int> = Set() }
+
+fn SerialDesk.reply(edit self, step: Step) -> Text {
+  match step {
+    :trade(_) => {
+      @raised += 1
+      "OK"
+    }
+    :next(analyst) => {
+      for i, holder in @analysts {
+        if holder == analyst and not @closed.has(i + 1) { return "ALERT {i + 1}" }
+      }
+
+      if @analysts.size == @raised { return "NONE" }
+      @analysts.push(analyst)
+      "ALERT {@analysts.size}"
+    }
+    :close(analyst, id) => {
+      if id > @raised { return "ERR unknown" }
+      if @analysts.get(id - 1) != analyst { return "ERR not_yours" }
+      if @closed.add(id) { "OK" } else { "ERR closed" }
+    }
+  }
+}
+
+test "analysts who act at once never claim the same alert" with scenarios {
+  with_server(() => {
+    raise_alerts(2)
+    var scripts: List<List<Step>> = [[:trade("e3"), :trade("e4")]]
+    for name in ["ann", "bob", "cy"] {
+      scripts.push([:next(name), :close(name, 1), :close(name, 2), :next(name)])
+    }
+
+    pace = concurrency_check.Timing { gaps: [0s, 0s, 300ms] }
+    calls = concurrency_check.merge(simulate(only: [], () => {
+      tasks.map(scripts, steps => steps.map(step => concurrency_check.call(step, pace, perform)))
+    }))
+
+    violation = concurrency_check.find_violation(
+      SerialDesk { raised: 2 },
+      calls,
+      (edit model, call) => call.result == model.reply(call.request),
+    )
+    expect violation is none
   })
 }

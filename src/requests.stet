@@ -54,11 +54,12 @@ pub fn parse_execution_feed(line: Str) -> Report? {
   }
 }
 
-pub type AnalystRequest = next | close(id: Size, verdict: Verdict, note: Note)
+pub type AnalystRequest = next(timeout: Duration) | close(id: Size, verdict: Verdict, note: Note)
 
 pub fn parse_analyst(line: Str) -> AnalystRequest? {
   match line.words().list() {
-    ["NEXT"] => :next
+    ["NEXT"] => :next(forever)
+    ["NEXT", seconds] => :next(try parse_seconds(seconds))
     ["CLOSE", id, verdict, ..] => {
       :close(try parse_id(id), try Verdict.from_name(verdict), try Note.of(after_words(line, 3)))
     }
@@ -89,3 +90,5 @@ fn parse_timestamp(word: Str) -> Timestamp? { Timestamp.of(try word.parse_digits
 fn parse_price(word: Str) -> Price? { Price.of(try word.parse_digits(10)) }
 
 fn parse_id(word: Str) -> Size? { Size.of(try word.parse_digits(10)) }
+
+fn parse_seconds(word: Str) -> Duration? { Duration.from_seconds(try word.parse_digits(10)) }
