@@ -1,5 +1,6 @@
 // Every alert that has been raised, and its review. Alerts are assigned in the order that they were
 // raised, and an analyst holds one at a time.
+import ./market { Code }
 import ./refusal { Refusal }
 import ./trade_through { TradeThrough }
 
@@ -104,6 +105,25 @@ pub fn Alerts.close(edit self, analyst: Str, id: Size, disposition: Disposition)
 
   @all[id - 1].stage = :closed(analyst, disposition)
   @held.swap_remove(analyst)
+}
+
+// `venue` is where the execution took place, or none for any. Only ids above `after` match.
+pub data Search { venue: Code?, min_age: Duration, after: Size }
+
+// Returns the first `limit` matching alerts that have no disposition, in the order of their ids.
+pub fn Alerts.find_open(self, search: Search, now: Moment, limit: Size) -> List<Alert> {
+  var found = List<Alert>()
+  for alert in @all[min(search.after, @all.size)..] {
+    if found.size == limit { break }
+    if alert.stage is not :closed(_, _) and search.matches(alert, now) { found.push(alert) }
+  }
+
+  found
+}
+
+fn Search.matches(self, alert: Alert, now: Moment) -> Bool {
+  age = max(now - alert.raised_at, 0s)  // Setting the clock back mustn't hide an alert.
+  age >= @min_age and (@venue is none or @venue == alert.trade_through.execution.venue)
 }
 
 // Brings back a saved alert by repeating its history, so the rules above cover this too. Alerts

@@ -2,7 +2,7 @@
 // restart runs the logged commands again, so nothing here may use the clock or any other port.
 import bytes { Bytes }
 import server/state_machine
-import ./alerts { Alert, Alerts, Disposition, Tally }
+import ./alerts { Alert, Alerts, Disposition, Search, Tally }
 import ./market { Report, Timestamp }
 import ./monitor { Monitor }
 import ./refusal { Refusal }
@@ -59,7 +59,13 @@ fn Desk.raise_all(edit self, trade_throughs: [TradeThrough], now: Moment) {
 
 // ## Queries
 
-pub type Query = settings | status | alert(id: Size) | tally | held_by(analyst: Text)
+pub type Query =
+  | settings
+  | status
+  | alert(id: Size)
+  | tally
+  | held_by(analyst: Text)
+  | open(search: Search, now: Moment, limit: Size)
 
 pub type Finding =
   | settings(monitor.Settings)
@@ -67,6 +73,7 @@ pub type Finding =
   | alert(Alert?)
   | tally(Tally)
   | held(Alert?, Tally)
+  | alerts(List<Alert>)
 
 pub data Status { quotes: Int, quotes_complete: Timestamp, waiting_executions: Int, alerts: Int }
 
@@ -75,6 +82,7 @@ pub fn Desk.look_up(self, query: Query) -> Finding {
     :settings => :settings(@monitor.settings)
     :status => :status(@status())
     :alert(id) => :alert(@alerts.get(id))
+    :open(search, now, limit) => :alerts(@alerts.find_open(search, now, limit))
     :tally => :tally(@alerts.tally())
     :held_by(analyst) => :held(@alerts.held_by(analyst), @alerts.tally())
   }

@@ -2,7 +2,7 @@
 import concurrency_check
 import tasks
 import server/scenarios {
-  checkpoint, close, kill, power_loss, send_sigterm, start, wait, write_bytes,
+  checkpoint, close, kill, move_clock, power_loss, send_sigterm, start, wait, write_bytes,
 }
 
 const server_settings: List<Str> = [
@@ -290,6 +290,46 @@ test "a shutdown ends an analyst's wait" with scenarios {
     expect send("ann", "NEXT\n") == ""
     expect shut_down() < 1s + 200ms  // A waiter looks for a shutdown once a second.
     expect receive("ann") == "NONE\n"
+  })
+}
+
+// ## Looking up open alerts
+
+fn open_ids(search: Str) -> List<Int> {
+  lines = send("sue", "OPEN {search}\n").lines().map(line => copy line)
+  expect lines[0] == "OK {lines.size - 1}"
+  lines[1..].map(line => alert_id(line) else panic("it isn't an alert"))
+}
+
+test "a supervisor finds open alerts by venue and age" with scenarios {
+  with_server(() => {
+    raise_alerts(2)
+    _ = send("oms", trade_through_line("e3", "ARCA"))
+    wait(1m)
+    _ = send("oms", trade_through_line("e4"))
+    _ = send("ann", "NEXT\nCLOSE 1 exempt ISO\nNEXT\n")
+
+    expect open_ids("* 0") == [2, 3, 4]
+    expect open_ids("IEX 0") == [2, 4]
+    expect open_ids("* 60") == [2, 3]
+    expect open_ids("IEX 60") == [2]
+    expect open_ids("NYSE 0") == []
+    expect open_ids("* 9223372036854775807") == []
+
+    move_clock(-1h)
+    expect open_ids("* 0") == [2, 3, 4]
+  })
+}
+
+test "a long list of open alerts comes in pages" with scenarios {
+  with_server(() => {
+    complete_quotes()
+    _ = send("oms", List.filled_by(101, i => trade_through_line("e{i}")).join(""))
+    page = send("sue", "OPEN * 0\n")
+    expect page.starts_with("OK 100 more\n") and page.lines().size == 101
+    expect open_ids("* 0 1").size == 100
+    expect open_ids("* 0 100") == [101]
+    expect open_ids("* 0 500") == []
   })
 }
 

@@ -2,7 +2,7 @@
 // it can't make another role's requests.
 import server/listener
 import ./access { Role }
-import ./alerts { Note, Verdict }
+import ./alerts { Note, Search, Verdict }
 import ./market { Code, Execution, ExecutionId, Price, Quote, Report, Side, Timestamp, VenueQuote }
 
 const max_line_size = 4_096
@@ -75,13 +75,23 @@ fn after_words(line: Str, count: Int) -> Str {
   rest
 }
 
-pub type SupervisorRequest = status | show(id: Size)
+pub type SupervisorRequest = status | show(id: Size) | open(Search)
 
 pub fn parse_supervisor(line: Str) -> SupervisorRequest? {
   match line.words().list() {
     ["STATUS"] => :status
     ["SHOW", id] => :show(try parse_id(id))
+    ["OPEN", venue, age] => :open(try parse_search(venue, age, 0))
+    ["OPEN", venue, age, after] => :open(try parse_search(venue, age, try parse_id(after)))
     else => none
+  }
+}
+
+fn parse_search(venue: Str, age: Str, after: Size) -> Search? {
+  Search {
+    venue: if venue == "*" { none } else { try Code.of(venue) },
+    min_age: try parse_seconds(age),
+    after,
   }
 }
 

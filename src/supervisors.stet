@@ -1,14 +1,18 @@
 // Serves a supervisor who has signed in.
 import server/listener
+import ./alerts { Search }
 import ./engine
 import ./replies
 import ./requests
+
+const page_size = 100
 
 pub fn serve(edit connection: listener.Connection) {
   loop {
     reply = match requests.read(edit connection, requests.parse_supervisor) {
       :status => status()
       :show(id) => show(id)
+      :open(search) => list_open(search)
     }
 
     connection.send(reply)
@@ -28,4 +32,11 @@ fn status() -> Text {
 fn show(id: Size) -> Text {
   :alert(found) = engine.look_up(:alert(id)) else engine.mismatch()
   replies.alert_line(found else return replies.refusal_line(:unknown))
+}
+
+fn list_open(search: Search) -> Text {
+  // One extra alert shows whether there's another page.
+  :alerts(found) = engine.look_up(:open(search, Clock.now(), page_size + 1)) else engine.mismatch()
+  lines = found.first_items(page_size).map(alert => replies.alert_line(alert))
+  "OK {lines.size}{if found.size > page_size { " more" } else { "" }}\n{lines.join("")}"
 }
