@@ -63,6 +63,8 @@ pub data Tally { raised: Size, assigned: Size }
 
 pub fn Alerts.tally(self) -> Tally { Tally { raised: @all.size, assigned: @assigned_count } }
 
+pub fn Alerts.raised_after(self, id: Size) -> [Alert] { @all[min(id, @all.size)..] }
+
 pub fn Alerts.raise(edit self, trade_through: TradeThrough, now: Moment) {
   @all.push(Alert { id: @all.size + 1, trade_through, raised_at: now })
 }
@@ -113,7 +115,7 @@ pub data Search { venue: Code?, min_age: Duration, after: Size }
 // Returns the first `limit` matching alerts that have no disposition, in the order of their ids.
 pub fn Alerts.find_open(self, search: Search, now: Moment, limit: Size) -> List<Alert> {
   var found = List<Alert>()
-  for alert in @all[min(search.after, @all.size)..] {
+  for alert in @raised_after(search.after) {
     if found.size == limit { break }
     if alert.stage is not :closed(_, _) and search.matches(alert, now) { found.push(alert) }
   }

@@ -1,5 +1,6 @@
 // Serves an analyst who has signed in.
 import error
+import logging
 import server/listener
 import ./alerts { Alert, Disposition }
 import ./engine
@@ -50,5 +51,12 @@ fn close(analyst: Str, id: Size, disposition: Disposition) -> Text {
     return replies.refusal_line(reason)
   }
 
+  // The note may name a customer, so it stays out of the log.
+  logging.log(
+    :info,
+    "disposition recorded",
+    fields: [("analyst", "{analyst}"), ("verdict", "{disposition.verdict.name}")],
+    numbers: [("alert", id)],
+  )
   "OK\n"
 }

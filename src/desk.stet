@@ -64,6 +64,7 @@ pub type Query =
   | status
   | alert(id: Size)
   | tally
+  | raised_after(id: Size, limit: Size)
   | held_by(analyst: Text)
   | open(search: Search, now: Moment, limit: Size)
 
@@ -72,6 +73,7 @@ pub type Finding =
   | status(Status)
   | alert(Alert?)
   | tally(Tally)
+  | raised(List<Alert>, Tally)
   | held(Alert?, Tally)
   | alerts(List<Alert>)
 
@@ -84,6 +86,9 @@ pub fn Desk.look_up(self, query: Query) -> Finding {
     :alert(id) => :alert(@alerts.get(id))
     :open(search, now, limit) => :alerts(@alerts.find_open(search, now, limit))
     :tally => :tally(@alerts.tally())
+    :raised_after(id, limit) => {
+      :raised(@alerts.raised_after(id).first_items(limit), @alerts.tally())
+    }
     :held_by(analyst) => :held(@alerts.held_by(analyst), @alerts.tally())
   }
 }

@@ -3,6 +3,7 @@
 // Finds executions that traded through another venue's quote, and hands them to analysts.
 import cli
 import error
+import logging
 import net
 import system
 import server/config
@@ -31,7 +32,9 @@ fn configure(settings: monitor.Settings) {
   _ = engine.execute_unrefused(:configure(settings, Clock.now()))
 }
 
-fn serve(address: net.Address, access: Access) fails error.Error {
+fn serve(address: net.Address, access: Access, cutoff: Cutoff) fails error.Error {
+  earlier_alerts = announcer.alerts_so_far()  // New settings can raise alerts, so count first.
+  configure(monitor.Settings { cutoff, quote_feeds: access.names(:quotes) })
   has_listened = listener.serve(
     address.host,
     address.port,
@@ -39,7 +42,7 @@ fn serve(address: net.Address, access: Access) fails error.Error {
     port => Console.line("listening on {address.line_with_port(port)}"),
     connection => talk.handle_connection(edit connection, access),
     talk.send_goodbye,
-    background: announcer.run,
+    background: () => announcer.run(earlier_alerts),
   )
   if not has_listened { fail config.exit_error(1, "can't listen") }
 }
@@ -49,17 +52,14 @@ fn main() {
   options = cli.read<Options>("tradethrough")
   access = Access.from_env()
   folder: Path = options.data?.path() else "data"
-  with Engine = state_machine.new(), WaitingLine = Line.new() {
+  with Log = logging.JsonLogger.new(), Engine = state_machine.new(), WaitingLine = Line.new() {
     state_machine.run(
       Engine,
       folder,
       Desk.new,
       execute: Desk.execute,
       look_up: Desk.look_up,
-      serve: () => {
-        configure(monitor.Settings { cutoff: options.cutoff, quote_feeds: access.names(:quotes) })
-        serve(options.listen, access)
-      },
+      serve: () => serve(options.listen, access, options.cutoff),
     )
   }
 }

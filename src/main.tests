@@ -333,6 +333,27 @@ test "a long list of open alerts comes in pages" with scenarios {
   })
 }
 
+// ## The log
+
+test "each alert and disposition is logged once, without the note" with scenarios {
+  with_server(() => {
+    since = checkpoint()
+    raise_alerts(2)
+    _ = send("ann", "NEXT\nCLOSE 1 exempt for Mr Smith\nCLOSE 1 exempt again\n")
+    restart(each(Stop.all))
+    _ = send("oms", trade_through_line("e2") + trade_through_line("e3"))
+
+    raised = since.log_lines().filter(line => line.contains("alert raised"))
+    expect raised.size == 3
+    for i, line in raised { expect line.contains("\"alert\":{i + 1},") }
+
+    recorded = since.log_lines().filter(line => line.contains("disposition recorded"))
+    expect recorded.size == 1
+    expect recorded[0].contains(`"analyst":"ann","verdict":"exempt","alert":1`)
+    expect not since.was_logged("Smith")
+  })
+}
+
 // ## Clients that act at once
 
 type Step = trade(id: Text) | next(analyst: Text) | close(analyst: Text, id: Int)
