@@ -28,3 +28,12 @@ pub fn Book.at(self, time: Timestamp) -> Quote? {
 
   @quotes.iter().at_most(time).descending().first()?.value
 }
+
+// Drops the quotes that had been replaced by `horizon`.
+pub fn Book.forget_before(edit self, horizon: Timestamp) {
+  claim every time: Timestamp {
+    if time >= horizon { @at(time) == (old self).at(time) }
+  }
+
+  if @at(horizon) is some(standing) { @quotes.remove_range(0, standing.time) }
+}

@@ -50,6 +50,7 @@ fn Desk.take_report(edit self, feed: Str, report: Report, now: Moment) {
     :execution(execution) => {
       if @monitor.add_execution(execution) is some(found) { @alerts.raise(found, now) }
     }
+    :executions_complete(before) => @monitor.complete_executions(feed, before)
   }
 }
 
@@ -77,7 +78,13 @@ pub type Finding =
   | held(Alert?, Tally)
   | alerts(List<Alert>)
 
-pub data Status { quotes: Int, quotes_complete: Timestamp, waiting_executions: Int, alerts: Int }
+pub data Status {
+  quotes: Int,
+  quotes_complete: Timestamp,
+  executions_complete: Timestamp,
+  waiting_executions: Int,
+  alerts: Int,
+}
 
 pub fn Desk.look_up(self, query: Query) -> Finding {
   match query {
@@ -97,6 +104,7 @@ fn Desk.status(self) -> Status {
   Status {
     quotes: @monitor.quote_count(),
     quotes_complete: @monitor.quote_feeds.complete_before,
+    executions_complete: @monitor.execution_feeds.complete_before,
     waiting_executions: @monitor.waiting_count(),
     alerts: @alerts.all.size,
   }

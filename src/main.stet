@@ -34,7 +34,12 @@ fn configure(settings: monitor.Settings) {
 
 fn serve(address: net.Address, access: Access, cutoff: Cutoff) fails error.Error {
   earlier_alerts = announcer.alerts_so_far()  // New settings can raise alerts, so count first.
-  configure(monitor.Settings { cutoff, quote_feeds: access.names(:quotes) })
+  configure(monitor.Settings {
+    cutoff,
+    quote_feeds: access.names(:quotes),
+    execution_feeds: access.names(:executions),
+  })
+
   has_listened = listener.serve(
     address.host,
     address.port,

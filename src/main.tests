@@ -177,6 +177,24 @@ test "an execution waits for every quote feed, until a silent one is removed" wi
   })
 }
 
+test "old quotes are dropped once every feed is past them" with scenarios {
+  with_server(() => {
+    for time in [10, 20, 1_999_950, 2_000_010] {
+      _ = send("sip", "QUOTE {time} ACME NYSE 99 101\n")
+    }
+
+    _ = send("sip", "COMPLETE 3000000\n")
+    expect status("quotes") == 4
+    expect send("oms", "COMPLETE 2000000\n") == "OK\n"
+    expect status("quotes") == 2
+
+    restart(each(Stop.all))
+    expect send("oms", "EXECUTION 1999999 ACME IEX buy 102 e1\n") == "ERR late\n"
+    expect send("oms", "EXECUTION 2000000 ACME IEX buy 102 e2\n") == "OK\n"
+    expect field(send("sue", "SHOW 1\n"), "best_time") == "1999950"
+  })
+}
+
 // ## Reviewing alerts
 
 fn complete_quotes() {

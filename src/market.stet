@@ -31,12 +31,16 @@ pub data Execution {
 }
 
 // One line of a feed.
-pub type Report = quote(VenueQuote) | quotes_complete(before: Timestamp) | execution(Execution)
+pub type Report =
+  | quote(VenueQuote)
+  | quotes_complete(before: Timestamp)
+  | execution(Execution)
+  | executions_complete(before: Timestamp)
 
 pub fn Report.time(self) -> Timestamp {
   match self {
     :quote(quoted) => quoted.quote.time
-    :quotes_complete(before) => before
+    :quotes_complete(before) | :executions_complete(before) => before
     :execution(execution) => execution.time
   }
 }

@@ -7,7 +7,15 @@ import ./progress { Progress }
 import ./refusal { Refusal }
 import ./trade_through { Cutoff, TradeThrough }
 
-pub data Settings { cutoff: Cutoff = 0, quote_feeds: List<Text> = [] }
+// Forgetting visits every book, so it's done only when the horizon passes a multiple of this many
+// microseconds.
+const sweep_interval = 1_000_000
+
+pub data Settings {
+  cutoff: Cutoff = 0,
+  quote_feeds: List<Text> = [],
+  execution_feeds: List<Text> = [],
+}
 
 // An execution's time, venue and id.
 type ExecutionKey = (Int, Text, Text)
@@ -15,10 +23,11 @@ type ExecutionKey = (Int, Text, Text)
 pub type Monitor {
   pub readonly settings: Settings = Settings {},
   pub readonly quote_feeds: Progress = Progress.new(),
+  pub readonly execution_feeds: Progress = Progress.new(),
   books: Map<Code, Map<Code, Book>> = Map(),  // by symbol, and then by venue
 
   // Those before `quote_feeds.complete_before` have been judged, and the rest are waiting. The
-  // judged ones stay, so that one that's sent again doesn't raise a second alert.
+  // judged ones stay until the horizon passes them, so that a repeat raises no second alert.
   executions: sorted.SortedMap<ExecutionKey, Execution> = sorted.SortedMap.new(),
 }
 
@@ -27,9 +36,13 @@ pub fn Monitor.new() -> Monitor { Monitor {} }
 // Removing a slow feed can release executions, so this returns their trade-throughs.
 pub fn Monitor.configure(edit self, settings: Settings) -> List<TradeThrough> {
   judged_before = @quote_feeds.complete_before
+  old_horizon = @horizon()
   @settings = settings
   @quote_feeds.set_feeds(settings.quote_feeds)
-  @judge_since(judged_before)
+  @execution_feeds.set_feeds(settings.execution_feeds)
+  found = @judge_since(judged_before)
+  @forget_since(old_horizon)
+  found
 }
 
 // ## Quotes
@@ -52,8 +65,11 @@ fn Monitor.record(edit self, quoted: VenueQuote) {
 // Returns the trade-throughs among the executions that were waiting for this.
 pub fn Monitor.complete_quotes(edit self, feed: Str, before: Timestamp) -> List<TradeThrough> {
   judged_before = @quote_feeds.complete_before
+  old_horizon = @horizon()
   @quote_feeds.advance(feed, before)
-  @judge_since(judged_before)
+  found = @judge_since(judged_before)
+  @forget_since(old_horizon)
+  found
 }
 
 pub fn Monitor.quote_count(self) -> Int {
@@ -72,6 +88,7 @@ pub fn Monitor.add_execution(edit self, execution: Execution) -> TradeThrough? {
   // No execution is flagged while a quote for its instant may still come.
   claim if succeeds and result is not none { execution.time < @quote_feeds.complete_before }
 
+  if execution.time < @horizon() { fail Refusal.late }
   key = key_of(execution)
   if @executions.get(key) is some(known) {
     if known != execution { fail Refusal.conflict }
@@ -80,6 +97,12 @@ pub fn Monitor.add_execution(edit self, execution: Execution) -> TradeThrough? {
 
   _ = @executions.put(key, execution)
   if execution.time < @quote_feeds.complete_before { @judge(execution) } else { none }
+}
+
+pub fn Monitor.complete_executions(edit self, feed: Str, before: Timestamp) {
+  old_horizon = @horizon()
+  @execution_feeds.advance(feed, before)
+  @forget_since(old_horizon)
 }
 
 pub fn Monitor.waiting_count(self) -> Int {
@@ -102,13 +125,37 @@ fn key_of(execution: Execution) -> ExecutionKey { (execution.time, execution.ven
 
 fn first_key_at(time: Timestamp) -> ExecutionKey { (time, "", "") }
 
+// ## Forgetting
+
+// Every execution before this time has arrived and been judged.
+fn Monitor.horizon(self) -> Timestamp {
+  min(@quote_feeds.complete_before, @execution_feeds.complete_before)
+}
+
+// Drops what no execution can need any more. Judge the released executions first.
+fn Monitor.forget_since(edit self, old_horizon: Timestamp) {
+  horizon = @horizon()
+  if horizon / sweep_interval == old_horizon / sweep_interval { return }
+
+  @executions.remove_range(first_key_at(0), first_key_at(horizon))
+  for _, edit venues in @books {
+    for _, edit book in venues { book.forget_before(horizon) }
+  }
+}
+
 // ## Snapshots
 
-pub type Row = settings(Settings) | quote_feeds(Progress) | quote(VenueQuote) | execution(Execution)
+pub type Row =
+  | settings(Settings)
+  | quote_feeds(Progress)
+  | execution_feeds(Progress)
+  | quote(VenueQuote)
+  | execution(Execution)
 
 pub fn Monitor.each_row(self, save: fn(take Row)) {
   save(:settings(@settings))
   save(:quote_feeds(@quote_feeds))
+  save(:execution_feeds(@execution_feeds))
   for entry in @executions.iter() { save(:execution(entry.value)) }
 
   for symbol, venues in @books {
@@ -124,6 +171,7 @@ pub fn Monitor.restore(edit self, row: Row) {
   match row {
     :settings(settings) => @settings = settings
     :quote_feeds(progress) => @quote_feeds = progress
+    :execution_feeds(progress) => @execution_feeds = progress
     :quote(quoted) => @record(quoted)
     :execution(execution) => _ = @executions.put(key_of(execution), execution)
   }

@@ -50,6 +50,7 @@ pub fn parse_execution_feed(line: Str) -> Report? {
       price: try parse_price(price),
       id: try ExecutionId.of(id),
     })
+    ["COMPLETE", time] => :executions_complete(try parse_timestamp(time))
     else => none
   }
 }

@@ -23,6 +23,7 @@ fn status() -> Text {
   :status(found) = engine.look_up(:status) else engine.mismatch()
   fields = [
     "quotes={found.quotes} quotes_complete={found.quotes_complete}",
+    "executions_complete={found.executions_complete}",
     "waiting_executions={found.waiting_executions} alerts={found.alerts}",
   ]
 
