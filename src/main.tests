@@ -2,7 +2,8 @@
 import concurrency_check
 import tasks
 import server/scenarios {
-  checkpoint, close, kill, move_clock, power_loss, send_sigterm, start, wait, write_bytes,
+  checkpoint, close, kill, move_clock, power_loss, send_sigterm, set_disk_fault, start, wait,
+  write_bytes, write_bytes_until,
 }
 
 const server_settings: List<Str> = [
@@ -432,5 +433,67 @@ test "analysts who act at once never claim the same alert" with scenarios {
       (edit model, call) => call.result == model.reply(call.request),
     )
     expect violation is none
+  })
+}
+
+// ## Crashes and a failing disk
+
+// Makes one request on a new connection. Returns "" if the server went away.
+fn request_once(name: Str, role: Str, line: Str) -> Text {
+  connection = "{name}-once"
+  reply = write_bytes_until(
+    connection,
+    "LOGIN {role} {name}-0123456789abcdef\n{line}\n",
+    10s,
+    so_far => so_far.bytes().count(byte => byte == '\n') == 2,
+  )
+  close(connection)
+  reply.bytes().utf8_lossy().lines().get(1) else ""
+}
+
+test "whatever fails, confirmed work is kept and nothing is done twice" with scenarios {
+  scenarios.run(main, settings: server_settings, () => {
+    execution = "EXECUTION 50 ACME IEX buy 102 e1"
+    expect request_once("sip", "quotes", "QUOTE 10 ACME NYSE 99 101") == "OK"
+    (executed, completed, assigned, closed) = simulate(
+      () => (
+        request_once("oms", "executions", execution),
+        request_once("sip", "quotes", "COMPLETE 100"),
+        request_once("ann", "analyst", "NEXT 1"),
+        request_once("ann", "analyst", "CLOSE 1 violation first"),
+      )
+    )
+
+    power_loss()
+    start([])
+    shown = request_once("sue", "supervisor", "SHOW 1")
+    if executed == "OK" and completed == "OK" { expect field(shown, "execution") == "e1" }
+    if alert_id(assigned) == 1 { expect field(shown, "analyst") == "ann" }
+    if closed == "OK" { expect field(shown, "note") == "first" }
+
+    // The feeds try again, and then another analyst asks.
+    expect request_once("oms", "executions", execution) == "OK"
+    expect request_once("sip", "quotes", "COMPLETE 100") == "OK"
+    expect field(request_once("sue", "supervisor", "STATUS"), "alerts") == "1"
+    next = request_once("bob", "analyst", "NEXT 0")
+    if field(shown, "analyst") == "ann" {
+      expect next == "NONE"
+    } else {
+      expect alert_id(next) == 1
+    }
+  })
+}
+
+test "on a full disk nothing is confirmed, and supervisors can still look" with scenarios {
+  with_server(() => {
+    raise_alerts(1)
+    set_disk_fault(:full)
+    expect request_once("oms", "executions", "EXECUTION 50 ACME IEX buy 102 e2") == "ERR down"
+    expect request_once("ann", "analyst", "NEXT") == "ERR down"
+    expect open_ids("* 0") == [1]
+
+    set_disk_fault(:ok)
+    wait(1m)
+    expect alert_id(send("bob", "NEXT\n")) == 1
   })
 }
