@@ -20,18 +20,26 @@ pub fn Desk.new() -> Desk { Desk {} }
 
 pub type Command =
   | configure(settings: monitor.Settings, now: Moment)
-  | report(feed: Text, report: Report, now: Moment)
+  | report(feed: Text, reports: List<Report>, now: Moment)
   | assign(analyst: Text)
   | close(analyst: Text, id: Size, disposition: Disposition)
 
 pub Command is Bytes
 
-pub type Answer = done | assigned(Alert?, Tally)
+// When memory is short, these commands are refused. Reviews go on, and so do marks, which free it.
+pub fn may_grow(command: Command) -> Bool {
+  command is :report(_, reports, _) and reports.any(report => report is :quote(_) | :execution(_))
+}
+
+pub type Answer = done | reported(refusals: List<Refusal?>) | assigned(Alert?, Tally)
 
 pub fn Desk.execute(edit self, command: Command) -> Answer fails Refusal {
   match command {
     :configure(settings, now) => @raise_all(@monitor.configure(settings), now)
-    :report(feed, report, now) => @take_report(feed, report, now)
+    :report(feed, reports, now) => return :reported(reports.map(report => {
+      @take_report(feed, report, now) catch reason { return some(reason) }
+      none
+    }))
     :assign(analyst) => {
       alert = @alerts.assign(analyst)
       return :assigned(alert, @alerts.tally())

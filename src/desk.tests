@@ -140,8 +140,8 @@ fn reloaded(desk: Desk) -> Desk {
 }
 
 fn refusal_of(edit desk: Desk, feed: Feed, report: Report) -> Refusal? {
-  _ = desk.execute(:report(feed.name, report, now)) catch reason { return reason }
-  none
+  :reported(refusals) = desk.execute(:report(feed.name, [report], now)) else panic("wrong answer")
+  refusals[0]
 }
 
 // Returns the number of alerts.

@@ -62,6 +62,7 @@ fn main() {
       Engine,
       folder,
       Desk.new,
+      config: state_machine.Config { may_grow: desk.may_grow },
       execute: Desk.execute,
       look_up: Desk.look_up,
       serve: () => serve(options.listen, access, options.cutoff),

@@ -87,6 +87,20 @@ test "a malformed line ends the connection, and nothing after it is run" with sc
   })
 }
 
+test "the lines before a malformed or overlong one still count, and no later mark does"
+    with scenarios {
+  with_server(() => {
+    (line, refusal) = each(
+      ("QUOTE 20 ACME NYSE 99 1O1", "ERR syntax"),
+      ("QUOTE 20 ACME NYSE 99 101{" ".repeat(5_000)}", "ERR too_long"),
+    )
+    reply =
+      write_bytes("sip", "COMPLETE 5\r\nQUOTE 10 ACME NYSE 99 101\r\n{line}\nCOMPLETE 30\n", 1s)
+    expect reply.bytes() == "OK\nOK\n{refusal}\n" and reply.is_closed()
+    expect status("quotes") == 1 and status("quotes_complete") == 5
+  })
+}
+
 test "a client needs a token for its role" with scenarios {
   with_server(() => {
     (line, refusal) = each(
@@ -122,8 +136,10 @@ test "a client that has signed in may stay quiet" with scenarios {
 
 test "a quote from before its feed's mark is refused" with scenarios {
   with_server(() => {
+    since = checkpoint()
     expect send("sip", "COMPLETE 20\nQUOTE 19 ACME NYSE 99 101\nQUOTE 20 ACME NYSE 99 101\n")
       == "OK\nERR late\nOK\n"
+    expect since.was_logged(`"feed":"sip","reason":"late","count":1`)
   })
 }
 

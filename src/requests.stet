@@ -17,6 +17,15 @@ pub fn read<T: Owned>(edit connection: listener.Connection, parse: fn(Str) -> T?
   parse(line.utf8() else fail BadRequest {}) else fail BadRequest {}
 }
 
+// Takes the next line only if all of it has arrived and it's well formed. Anything else is left for
+// `read`.
+pub fn read_if_ready<T: Owned>(edit connection: listener.Connection, parse: fn(Str) -> T?) -> T? {
+  end = try connection.buffered().first_items(max_line_size).find('\n')
+  request = try parse(try connection.buffered()[..end].utf8())
+  connection.skip(end + 1)
+  request
+}
+
 pub data Login { role: Role, token: Text }
 
 pub fn parse_login(line: Str) -> Login? {
