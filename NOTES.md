@@ -21,3 +21,19 @@
 4. Each alert goes to one analyst.
 5. Each alert receives one disposition, from that analyst, and it never changes.
 6. Nothing that the server has confirmed is lost in a restart or a crash.
+
+## Other rules
+- Of two quotes with the same symbol, venue and timestamp, the one that arrives last stands.
+- A venue's latest quote replaces both of its sides, so an empty side withdraws the earlier price.
+- Locked and crossed quotes are protected like any others. An analyst can close such an alert as exempt.
+- An execution that has no fresh quote from another venue raises no alert.
+- If several venues share the best price, the alert names one of them.
+- A new cutoff applies to the executions that are judged after the restart that sets it.
+- Starting without a quote feed's name releases the executions that were waiting for it, and a new
+  feed can't send quotes from before the time that the others had all completed.
+- When memory is short, quotes and executions are refused with `ERR down`. Reviews go on, and so does
+  a `COMPLETE` that's sent by itself.
+- A client that has signed in is never dropped for being idle. One that closes its sending side
+  while it waits for an alert leaves the line.
+- The log has a line for each alert and each disposition, without its note, and warns of refused
+  reports. A crash or a disk failure can lose a line, so `SHOW` is the record.
