@@ -28,6 +28,8 @@
 - Locked and crossed quotes are protected like any others. An analyst can close such an alert as exempt.
 - An execution that has no fresh quote from another venue raises no alert.
 - If several venues share the best price, the alert names one of them.
+- An execution is known by its time, venue and id together, so an id may be used again at another time.
+- A feed that resends a report after its `COMPLETE` was saved can get `ERR late`. The first copy stands.
 - A new cutoff applies to the executions that are judged after the restart that sets it.
 - Starting without a quote feed's name releases the executions that were waiting for it, and a new
   feed can't send quotes from before the time that the others had all completed.

@@ -18,6 +18,13 @@ pub fn Progress.new() -> Progress { Progress {} }
 
 // A new feed starts where the group is. One that's left out no longer holds the others back.
 pub fn Progress.set_feeds(edit self, feeds: [Text]) {
+  claim every feed in feeds {
+    @marks.get(feed) == ((old @marks).get(feed) else old @complete_before)
+  }
+
+  claim every feed, _ in @marks { feeds.has(feed) }
+  claim if feeds.is_empty() { @complete_before == old @complete_before }
+
   var marks = Map<Text, Timestamp>()
   for feed in feeds { marks[feed] = @marks.get(feed) else @complete_before }
 
