@@ -54,6 +54,10 @@ spec fn may_become(before: Alert, after: Alert) -> Bool {
     }
 }
 
+spec fn changes_only(position: Int, before: [Alert], after: [Alert]) -> Bool {
+  after.size == before.size and every i, alert in before { i == position or after[i] == alert }
+}
+
 pub fn Alerts.new() -> Alerts { Alerts {} }
 
 pub fn Alerts.get(self, id: Size) -> Alert? { @all.get(id - 1) }
@@ -66,10 +70,21 @@ pub fn Alerts.tally(self) -> Tally { Tally { raised: @all.size, assigned: @assig
 pub fn Alerts.raised_after(self, id: Size) -> [Alert] { @all[min(id, @all.size)..] }
 
 pub fn Alerts.raise(edit self, trade_through: TradeThrough, now: Moment) {
+  claim @all.size == (old @all).size + 1 and (old @all).is_prefix_of(@all)
+  claim @all.last() == Alert { id: @all.size, trade_through, raised_at: now, stage: :unassigned }
+
   @all.push(Alert { id: @all.size + 1, trade_through, raised_at: now })
 }
 
-pub fn Alerts.held_by(self, analyst: Str) -> Alert? { @all[try @held.get(analyst)] }
+pub fn Alerts.held_by(self, analyst: Str) -> Alert? {
+  claim result == @all.first_where(alert => alert.is_held_by(analyst))
+
+  @all[try @held.get(analyst)]
+}
+
+spec fn Alert.is_held_by(self, analyst: Str) -> Bool {
+  @stage is :assigned(holder) and holder == analyst
+}
 
 // Returns the alert that the analyst holds, so that a lost reply loses nothing. If they hold none,
 // it gives them the oldest that nobody has.
@@ -80,6 +95,18 @@ pub fn Alerts.assign(edit self, analyst: Str) -> Alert? {
 
   claim if result is none {
     every alert in @all { alert.stage is not :unassigned }
+  }
+
+  // An analyst who holds an alert gets it again. Any other gets the oldest unassigned one.
+  claim every alert in old @all {
+    if alert.is_held_by(analyst) { result == alert and @all == old @all }
+  }
+
+  claim if not (old @all).any(alert => alert.is_held_by(analyst)) {
+    match (old @all).find_where(alert => alert.stage is :unassigned) {
+      some(oldest) => result == @all[oldest] and changes_only(oldest, old @all, @all)
+      none => result is none and @all == old @all
+    }
   }
 
   if not @held.has(analyst) and @assigned_count < @all.size {
@@ -94,7 +121,9 @@ pub fn Alerts.assign(edit self, analyst: Str) -> Alert? {
 pub fn Alerts.close(edit self, analyst: Str, id: Size, disposition: Disposition) {
   claim succeeds == ((old @all).get(id - 1)?.stage is some(:assigned(holder)) and holder == analyst)
   claim if succeeds {
-    @all[id - 1].stage is :closed(_, recorded) and recorded == disposition
+    @all[id - 1].stage is :closed(_, recorded)
+      and recorded == disposition
+      and changes_only(id - 1, old @all, @all)
   }
 
   claim if fails { identical(self, old self) }
@@ -114,6 +143,8 @@ pub data Search { venue: Code?, min_age: Duration, after: Size }
 
 // Returns the first `limit` matching alerts that have no disposition, in the order of their ids.
 pub fn Alerts.find_open(self, search: Search, now: Moment, limit: Size) -> List<Alert> {
+  claim result == @all.filter(alert => search.asks_for(alert, now)).first_items(limit)
+
   var found = List<Alert>()
   for alert in @raised_after(search.after) {
     if found.size == limit { break }
@@ -121,6 +152,13 @@ pub fn Alerts.find_open(self, search: Search, now: Moment, limit: Size) -> List<
   }
 
   found
+}
+
+pub spec fn Search.asks_for(self, alert: Alert, now: Moment) -> Bool {
+  alert.id > @after
+    and alert.stage is :unassigned | :assigned(_)
+    and (if @venue is some(venue) { alert.trade_through.execution.venue == venue })
+    and (@min_age <= 0s or now - alert.raised_at >= @min_age)
 }
 
 fn Search.matches(self, alert: Alert, now: Moment) -> Bool {
