@@ -37,6 +37,11 @@ pub type Alerts {
     if alert.stage is :assigned(analyst) { @held.get(analyst) == i }
   }
 
+  // The alert that an analyst holds is the last that they were given, which `restore` relies on.
+  claim every i, alert in @all {
+    if alert.stage is :closed(analyst, _) and @held.get(analyst) is some(open) { i < open }
+  }
+
   // No alert is lost or altered, given to a second analyst, or given a second disposition.
   claim every method {
     @all.size >= (old @all).size and every i, before in old @all { may_become(before, @all[i]) }
@@ -180,4 +185,20 @@ pub fn restore(edit alerts: Alerts, saved: Alert) {
       }
     }
   }
+}
+
+// Restoring a snapshot's alerts gives back each one as it was saved, with its analyst and its
+// disposition. Nothing calls this: it's here to be proved.
+pub fn survives_restore(saved: Alerts) -> Bool {
+  claim result
+  claim never panics
+
+  var restored = Alerts.new()
+  for i, alert in saved.all {
+    invariant restored.all == saved.all[..i]
+
+    restore(edit restored, alert)
+  }
+
+  restored == saved
 }

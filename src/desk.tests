@@ -1,5 +1,6 @@
 // Compares the Desk with a plain model, which keeps everything and judges only in hindsight.
 import random
+import ./alerts { Stage, Verdict }
 import ./market { Code, Execution, Quote, Side, VenueQuote }
 
 // With times this far apart, a short run both outlives the cutoff and makes the Desk forget.
@@ -23,15 +24,22 @@ table Symbol | code: Code {
   bolt       | "BOLT"
 }
 
+type Analyst = ann | bob | cy
+
 // A step's time is this many ticks from its feed's mark, so that some are late and most aren't.
 type Offset = Int where -2 <= it <= 3
 type SmallPrice = Int where 1 <= it <= 4
 
+type Line =
+  | quote(Offset, Symbol, Venue, bid: SmallPrice?, offer: SmallPrice?)
+  | execution(Offset, Symbol, Venue, Side, SmallPrice)
+  | quotes_complete(Offset)
+  | executions_complete(Offset)
+
 type Step =
-  | quote(Feed, Offset, Symbol, Venue, bid: SmallPrice?, offer: SmallPrice?)
-  | execution(Feed, Offset, Symbol, Venue, Side, SmallPrice)
-  | quotes_complete(Feed, Offset)
-  | executions_complete(Feed, Offset)
+  | send(Feed, Line)
+  | next(Analyst)
+  | close(Analyst, Offset, Verdict)  // The id is this far from the last that they were given.
   | restart
 
 data Model {
@@ -39,6 +47,7 @@ data Model {
   executions: List<Execution> = [],
   quote_marks: [Int; 2] = [0, 0],
   execution_marks: [Int; 2] = [0, 0],
+  stages: List<Stage> = [],  // of the alerts that have been assigned, in order
 }
 
 fn slowest(marks: [Int; 2]) -> Int { min(marks[0], marks[1]) }
@@ -100,34 +109,56 @@ fn Model.alerts(self) -> List<(Execution, Int)> {
 
 fn time_from(mark: Int, offset: Offset) -> Timestamp { max(mark + offset * tick, 0) }
 
-// Returns none for a restart.
-fn Model.report_for(self, step: Step) -> (Feed, Report)? {
-  match step {
-    :quote(feed, offset, symbol, venue, bid, offer) => {
-      quote = Quote { time: time_from(@quote_marks[feed.mark_index], offset), bid, offer }
-      (feed, :quote(VenueQuote { symbol: symbol.code, venue: venue.code, quote }))
+fn Model.report_for(self, feed: Feed, line: Line) -> Report {
+  quote_mark = @quote_marks[feed.mark_index]
+  execution_mark = @execution_marks[feed.mark_index]
+  match line {
+    :quote(offset, symbol, venue, bid, offer) => {
+      quote = Quote { time: time_from(quote_mark, offset), bid, offer }
+      :quote(VenueQuote { symbol: symbol.code, venue: venue.code, quote })
     }
-    :execution(feed, offset, symbol, venue, side, price) => {
-      time = time_from(@execution_marks[feed.mark_index], offset)
-      execution = Execution {
-        time,
-        symbol: symbol.code,
-        venue: venue.code,
-        side,
-        price,
-        id: feed.name,
-      }
-
-      (feed, :execution(execution))
-    }
-    :quotes_complete(feed, offset) => {
-      (feed, :quotes_complete(time_from(@quote_marks[feed.mark_index], offset)))
-    }
-    :executions_complete(feed, offset) => {
-      (feed, :executions_complete(time_from(@execution_marks[feed.mark_index], offset)))
-    }
-    :restart => none
+    :execution(offset, symbol, venue, side, price) => :execution(Execution {
+      time: time_from(execution_mark, offset),
+      symbol: symbol.code,
+      venue: venue.code,
+      side,
+      price,
+      id: feed.name,
+    })
+    :quotes_complete(offset) => :quotes_complete(time_from(quote_mark, offset))
+    :executions_complete(offset) => :executions_complete(time_from(execution_mark, offset))
   }
+}
+
+// Returns the id of the analyst's alert, out of the `raised` that there are.
+fn Model.assign(edit self, analyst: Str, raised: Size) -> Int? {
+  if @stages.find(:assigned(analyst)) is some(i) { return i + 1 }
+  if @stages.size == raised { return none }
+  @stages.push(:assigned(analyst))
+  @stages.size
+}
+
+// Returns why the disposition should be refused, if it should.
+fn Model.close(
+  edit self,
+  analyst: Str,
+  id: Size,
+  disposition: Disposition,
+  raised: Size,
+) -> Refusal? {
+  if id == 0 or id > raised { return :unknown }
+  if @stages.get(id - 1) is some(:closed(closer, _)) and closer == analyst { return :closed }
+  if @stages.get(id - 1) != :assigned(analyst) { return :not_yours }
+  @stages[id - 1] = :closed(analyst, disposition)
+  none
+}
+
+fn Model.id_near_last(self, analyst: Str, offset: Offset) -> Size {
+  last = @stages.find_last_where(stage => {
+    stage is :assigned(name) | :closed(name, _) and name == analyst
+  })
+
+  max((last else -1) + 1 + offset, 0)
 }
 
 fn reloaded(desk: Desk) -> Desk {
@@ -136,6 +167,7 @@ fn reloaded(desk: Desk) -> Desk {
     loaded.restore(bytes.try_decode<SavedRow>(bytes.encode(row)) else panic("a row was damaged"))
   })
 
+  expect loaded == desk
   loaded
 }
 
@@ -144,19 +176,44 @@ fn refusal_of(edit desk: Desk, feed: Feed, report: Report) -> Refusal? {
   refusals[0]
 }
 
-// Returns the number of alerts.
-fn compare_with_model(steps: [Step]) -> Int {
+fn assigned_id(edit desk: Desk, analyst: Str) -> Int? {
+  :assigned(alert, _) = desk.execute(:assign(analyst)) else panic("wrong answer")
+  alert?.id
+}
+
+fn refusal_to_close(edit desk: Desk, analyst: Str, id: Size, disposition: Disposition) -> Refusal? {
+  _ = desk.execute(:close(analyst, id, disposition)) catch reason { return reason }
+  none
+}
+
+fn take_step(edit desk: Desk, edit model: Model, step: Step) {
+  raised = desk.alerts.all.size
+  match step {
+    :send(feed, line) => {
+      report = model.report_for(feed, line)
+      expect refusal_of(edit desk, feed, report) == model.take_report(feed, report)
+    }
+    :next(analyst) => {
+      expect assigned_id(edit desk, analyst.name) == model.assign(analyst.name, raised)
+    }
+    :close(analyst, offset, verdict) => {
+      id = model.id_near_last(analyst.name, offset)
+      disposition = Disposition { verdict, note: "about {id}", recorded_at: now }
+      expect refusal_to_close(edit desk, analyst.name, id, disposition)
+        == model.close(analyst.name, id, disposition, raised)
+    }
+    :restart => desk = reloaded(desk)
+  }
+}
+
+// Returns the alerts.
+fn compare_with_model(steps: [Step]) -> List<Alert> {
   var desk = Desk.new(), model = Model {}
   settings = monitor.Settings { cutoff, quote_feeds: ["a", "b"], execution_feeds: ["a", "b"] }
   _ = desk.execute(:configure(settings, now))
-  for step in steps {
-    (feed, report) = model.report_for(step) else {
-      desk = reloaded(desk)
-      continue
-    }
+  for step in steps { take_step(edit desk, edit model, step) }
 
-    expect refusal_of(edit desk, feed, report) == model.take_report(feed, report)
-  }
+  for i, alert in desk.alerts.all { expect alert.stage == (model.stages.get(i) else :unassigned) }
 
   raised = desk.alerts.all.map(alert => {
     (alert.trade_through.execution, Int(alert.trade_through.best.price))
@@ -164,30 +221,39 @@ fn compare_with_model(steps: [Step]) -> Int {
 
   expected = model.alerts()
   expect raised.size == expected.size and expected.all(alert => raised.has(alert))
-  raised.size
+  desk.alerts.all
 }
 
 test "the alerts are those that hindsight gives, however the feeds interleave" (steps: List<Step>) {
-  _ = compare_with_model(steps + [:quotes_complete(:a, 3), :quotes_complete(:b, 3)])
+  _ = compare_with_model(steps + [:send(:a, :quotes_complete(3)), :send(:b, :quotes_complete(3))])
 }
 
 // Generated lists are short, and seldom get as far as an alert that follows a sweep.
 test "the same holds for long, busy runs" {
   var rng = random.new(each(0..20))
-  expect compare_with_model(List.filled_by(1_000, _ => random_step(edit rng))) >= 10
+  raised = compare_with_model(List.filled_by(1_250, _ => random_step(edit rng)))
+  expect raised.size >= 10
+  expect raised.count(alert => alert.stage is :closed(_, _)) >= 5
 }
 
 fn random_step(edit rng: random.Rng) -> Step {
-  feed = Feed.all[rng.below(2)]
+  analyst = Analyst.all[rng.below(3)]
+  match rng.below(25) {
+    0 => :restart
+    1 | 2 => :next(analyst)
+    3..=5 => :close(analyst, rng.below(3) - 1, Verdict.all[rng.below(3)])
+    else => :send(Feed.all[rng.below(2)], random_line(edit rng))
+  }
+}
+
+fn random_line(edit rng: random.Rng) -> Line {
   offset = rng.below(6) - 2
   symbol = Symbol.all[rng.below(2)]
   venue = Venue.all[rng.below(3)]
-  match rng.below(20) {
-    0 => :restart
-    1 | 2 => :quotes_complete(feed, offset)
-    3 | 4 => :executions_complete(feed, offset)
-    5..=9 => :execution(feed, offset, symbol, venue, Side.all[rng.below(2)], rng.below(4) + 1)
-    else =>
-      :quote(feed, offset, symbol, venue, SmallPrice.of(rng.below(5)), SmallPrice.of(rng.below(5)))
+  match rng.below(19) {
+    0 | 1 => :quotes_complete(offset)
+    2 | 3 => :executions_complete(offset)
+    4..=8 => :execution(offset, symbol, venue, Side.all[rng.below(2)], rng.below(4) + 1)
+    else => :quote(offset, symbol, venue, SmallPrice.of(rng.below(5)), SmallPrice.of(rng.below(5)))
   }
 }
