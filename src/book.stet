@@ -8,12 +8,22 @@ pub type Book { pub readonly quotes: sorted.SortedMap<Int, Quote> = sorted.Sorte
 
 pub fn Book.new() -> Book { Book {} }
 
+// Whether `quote` takes the place of `standing` as the quote at `time`.
+pub spec fn supersedes(quote: Quote, standing: Quote?, time: Timestamp) -> Bool {
+  quote.time <= time and if standing is some(earlier) { earlier.time <= quote.time }
+}
+
 // Quotes may come in any order. Of two with the same timestamp, the one that's recorded last
 // stands.
 pub fn Book.record(edit self, quote: Quote) {
   claim @quotes.get(quote.time) == quote
   claim every other: Int {
     other == quote.time or @quotes.get(other) == (old @quotes).get(other)
+  }
+
+  claim every time: Timestamp {
+    @at(time)
+      == if supersedes(quote, (old self).at(time), time) { quote } else { (old self).at(time) }
   }
 
   _ = @quotes.put(quote.time, quote)

@@ -2,7 +2,7 @@
 // complete.
 import sorted
 import ./book { Book }
-import ./market { Code, Execution, Timestamp, VenueQuote }
+import ./market { Code, Execution, Quote, Timestamp, VenueQuote }
 import ./progress { Progress }
 import ./refusal { Refusal }
 import ./trade_through { Cutoff, TradeThrough }
@@ -30,11 +30,21 @@ pub type Monitor {
   // judged ones stay until the horizon passes them, so that a repeat raises no second alert.
   executions: sorted.SortedMap<ExecutionKey, Execution> = sorted.SortedMap.new(),
 }
+  // What stood at an instant that's complete never changes while an execution may still need it.
+  claim every pub method except [restore] {
+    every symbol: Code, venue: Code, time: Timestamp {
+      if @horizon() <= time < old @quote_feeds.complete_before {
+        @quote_at(symbol, venue, time) == (old self).quote_at(symbol, venue, time)
+      }
+    }
+  }
 
 pub fn Monitor.new() -> Monitor { Monitor {} }
 
 // Removing a slow feed can release executions, so this returns their trade-throughs.
 pub fn Monitor.configure(edit self, settings: Settings) -> List<TradeThrough> {
+  claim keeps_quotes(old self, self)
+
   judged_before = @quote_feeds.complete_before
   old_horizon = @horizon()
   @settings = settings
@@ -47,23 +57,55 @@ pub fn Monitor.configure(edit self, settings: Settings) -> List<TradeThrough> {
 
 // ## Quotes
 
+pub spec fn Monitor.quote_at(self, symbol: Code, venue: Code, time: Timestamp) -> Quote? {
+  @books.get(symbol)?.get(venue)?.at(time)
+}
+
+// The quotes are the same at every instant that an execution may still need.
+pub spec fn keeps_quotes(before: Monitor, after: Monitor) -> Bool {
+  every symbol: Code, venue: Code, time: Timestamp {
+    if time >= after.horizon() {
+      after.quote_at(symbol, venue, time) == before.quote_at(symbol, venue, time)
+    }
+  }
+}
+
+// The quote now stands until its venue's next for that symbol, and no other answer has changed.
+pub spec fn adds_quote(before: Monitor, after: Monitor, quoted: VenueQuote) -> Bool {
+  every symbol: Code, venue: Code, time: Timestamp {
+    after.quote_at(symbol, venue, time)
+      == if symbol == quoted.symbol
+          and venue == quoted.venue
+          and book.supersedes(quoted.quote, before.quote_at(symbol, venue, time), time) {
+            quoted.quote
+          } else {
+            before.quote_at(symbol, venue, time)
+          }
+  }
+}
+
 pub fn Monitor.add_quote(edit self, feed: Str, quoted: VenueQuote) {
   // No quote is taken for an instant that's already complete.
   claim if quoted.quote.time < old @quote_feeds.complete_before { fails }
   claim fails == (quoted.quote.time < (old @quote_feeds).mark(feed))
   claim if fails { identical(self, old self) }
+  claim if succeeds { adds_quote(old self, self, quoted) }
 
   if quoted.quote.time < @quote_feeds.mark(feed) { fail Refusal.late }
   @record(quoted)
 }
 
 fn Monitor.record(edit self, quoted: VenueQuote) {
+  claim adds_quote(old self, self, quoted)
+
   edit venues = @books.get_or_insert_by(quoted.symbol, () => Map())
   venues.get_or_insert_by(quoted.venue, () => Book.new()).record(quoted.quote)
 }
 
 // Returns the trade-throughs among the executions that were waiting for this.
 pub fn Monitor.complete_quotes(edit self, feed: Str, before: Timestamp) -> List<TradeThrough> {
+  claim keeps_quotes(old self, self)
+
   judged_before = @quote_feeds.complete_before
   old_horizon = @horizon()
   @quote_feeds.advance(feed, before)
@@ -87,6 +129,7 @@ pub fn Monitor.quote_count(self) -> Int {
 pub fn Monitor.add_execution(edit self, execution: Execution) -> TradeThrough? {
   // No execution is flagged while a quote for its instant may still come.
   claim if succeeds and result is not none { execution.time < @quote_feeds.complete_before }
+  claim keeps_quotes(old self, self)
 
   if execution.time < @horizon() { fail Refusal.late }
   key = key_of(execution)
@@ -100,6 +143,8 @@ pub fn Monitor.add_execution(edit self, execution: Execution) -> TradeThrough? {
 }
 
 pub fn Monitor.complete_executions(edit self, feed: Str, before: Timestamp) {
+  claim keeps_quotes(old self, self)
+
   old_horizon = @horizon()
   @execution_feeds.advance(feed, before)
   @forget_since(old_horizon)
@@ -134,13 +179,23 @@ fn Monitor.horizon(self) -> Timestamp {
 
 // Drops what no execution can need any more. Judge the released executions first.
 fn Monitor.forget_since(edit self, old_horizon: Timestamp) {
+  claim keeps_quotes(old self, self)
+
   horizon = @horizon()
   if horizon / sweep_interval == old_horizon / sweep_interval { return }
 
   @executions.remove_range(first_key_at(0), first_key_at(horizon))
-  for _, edit venues in @books {
-    for _, edit book in venues { book.forget_before(horizon) }
+  for _, edit venues in @books { forget_quotes(edit venues, horizon) }
+}
+
+fn forget_quotes(edit venues: Map<Code, Book>, horizon: Timestamp) {
+  claim every venue: Code, time: Timestamp {
+    if time >= horizon {
+      venues.get(venue)?.at(time) == (old venues).get(venue)?.at(time)
+    }
   }
+
+  for _, edit book in venues { book.forget_before(horizon) }
 }
 
 // ## Snapshots
