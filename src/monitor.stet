@@ -1,8 +1,10 @@
 // Follows the feeds, and judges each execution once, as soon as the quotes for its instant are
 // complete.
+part monitor_terms
+
 import sorted
 import ./book { Book }
-import ./market { Code, Execution, Quote, Timestamp, VenueQuote }
+import ./market { Code, Execution, Price, Quote, Timestamp, VenueQuote }
 import ./progress { Progress }
 import ./refusal { Refusal }
 import ./trade_through { Cutoff, TradeThrough }
@@ -30,6 +32,16 @@ pub type Monitor {
   // judged ones stay until the horizon passes them, so that a repeat raises no second alert.
   executions: sorted.SortedMap<ExecutionKey, Execution> = sorted.SortedMap.new(),
 }
+  claim @executions.is_valid()
+  claim every entry in @executions.entries() { entry.key == key_of(entry.value) }
+
+  // An execution that has been judged is never judged again.
+  claim every pub method except [restore] {
+    every execution: Execution {
+      if (old self).is_settled(execution) { @is_settled(execution) }
+    }
+  }
+
   // What stood at an instant that's complete never changes while an execution may still need it.
   claim every pub method except [restore] {
     every symbol: Code, venue: Code, time: Timestamp {
@@ -43,7 +55,9 @@ pub fn Monitor.new() -> Monitor { Monitor {} }
 
 // Removing a slow feed can release executions, so this returns their trade-throughs.
 pub fn Monitor.configure(edit self, settings: Settings) -> List<TradeThrough> {
-  claim keeps_quotes(old self, self)
+  claim @settings == settings
+  claim releases(old self, self, result)
+  claim keeps_quotes(old self, self) and keeps_executions(old self, self)
 
   judged_before = @quote_feeds.complete_before
   old_horizon = @horizon()
@@ -56,33 +70,6 @@ pub fn Monitor.configure(edit self, settings: Settings) -> List<TradeThrough> {
 }
 
 // ## Quotes
-
-pub spec fn Monitor.quote_at(self, symbol: Code, venue: Code, time: Timestamp) -> Quote? {
-  @books.get(symbol)?.get(venue)?.at(time)
-}
-
-// The quotes are the same at every instant that an execution may still need.
-pub spec fn keeps_quotes(before: Monitor, after: Monitor) -> Bool {
-  every symbol: Code, venue: Code, time: Timestamp {
-    if time >= after.horizon() {
-      after.quote_at(symbol, venue, time) == before.quote_at(symbol, venue, time)
-    }
-  }
-}
-
-// The quote now stands until its venue's next for that symbol, and no other answer has changed.
-pub spec fn adds_quote(before: Monitor, after: Monitor, quoted: VenueQuote) -> Bool {
-  every symbol: Code, venue: Code, time: Timestamp {
-    after.quote_at(symbol, venue, time)
-      == if symbol == quoted.symbol
-          and venue == quoted.venue
-          and book.supersedes(quoted.quote, before.quote_at(symbol, venue, time), time) {
-            quoted.quote
-          } else {
-            before.quote_at(symbol, venue, time)
-          }
-  }
-}
 
 pub fn Monitor.add_quote(edit self, feed: Str, quoted: VenueQuote) {
   // No quote is taken for an instant that's already complete.
@@ -104,7 +91,8 @@ fn Monitor.record(edit self, quoted: VenueQuote) {
 
 // Returns the trade-throughs among the executions that were waiting for this.
 pub fn Monitor.complete_quotes(edit self, feed: Str, before: Timestamp) -> List<TradeThrough> {
-  claim keeps_quotes(old self, self)
+  claim releases(old self, self, result)
+  claim keeps_quotes(old self, self) and keeps_executions(old self, self)
 
   judged_before = @quote_feeds.complete_before
   old_horizon = @horizon()
@@ -130,6 +118,23 @@ pub fn Monitor.add_execution(edit self, execution: Execution) -> TradeThrough? {
   // No execution is flagged while a quote for its instant may still come.
   claim if succeeds and result is not none { execution.time < @quote_feeds.complete_before }
   claim keeps_quotes(old self, self)
+  claim fails == ((old self).is_past(execution) or (old self).has_rival(execution))
+  claim if fails { identical(self, old self) }
+  claim if succeeds {
+    every other: Execution { @has(other) == (other == execution or (old self).has(other)) }
+  }
+
+  // It's flagged exactly when it's new, needn't wait, and traded through.
+  claim if succeeds {
+    (result is not none)
+      == (not (old self).has(execution)
+        and @can_judge(execution)
+        and @trades_through(execution, @settings.cutoff))
+  }
+
+  claim if succeeds and result is some(found) {
+    found.execution == execution and @bears_out(found, @settings.cutoff)
+  }
 
   if execution.time < @horizon() { fail Refusal.late }
   key = key_of(execution)
@@ -143,7 +148,7 @@ pub fn Monitor.add_execution(edit self, execution: Execution) -> TradeThrough? {
 }
 
 pub fn Monitor.complete_executions(edit self, feed: Str, before: Timestamp) {
-  claim keeps_quotes(old self, self)
+  claim keeps_quotes(old self, self) and keeps_executions(old self, self)
 
   old_horizon = @horizon()
   @execution_feeds.advance(feed, before)
@@ -156,13 +161,64 @@ pub fn Monitor.waiting_count(self) -> Int {
 
 // Judges the executions from `start` up to where the quotes are complete, earliest first.
 fn Monitor.judge_since(self, start: Timestamp) -> List<TradeThrough> {
-  @executions.iter()
+  claim every execution: Execution {
+    times_flagged(result, execution) == Int(
+      @has(execution)
+        and execution.time >= start
+        and @can_judge(execution)
+        and @trades_through(execution, @settings.cutoff)
+    )
+  }
+
+  claim every found in result { @bears_out(found, @settings.cutoff) }
+
+  due = @executions.iter()
     .at_least(first_key_at(start))
     .less_than(first_key_at(@quote_feeds.complete_before))
-    .filter_map((_, execution) => @judge(execution))
+  spec entries = due.entries()
+  prove sorted.has_distinct_keys(entries)
+  prove every entry in entries { entry.key == key_of(entry.value) }
+  prove every entry in entries {
+    @has(entry.value) and start <= entry.value.time < @quote_feeds.complete_before
+  }
+
+  prove every execution: Execution {
+    if @has(execution) and start <= execution.time < @quote_feeds.complete_before {
+      entries.any(entry => entry.value == execution)
+    }
+  }
+
+  prove every execution: Execution { copies(entries, execution) <= 1 }
+
+  var found = List<TradeThrough>()
+  for entry in due {
+    invariant every execution: Execution {
+      times_flagged(found, execution)
+        == if @trades_through(execution, @settings.cutoff) {
+          copies(entries, execution) - copies(_rest.entries(), execution)
+        } else {
+          0
+        }
+    }
+
+    invariant every each in found { @bears_out(each, @settings.cutoff) }
+
+    found.push(@judge(entry.value) else continue)
+  }
+
+  found
+}
+
+spec fn copies(entries: [sorted.Entry<ExecutionKey, Execution>], execution: Execution) -> Int {
+  entries.count(entry => entry.value == execution)
 }
 
 fn Monitor.judge(self, execution: Execution) -> TradeThrough? {
+  claim (result is not none) == @trades_through(execution, @settings.cutoff)
+  claim if result is some(found) {
+    found.execution == execution and @bears_out(found, @settings.cutoff)
+  }
+
   trade_through.find(execution, try @books.get(execution.symbol), @settings.cutoff)
 }
 
@@ -179,13 +235,27 @@ fn Monitor.horizon(self) -> Timestamp {
 
 // Drops what no execution can need any more. Judge the released executions first.
 fn Monitor.forget_since(edit self, old_horizon: Timestamp) {
-  claim keeps_quotes(old self, self)
+  claim keeps_quotes(old self, self) and keeps_executions(old self, self)
 
   horizon = @horizon()
   if horizon / sweep_interval == old_horizon / sweep_interval { return }
 
-  @executions.remove_range(first_key_at(0), first_key_at(horizon))
+  forget_executions(edit @executions, horizon)
   for _, edit venues in @books { forget_quotes(edit venues, horizon) }
+}
+
+fn forget_executions(
+  edit executions: sorted.SortedMap<ExecutionKey, Execution>,
+  horizon: Timestamp,
+) {
+  proved require executions.is_valid()
+  claim executions.is_valid()
+  claim every entry in executions.entries() { (old executions).entries().has(entry) }
+  claim every entry in (old executions).entries() {
+    entry.key.0 < horizon or executions.entries().has(entry)
+  }
+
+  executions.remove_range(first_key_at(0), first_key_at(horizon))
 }
 
 fn forget_quotes(edit venues: Map<Code, Book>, horizon: Timestamp) {
