@@ -43,9 +43,12 @@ pub type Alerts {
   }
 
   // No alert is lost or altered, given to a second analyst, or given a second disposition.
-  claim every method {
-    @all.size >= (old @all).size and every i, before in old @all { may_become(before, @all[i]) }
-  }
+  claim every method { keeps_alerts(old self, self) }
+
+pub spec fn keeps_alerts(before: Alerts, after: Alerts) -> Bool {
+  after.all.size >= before.all.size
+    and every i, alert in before.all { may_become(alert, after.all[i]) }
+}
 
 spec fn may_become(before: Alert, after: Alert) -> Bool {
   after.trade_through == before.trade_through

@@ -1,10 +1,13 @@
 // All that the server saves, with the commands that change it and the queries that read it. A
 // restart runs the logged commands again, so nothing here may use the clock or any other port.
+part desk_terms
+
 import bytes { Bytes }
 import server/state_machine
 import ./alerts { Alert, Alerts, Disposition, Search, Tally }
-import ./market { Report, Timestamp }
+import ./market { Execution, Report, Timestamp }
 import ./monitor { Monitor }
+import ./progress
 import ./refusal { Refusal }
 import ./trade_through { TradeThrough }
 
@@ -13,8 +16,17 @@ import ./trade_through { TradeThrough }
 const max_clock_lead = 1m
 
 pub type Desk { monitor: Monitor = Monitor.new(), alerts: Alerts = Alerts.new() }
+  // No command, including one that's added later, undoes a review or flags an execution again.
+  claim every pub method except [restore] { alerts.keeps_alerts(old @alerts, @alerts) }
+  claim every pub method except [restore] {
+    if (old self).flags_none_twice() { @flags_none_twice() }
+  }
 
-pub fn Desk.new() -> Desk { Desk {} }
+pub fn Desk.new() -> Desk {
+  claim result.flags_none_twice()
+
+  Desk {}
+}
 
 // ## Commands
 
@@ -34,6 +46,34 @@ pub fn may_grow(command: Command) -> Bool {
 pub type Answer = done | reported(refusals: List<Refusal?>) | assigned(Alert?, Tally)
 
 pub fn Desk.execute(edit self, command: Command) -> Answer fails Refusal {
+  // New settings take effect at once, even for the executions that they release.
+  claim if command is :configure(settings, now) {
+    @monitor.settings == settings
+      and progress.has_feeds(old @monitor.quote_feeds, @monitor.quote_feeds, settings.quote_feeds)
+      and progress.has_feeds(
+        old @monitor.execution_feeds,
+        @monitor.execution_feeds,
+        settings.execution_feeds,
+      )
+      and judges(old self, self, none)
+      and only_raises(old self, self, now)
+      and monitor.keeps_quotes(old @monitor, @monitor)
+  }
+
+  // Each report is taken once, in order.
+  claim if command is :report(_, reports, _) { Desk.take_report.calls.size == reports.size }
+  claim before Desk.take_report(_, from, report, at) {
+    command is :report(feed, reports, now)
+      and from == feed
+      and at == now
+      and reports.get(Desk.take_report.calls.size) == report
+  }
+
+  // A review raises no alert, and doesn't affect how any execution is judged.
+  claim if command is :assign(_) | :close(_, _, _) {
+    identical(@monitor, old @monitor) and @alerts.all.size == (old @alerts).all.size
+  }
+
   match command {
     :configure(settings, now) => @raise_all(@monitor.configure(settings), now)
     :report(feed, reports, now) => return :reported(reports.map(report => {
@@ -51,6 +91,44 @@ pub fn Desk.execute(edit self, command: Command) -> Answer fails Refusal {
 }
 
 fn Desk.take_report(edit self, feed: Str, report: Report, now: Moment) {
+  claim if (old self).flags_none_twice() { @flags_none_twice() }
+  claim @monitor.settings == old @monitor.settings
+
+  // These are the only reasons to refuse a report, and one that's refused changes nothing.
+  claim if fails { identical(self, old self) }
+  claim fails
+    == (report.time() > (now + 60s).micros() or match report {
+      :quote(quoted) =>
+        (old @monitor).quote_feeds.marks.get(feed) is some(mark) and quoted.quote.time < mark
+      :execution(execution) =>
+        (old @monitor).is_past(execution) or (old @monitor).has_rival(execution)
+      :quotes_complete(_) | :executions_complete(_) => false
+    })
+
+  claim if succeeds {
+    judges(old self, self, if report is :execution(execution) { execution } else { none })
+      and only_raises(old self, self, now)
+  }
+
+  // Only a quote changes the quotes, and only a feed's own mark moves that mark.
+  claim if succeeds and report is :quote(quoted) {
+    monitor.adds_quote(old @monitor, @monitor, quoted)
+  } else {
+    monitor.keeps_quotes(old @monitor, @monitor)
+  }
+
+  claim if succeeds and report is :quotes_complete(before) {
+    progress.moves_mark(old @monitor.quote_feeds, @monitor.quote_feeds, feed, before)
+  } else {
+    identical(@monitor.quote_feeds, old @monitor.quote_feeds)
+  }
+
+  claim if succeeds and report is :executions_complete(before) {
+    progress.moves_mark(old @monitor.execution_feeds, @monitor.execution_feeds, feed, before)
+  } else {
+    identical(@monitor.execution_feeds, old @monitor.execution_feeds)
+  }
+
   if report.time() > (now + max_clock_lead).micros() { fail Refusal.future }
   match report {
     :quote(quoted) => @monitor.add_quote(feed, quoted)
@@ -63,6 +141,19 @@ fn Desk.take_report(edit self, feed: Str, report: Report, now: Moment) {
 }
 
 fn Desk.raise_all(edit self, trade_throughs: [TradeThrough], now: Moment) {
+  claim identical(@monitor, old @monitor)
+  claim (old @alerts).all.is_prefix_of(@alerts.all)
+  claim every alert in @alerts.all[(old @alerts).all.size..] {
+    alert.stage is :unassigned
+      and alert.raised_at == now
+      and trade_throughs.has(alert.trade_through)
+  }
+
+  claim every execution: Execution {
+    @alerts_for(execution)
+      == (old self).alerts_for(execution) + monitor.times_flagged(trade_throughs, execution)
+  }
+
   for found in trade_throughs { @alerts.raise(found, now) }
 }
 

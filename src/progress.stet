@@ -16,6 +16,14 @@ pub Progress is Bytes
 
 pub fn Progress.new() -> Progress { Progress {} }
 
+// These feeds are the only ones. Each has the mark that it had, or else starts where the group was.
+pub spec fn has_feeds(before: Progress, after: Progress, feeds: [Text]) -> Bool {
+  every feed: Text {
+    mark = before.marks.get(feed) else before.complete_before
+    after.marks.get(feed) == if feeds.has(feed) { some(mark) } else { none }
+  }
+}
+
 // A new feed starts where the group is. One that's left out no longer holds the others back.
 pub fn Progress.set_feeds(edit self, feeds: [Text]) {
   claim every feed in feeds {
@@ -34,6 +42,15 @@ pub fn Progress.set_feeds(edit self, feeds: [Text]) {
 
 pub fn Progress.mark(self, feed: Str) -> Timestamp {
   @marks.get(feed) else panic("the feeds are set before any can sign in")
+}
+
+// Only this feed's mark has moved, and only forward to `time`.
+pub spec fn moves_mark(before: Progress, after: Progress, feed: Str, time: Timestamp) -> Bool {
+  before.marks.get(feed) is some(mark)
+    and after.marks.get(feed) == max(mark, time)
+    and every other: Text {
+      other == feed or after.marks.get(other) == before.marks.get(other)
+    }
 }
 
 // An earlier time than the feed's mark is still true, and changes nothing.

@@ -1,0 +1,38 @@
+// The terms that the Desk's claims are written in. None of this is built.
+part of desk
+
+spec fn Desk.alerts_for(self, execution: Execution) -> Int {
+  @alerts.all.count(alert => alert.trade_through.execution == execution)
+}
+
+// No execution has two alerts, and one that has an alert can't be judged again.
+pub spec fn Desk.flags_none_twice(self) -> Bool {
+  every execution: Execution {
+    @alerts_for(execution) <= Int(@monitor.is_settled(execution))
+  }
+}
+
+// The earlier alerts are as they were, and the new ones are unassigned and dated `now`.
+spec fn only_raises(before: Desk, after: Desk, now: Moment) -> Bool {
+  before.alerts.all.is_prefix_of(after.alerts.all)
+    and every alert in after.alerts.all[before.alerts.all.size..] {
+      alert.stage is :unassigned
+        and alert.raised_at == now
+        and before.monitor.bears_out(alert.trade_through, after.monitor.settings.cutoff)
+    }
+}
+
+// An execution that was waiting, or has just `arrived` for the first time, goes on waiting while
+// its quotes are incomplete. Otherwise it gets one alert if it traded through. No other gets any.
+spec fn judges(before: Desk, after: Desk, arrived: Execution?) -> Bool {
+  every execution: Execution {
+    is_unjudged = before.monitor.is_waiting(execution)
+      or (arrived == execution and not before.monitor.has(execution))
+    is_flagged = is_unjudged
+      and after.monitor.can_judge(execution)
+      and before.monitor.trades_through(execution, after.monitor.settings.cutoff)
+    after.alerts_for(execution) == before.alerts_for(execution) + Int(is_flagged)
+      and after.monitor.is_waiting(execution)
+        == (is_unjudged and not after.monitor.can_judge(execution))
+  }
+}
