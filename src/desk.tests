@@ -3,14 +3,26 @@ import random
 import ./alerts { Stage, Verdict }
 import ./market { Code, Execution, Quote, Side, VenueQuote }
 
-// With times this far apart, a short run both outlives the cutoff and makes the Desk forget.
-const tick = 400_000
-const cutoff = 2 * tick
 const now = Moment.from_seconds(1_000_000)
 
-table Feed | mark_index: Int {
-  a        | 0
-  b        | 1
+// A run's times are within a microsecond of a multiple of its tick, so that they often tie, or miss
+// by one. Long ticks make even a short run forget, and some of them land just where it does so.
+table Tick | micros: Int {
+  tiny     | 1
+  odd      | 333_337
+  short    | 400_000
+  half     | 500_000
+  long     | 3_000_000
+}
+
+type Nudge = Int where -1 <= it <= 1
+
+type Feed = a | b
+
+table Feeds | names: List<Text> {
+  both      | ["a", "b"]
+  only_a    | ["a"]
+  only_b    | ["b"]
 }
 
 table Venue | code: Code {
@@ -26,60 +38,94 @@ table Symbol | code: Code {
 
 type Analyst = ann | bob | cy
 
-// A step's time is this many ticks from its feed's mark, so that some are late and most aren't.
 type Offset = Int where -2 <= it <= 3
 type SmallPrice = Int where 1 <= it <= 4
 
+// A line's time is this far from its feed's mark, so that some are late and most aren't.
+data Distance { ticks: Offset, nudge: Nudge = 0 }
+
 type Line =
-  | quote(Offset, Symbol, Venue, bid: SmallPrice?, offer: SmallPrice?)
-  | execution(Offset, Symbol, Venue, Side, SmallPrice)
-  | quotes_complete(Offset)
-  | executions_complete(Offset)
+  | quote(Distance, Symbol, Venue, bid: SmallPrice?, offer: SmallPrice?)
+  | execution(Distance, Symbol, Venue, Side, SmallPrice)
+  | quotes_complete(Distance)
+  | executions_complete(Distance)
 
 type Step =
-  | send(Feed, Line)
+  | send(Feed, batch: List<Line>)
   | next(Analyst)
   | close(Analyst, Offset, Verdict)  // The id is this far from the last that they were given.
+  | configure(cutoff: Distance?, quote_feeds: Feeds, execution_feeds: Feeds)  // none is no limit
   | restart
 
-data Model {
-  quotes: List<VenueQuote> = [],
-  executions: List<Execution> = [],
-  quote_marks: [Int; 2] = [0, 0],
-  execution_marks: [Int; 2] = [0, 0],
-  stages: List<Stage> = [],  // of the alerts that have been assigned, in order
+// The feeds of one kind.
+data Group { marks: Map<Text, Int> = Map() }
+
+fn Group.slowest(self) -> Int { @marks.values().min() else 0 }
+
+fn Group.set_feeds(edit self, names: [Text]) {
+  @marks = Map.of(names, name => (name, @marks.get(name) else @slowest()))
 }
 
-fn slowest(marks: [Int; 2]) -> Int { min(marks[0], marks[1]) }
+data Model {
+  tick: Int,
+  cutoff: Int = 0,
+  quote_feeds: Group = Group {},
+  execution_feeds: Group = Group {},
+  quotes: List<VenueQuote> = [],
+  waiting: List<Execution> = [],
+  judged: List<(Execution, Int)> = [],  // each with the cutoff that was set when it stopped waiting
+  stages: List<Stage> = [],             // of the alerts that have been assigned, in order
+}
+
+fn Model.release(edit self) {
+  complete = @quote_feeds.slowest()
+  for execution in @waiting {
+    if execution.time < complete { @judged.push((execution, @cutoff)) }
+  }
+
+  @waiting.retain(execution => execution.time >= complete)
+}
+
+fn Model.configure(edit self, settings: monitor.Settings) {
+  @cutoff = settings.cutoff
+  @quote_feeds.set_feeds(settings.quote_feeds)
+  @execution_feeds.set_feeds(settings.execution_feeds)
+  @release()
+}
 
 // Returns why the report should be refused, if it should.
-fn Model.take_report(edit self, feed: Feed, report: Report) -> Refusal? {
-  i = feed.mark_index
+fn Model.take_report(edit self, feed: Str, report: Report) -> Refusal? {
   match report {
     :quote(quoted) => {
-      if quoted.quote.time < @quote_marks[i] { return :late }
+      if quoted.quote.time < @quote_feeds.marks[feed] { return :late }
       @quotes.push(quoted)
     }
     :execution(new) => {
-      if new.time < slowest(@quote_marks) and new.time < slowest(@execution_marks) { return :late }
-      if @executions.has(new) { return none }
-      if @executions.any(
+      if new.time < @quote_feeds.slowest() and new.time < @execution_feeds.slowest() {
+        return :late
+      }
+
+      accepted = @waiting + @judged.map(((execution, _)) => execution)
+      if accepted.has(new) { return none }
+      if accepted.any(
         known => (known.time, known.venue, known.id) == (new.time, new.venue, new.id)
       ) {
         return :conflict
       }
 
-      @executions.push(new)
+      @waiting.push(new)
     }
-    :quotes_complete(before) => @quote_marks[i] = max(@quote_marks[i], before)
-    :executions_complete(before) => @execution_marks[i] = max(@execution_marks[i], before)
+    :quotes_complete(before) => @quote_feeds.marks[feed] = max(@quote_feeds.marks[feed], before)
+    :executions_complete(before) =>
+      @execution_feeds.marks[feed] = max(@execution_feeds.marks[feed], before)
   }
 
+  @release()
   none
 }
 
 // Returns the best fresh price at another venue, if the execution's was worse.
-fn Model.better_price(self, execution: Execution) -> Int? {
+fn Model.better_price(self, execution: Execution, cutoff: Int) -> Int? {
   var bids = List<Int>(), offers = List<Int>()
   for venue in Venue.all {
     if venue.code == execution.venue { continue }
@@ -102,31 +148,33 @@ fn Model.better_price(self, execution: Execution) -> Int? {
 }
 
 fn Model.alerts(self) -> List<(Execution, Int)> {
-  @executions
-    .filter(execution => execution.time < slowest(@quote_marks))
-    .filter_map(execution => (execution, try @better_price(execution)))
+  @judged.filter_map(((execution, cutoff)) => (execution, try @better_price(execution, cutoff)))
 }
 
-fn time_from(mark: Int, offset: Offset) -> Timestamp { max(mark + offset * tick, 0) }
+fn Model.time_from(self, mark: Int, distance: Distance) -> Timestamp {
+  nearest_tick = (mark + @tick / 2) / @tick
+  max((nearest_tick + distance.ticks) * @tick + distance.nudge, 0)
+}
 
-fn Model.report_for(self, feed: Feed, line: Line) -> Report {
-  quote_mark = @quote_marks[feed.mark_index]
-  execution_mark = @execution_marks[feed.mark_index]
+// Returns none if that feed isn't listed now, since it couldn't sign in.
+fn Model.report_for(self, feed: Str, line: Line) -> Report? {
+  quote_mark = @quote_feeds.marks.get(feed)
+  execution_mark = @execution_feeds.marks.get(feed)
   match line {
-    :quote(offset, symbol, venue, bid, offer) => {
-      quote = Quote { time: time_from(quote_mark, offset), bid, offer }
+    :quote(distance, symbol, venue, bid, offer) => {
+      quote = Quote { time: @time_from(try quote_mark, distance), bid, offer }
       :quote(VenueQuote { symbol: symbol.code, venue: venue.code, quote })
     }
-    :execution(offset, symbol, venue, side, price) => :execution(Execution {
-      time: time_from(execution_mark, offset),
+    :execution(distance, symbol, venue, side, price) => :execution(Execution {
+      time: @time_from(try execution_mark, distance),
       symbol: symbol.code,
       venue: venue.code,
       side,
       price,
-      id: feed.name,
+      id: feed,
     })
-    :quotes_complete(offset) => :quotes_complete(time_from(quote_mark, offset))
-    :executions_complete(offset) => :executions_complete(time_from(execution_mark, offset))
+    :quotes_complete(distance) => :quotes_complete(@time_from(try quote_mark, distance))
+    :executions_complete(distance) => :executions_complete(@time_from(try execution_mark, distance))
   }
 }
 
@@ -171,11 +219,6 @@ fn reloaded(desk: Desk) -> Desk {
   loaded
 }
 
-fn refusal_of(edit desk: Desk, feed: Feed, report: Report) -> Refusal? {
-  :reported(refusals) = desk.execute(:report(feed.name, [report], now)) else panic("wrong answer")
-  refusals[0]
-}
-
 fn assigned_id(edit desk: Desk, analyst: Str) -> Int? {
   :assigned(alert, _) = desk.execute(:assign(analyst)) else panic("wrong answer")
   alert?.id
@@ -189,9 +232,15 @@ fn refusal_to_close(edit desk: Desk, analyst: Str, id: Size, disposition: Dispos
 fn take_step(edit desk: Desk, edit model: Model, step: Step) {
   raised = desk.alerts.all.size
   match step {
-    :send(feed, line) => {
-      report = model.report_for(feed, line)
-      expect refusal_of(edit desk, feed, report) == model.take_report(feed, report)
+    :send(feed, lines) => {
+      var reports = List<Report>(), refusals = List<Refusal?>()
+      for line in lines {
+        report = model.report_for(feed.name, line) else continue
+        refusals.push(model.take_report(feed.name, report))
+        reports.push(report)
+      }
+
+      expect desk.execute(:report(feed.name, reports, now)) == :reported(refusals)
     }
     :next(analyst) => {
       expect assigned_id(edit desk, analyst.name) == model.assign(analyst.name, raised)
@@ -202,15 +251,30 @@ fn take_step(edit desk: Desk, edit model: Model, step: Step) {
       expect refusal_to_close(edit desk, analyst.name, id, disposition)
         == model.close(analyst.name, id, disposition, raised)
     }
+    :configure(cutoff, quote_feeds, execution_feeds) => {
+      settings = monitor.Settings {
+        cutoff: cutoff.map(distance => Int(model.time_from(model.tick, distance)))
+          else Int.max_value(),
+        quote_feeds: quote_feeds.names,
+        execution_feeds: execution_feeds.names,
+      }
+
+      _ = desk.execute(:configure(settings, now))
+      model.configure(settings)
+    }
     :restart => desk = reloaded(desk)
   }
+
+  status = desk.status()
+  expect status.waiting_executions == model.waiting.size
+  expect status.quotes_complete == model.quote_feeds.slowest()
+  expect status.executions_complete == model.execution_feeds.slowest()
 }
 
 // Returns the alerts.
-fn compare_with_model(steps: [Step]) -> List<Alert> {
-  var desk = Desk.new(), model = Model {}
-  settings = monitor.Settings { cutoff, quote_feeds: ["a", "b"], execution_feeds: ["a", "b"] }
-  _ = desk.execute(:configure(settings, now))
+fn compare_with_model(tick: Tick, steps: [Step]) -> List<Alert> {
+  var desk = Desk.new(), model = Model { tick: tick.micros }
+  take_step(edit desk, edit model, :configure(Distance { ticks: 1 }, :both, :both))
   for step in steps { take_step(edit desk, edit model, step) }
 
   for i, alert in desk.alerts.all { expect alert.stage == (model.stages.get(i) else :unassigned) }
@@ -224,36 +288,52 @@ fn compare_with_model(steps: [Step]) -> List<Alert> {
   desk.alerts.all
 }
 
-test "the alerts are those that hindsight gives, however the feeds interleave" (steps: List<Step>) {
-  _ = compare_with_model(steps + [:send(:a, :quotes_complete(3)), :send(:b, :quotes_complete(3))])
+test "the alerts are those that hindsight gives, however the feeds interleave" (
+  tick: Tick,
+  steps: List<Step>,
+) {
+  finish: List<Line> = [:quotes_complete(Distance { ticks: 3 })]
+  _ = compare_with_model(tick, steps + [:send(:a, finish), :send(:b, finish)])
 }
 
 // Generated lists are short, and seldom get as far as an alert that follows a sweep.
 test "the same holds for long, busy runs" {
   var rng = random.new(each(0..20))
-  raised = compare_with_model(List.filled_by(1_250, _ => random_step(edit rng)))
+  raised = compare_with_model(each(Tick.all), List.filled_by(1_250, _ => random_step(edit rng)))
   expect raised.size >= 10
   expect raised.count(alert => alert.stage is :closed(_, _)) >= 5
 }
 
 fn random_step(edit rng: random.Rng) -> Step {
   analyst = Analyst.all[rng.below(3)]
-  match rng.below(25) {
-    0 => :restart
-    1 | 2 => :next(analyst)
-    3..=5 => :close(analyst, rng.below(3) - 1, Verdict.all[rng.below(3)])
-    else => :send(Feed.all[rng.below(2)], random_line(edit rng))
+  match rng.below(50) {
+    0 | 1 => :restart
+    2 => {
+      cutoff = if rng.below(6) == 0 { none } else { some(random_distance(edit rng)) }
+      :configure(cutoff, Feeds.all[rng.below(3)], Feeds.all[rng.below(3)])
+    }
+    3..=6 => :next(analyst)
+    7..=12 => :close(analyst, rng.below(3) - 1, Verdict.all[rng.below(3)])
+    else => {
+      size = 1 + rng.below(3)
+      :send(Feed.all[rng.below(2)], List.filled_by(size, _ => random_line(edit rng)))
+    }
   }
 }
 
+fn random_distance(edit rng: random.Rng) -> Distance {
+  Distance { ticks: rng.below(6) - 2, nudge: [-1, 0, 0, 1][rng.below(4)] }
+}
+
 fn random_line(edit rng: random.Rng) -> Line {
-  offset = rng.below(6) - 2
+  distance = random_distance(edit rng)
   symbol = Symbol.all[rng.below(2)]
   venue = Venue.all[rng.below(3)]
   match rng.below(19) {
-    0 | 1 => :quotes_complete(offset)
-    2 | 3 => :executions_complete(offset)
-    4..=8 => :execution(offset, symbol, venue, Side.all[rng.below(2)], rng.below(4) + 1)
-    else => :quote(offset, symbol, venue, SmallPrice.of(rng.below(5)), SmallPrice.of(rng.below(5)))
+    0 | 1 => :quotes_complete(distance)
+    2 | 3 => :executions_complete(distance)
+    4..=8 => :execution(distance, symbol, venue, Side.all[rng.below(2)], rng.below(4) + 1)
+    else =>
+      :quote(distance, symbol, venue, SmallPrice.of(rng.below(5)), SmallPrice.of(rng.below(5)))
   }
 }

@@ -194,6 +194,38 @@ test "an execution waits for every quote feed, until a silent one is removed" wi
   })
 }
 
+test "a new cutoff applies to the executions that are judged after the restart that sets it"
+    with scenarios {
+  with_server(() => {
+    stop = each(Stop.all)
+    _ = send("sip", "QUOTE 1000 ACME NYSE 99 101\nCOMPLETE 1102\n")
+    for time in [1_100, 1_101, 1_200, 1_201] {
+      _ = send("oms", "EXECUTION {time} ACME IEX buy 102 e{time}\n")
+    }
+
+    expect flagged_executions() == ["e1100"]
+
+    // The one that was cleared stays so, even if it's sent again. Those that were waiting get the
+    // new cutoff.
+    restart(stop, ["--listen", "127.0.0.1:8090", "--cutoff", "200"])
+    expect send("oms", "EXECUTION 1101 ACME IEX buy 102 e1101\n") == "OK\n"
+    _ = send("sip", "COMPLETE 2000\n")
+    expect flagged_executions() == ["e1100", "e1200"]
+
+    // A shorter one withdraws no alert.
+    restart(stop, ["--listen", "127.0.0.1:8090", "--cutoff", "0"])
+    _ = send(
+      "oms",
+      "EXECUTION 1000 ACME IEX buy 102 e1000\nEXECUTION 1001 ACME IEX buy 102 e1001\n",
+    )
+    expect flagged_executions() == ["e1100", "e1200", "e1000"]
+  })
+}
+
+fn flagged_executions() -> List<Text> {
+  send("sue", "OPEN * 0\n").lines().filter_map(line => field(line, "execution"))
+}
+
 test "old quotes are dropped once every feed is past them" with scenarios {
   with_server(() => {
     for time in [10, 20, 1_999_950, 2_000_010] {
