@@ -1,72 +1,14 @@
 #!/usr/bin/env python3
 """Checks the built server, for what a simulation can't show: real sockets, files and speed."""
-import os
-import socket
-import subprocess
-import threading
-import time
 from concurrent.futures import ThreadPoolExecutor
 
-PORT = int(os.environ["PORT"])
-ANALYSTS = [f"analyst{i}" for i in range(50)]
+from harness import ANALYSTS, Client, start_server
+
 VENUES = [f"V{i}" for i in range(16)]
 SYMBOLS = 5_000
 QUOTES = 1_000_000
 EXECUTIONS = 100_000
 ALERTS = 2_000
-
-
-def token(name):
-    return f"{name}-0123456789abcdef"
-
-
-def start_server():
-    names = {
-        "QUOTE_FEEDS": ["sip"],
-        "EXECUTION_FEEDS": ["oms"],
-        "ANALYSTS": ANALYSTS,
-        "SUPERVISORS": ["sue"],
-    }
-    tokens = {key: ",".join(f"{name}:{token(name)}" for name in names[key]) for key in names}
-    server = subprocess.Popen(
-        [os.environ["PROGRAM"], "--listen", f"127.0.0.1:{PORT}", "--cutoff", "1000000"],
-        env=os.environ | tokens,
-        stdout=subprocess.PIPE,
-        stderr=open("log", "a"),
-    )
-    assert server.stdout.readline().startswith(b"listening"), "the server didn't start"
-    return server
-
-
-class Client:
-    def __init__(self, role, name):
-        self.socket = socket.create_connection(("127.0.0.1", PORT), timeout=120)
-        self.replies = self.socket.makefile("r", encoding="utf-8")
-        assert self.ask(f"LOGIN {role} {token(name)}") == f"OK {name}"
-
-    def read(self):
-        return self.replies.readline().rstrip("\n")
-
-    def ask(self, line):
-        self.socket.sendall(f"{line}\n".encode())
-        return self.read()
-
-    def stream(self, lines):
-        """Sends lines without waiting for their replies, each of which has to be OK."""
-        data = "".join(f"{line}\n" for line in lines).encode()
-        began = time.monotonic()
-        threading.Thread(target=self.socket.sendall, args=[data], daemon=True).start()
-        for line in lines:
-            assert self.read() == "OK", line
-        print(f"{len(lines)} lines in {time.monotonic() - began:.2f} s, from: {lines[0]}")
-
-    def open_ids(self, venue):
-        ids = []
-        while True:
-            _, count, *more = self.ask(f"OPEN {venue} 0 {ids[-1] if ids else 0}").split()
-            ids += [int(self.read().split()[1]) for _ in range(int(count))]
-            if not more:
-                return ids
 
 
 def send_feeds():

@@ -1,0 +1,64 @@
+"""Starts the built server and talks to it, for the scripts in this folder."""
+import os
+import socket
+import subprocess
+import threading
+import time
+
+PORT = int(os.environ["PORT"])
+ANALYSTS = [f"analyst{i}" for i in range(50)]
+
+
+def token(name):
+    return f"{name}-0123456789abcdef"
+
+
+def start_server(**settings):
+    names = {
+        "QUOTE_FEEDS": ["sip"],
+        "EXECUTION_FEEDS": ["oms"],
+        "ANALYSTS": ANALYSTS,
+        "SUPERVISORS": ["sue"],
+    }
+    tokens = {key: ",".join(f"{name}:{token(name)}" for name in names[key]) for key in names}
+    server = subprocess.Popen(
+        [os.environ["PROGRAM"], "--listen", f"127.0.0.1:{PORT}", "--cutoff", "1000000"],
+        env=os.environ | tokens | settings,
+        stdout=subprocess.PIPE,
+        stderr=open("log", "a"),
+    )
+    assert server.stdout.readline().startswith(b"listening"), "the server didn't start"
+    return server
+
+
+class Client:
+    def __init__(self, role, name):
+        self.socket = socket.create_connection(("127.0.0.1", PORT), timeout=120)
+        self.replies = self.socket.makefile("r", encoding="utf-8")
+        assert self.ask(f"LOGIN {role} {token(name)}") == f"OK {name}"
+
+    def read(self):
+        return self.replies.readline().rstrip("\n")
+
+    def send(self, lines):
+        self.socket.sendall("".join(f"{line}\n" for line in lines).encode())
+
+    def ask(self, line):
+        self.send([line])
+        return self.read()
+
+    def stream(self, lines):
+        """Sends lines without waiting for their replies, each of which has to be OK."""
+        began = time.monotonic()
+        threading.Thread(target=self.send, args=[lines], daemon=True).start()
+        for line in lines:
+            assert self.read() == "OK", line
+        print(f"{len(lines)} lines in {time.monotonic() - began:.2f} s, from: {lines[0]}")
+
+    def open_ids(self, venue):
+        ids = []
+        while True:
+            _, count, *more = self.ask(f"OPEN {venue} 0 {ids[-1] if ids else 0}").split()
+            ids += [int(self.read().split()[1]) for _ in range(int(count))]
+            if not more:
+                return ids

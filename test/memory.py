@@ -1,0 +1,107 @@
+#!/usr/bin/env python3
+"""Fills the built server's memory, which a simulation doesn't limit, and checks what goes on."""
+import shutil
+
+from harness import Client, start_server
+
+MEMORY = "64M"
+BATCH = 500
+MAX_LINES = 5_000_000
+QUOTE = "QUOTE 9000000 ACME ARCA 99 101"
+EXECUTION = "EXECUTION 9000000 ACME IEX buy 101 later"
+
+
+def status():
+    _, *fields = Client("supervisor", "sue").ask("STATUS").split()
+    return {name: int(value) for name, value in (field.split("=") for field in fields)}
+
+
+def fill(client, line_for):
+    """Sends lines until one is refused, and returns how many were accepted."""
+    for first in range(0, MAX_LINES, BATCH):
+        client.send([line_for(i) for i in range(first, first + BATCH)])
+        for i in range(first, first + BATCH):
+            if (reply := client.read()) != "OK":
+                assert reply == "ERR down", reply
+                assert i > 10_000, f"only {i} lines fit"
+                return i
+    raise AssertionError("nothing was refused")
+
+
+def raise_first_alert():
+    quotes = Client("quotes", "sip")
+    assert quotes.ask("QUOTE 10 ACME NYSE 99 101") == quotes.ask("COMPLETE 100") == "OK"
+    assert Client("executions", "oms").ask("EXECUTION 50 ACME IEX buy 102 first") == "OK"
+
+
+def check_while_short():
+    """Reports are refused and leave no trace, and nor does a mark that follows one. Reviews go on."""
+    before = status()
+    for role, name, line in [("quotes", "sip", QUOTE), ("executions", "oms", EXECUTION)]:
+        feed = Client(role, name)
+        feed.send([line, "COMPLETE 9000001"])
+        assert [feed.read(), feed.read()] == ["ERR down", ""]
+    assert status() == before
+
+    analyst = Client("analyst", "analyst0")
+    assert analyst.ask("NEXT 0").startswith("ALERT 1 ")
+    assert analyst.ask("CLOSE 1 exempt checked") == "OK"
+    assert Client("supervisor", "sue").ask("SHOW 1").endswith(" note=checked")
+
+
+def complete_everything():
+    assert Client("quotes", "sip").ask("COMPLETE 8000000") == "OK"
+    assert Client("executions", "oms").ask("COMPLETE 8000000") == "OK"
+
+
+def full_of_quotes():
+    accepted = fill(Client("quotes", "sip"), lambda i: f"QUOTE {1_000 + i} S{i % 50} NYSE 99 101")
+    assert status()["quotes"] == 1 + accepted
+    check_while_short()
+
+    complete_everything()
+    assert status()["quotes"] == 1 + 50
+    assert Client("quotes", "sip").ask(QUOTE) == Client("executions", "oms").ask(EXECUTION) == "OK"
+
+
+def full_of_waiting_executions(price):
+    """Returns how many there were."""
+    accepted = fill(
+        Client("executions", "oms"),
+        lambda i: f"EXECUTION {1_000 + i} ACME IEX buy {price} e{i}",
+    )
+    assert status()["waiting_executions"] == accepted
+    check_while_short()
+
+    complete_everything()
+    assert status()["waiting_executions"] == 0
+    return accepted
+
+
+def full_of_fair_executions():
+    full_of_waiting_executions(price=101)
+    assert status()["alerts"] == 1
+    assert Client("quotes", "sip").ask(QUOTE) == Client("executions", "oms").ask(EXECUTION) == "OK"
+
+
+def check(scenario):
+    """Runs it on a new server, and then checks that a crash loses nothing."""
+    shutil.rmtree("data", ignore_errors=True)
+    server = start_server(STET_MEMORY=MEMORY)
+    try:
+        raise_first_alert()
+        scenario()
+        before = status()
+        print(scenario.__name__, before)
+
+        server.kill()
+        server.wait()
+        server = start_server(STET_MEMORY=MEMORY)
+        assert status() == before
+    finally:
+        server.kill()
+        server.wait()
+
+
+check(full_of_quotes)
+check(full_of_fair_executions)
