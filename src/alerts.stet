@@ -23,6 +23,9 @@ pub data Alert {
   stage: Stage = :unassigned,
 }
 
+// The most memory that an unassigned alert takes, in bytes.
+pub const max_alert_size = 400
+
 pub type Alerts {
   pub readonly all: List<Alert> = [],
   assigned_count: Size = 0,

@@ -43,7 +43,16 @@ pub fn may_grow(command: Command) -> Bool {
   command is :report(_, reports, _) and reports.any(report => report is :quote(_) | :execution(_))
 }
 
-pub type Answer = done | reported(refusals: List<Refusal?>) | assigned(Alert?, Tally)
+// A mark can turn every waiting execution into an alert at once, and is never refused for memory.
+// So this many bytes have to be kept free, which allows for the list of alerts doubling.
+fn Desk.memory_reserve(self) -> Size {
+  (@alerts.all.size + 2 * @monitor.waiting_count()) * alerts.max_alert_size
+}
+
+pub type Answer =
+  | done
+  | reported(refusals: List<Refusal?>, memory_reserve: Size)
+  | assigned(Alert?, Tally)
 
 pub fn Desk.execute(edit self, command: Command) -> Answer fails Refusal {
   // New settings take effect at once, even for the executions that they release.
@@ -76,10 +85,14 @@ pub fn Desk.execute(edit self, command: Command) -> Answer fails Refusal {
 
   match command {
     :configure(settings, now) => @raise_all(@monitor.configure(settings), now)
-    :report(feed, reports, now) => return :reported(reports.map(report => {
-      @take_report(feed, report, now) catch reason { return some(reason) }
-      none
-    }))
+    :report(feed, reports, now) => {
+      refusals: List<Refusal?> = reports.map(report => {
+        @take_report(feed, report, now) catch reason { return some(reason) }
+        none
+      })
+
+      return :reported(refusals, @memory_reserve())
+    }
     :assign(analyst) => {
       alert = @alerts.assign(analyst)
       return :assigned(alert, @alerts.tally())
@@ -162,6 +175,7 @@ fn Desk.raise_all(edit self, trade_throughs: [TradeThrough], now: Moment) {
 pub type Query =
   | settings
   | status
+  | memory_reserve
   | alert(id: Size)
   | tally
   | raised_after(id: Size, limit: Size)
@@ -171,6 +185,7 @@ pub type Query =
 pub type Finding =
   | settings(monitor.Settings)
   | status(Status)
+  | memory_reserve(Size)
   | alert(Alert?)
   | tally(Tally)
   | raised(List<Alert>, Tally)
@@ -189,6 +204,7 @@ pub fn Desk.look_up(self, query: Query) -> Finding {
   match query {
     :settings => :settings(@monitor.settings)
     :status => :status(@status())
+    :memory_reserve => :memory_reserve(@memory_reserve())
     :alert(id) => :alert(@alerts.get(id))
     :open(search, now, limit) => :alerts(@alerts.find_open(search, now, limit))
     :tally => :tally(@alerts.tally())

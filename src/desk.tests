@@ -240,7 +240,8 @@ fn take_step(edit desk: Desk, edit model: Model, step: Step) {
         reports.push(report)
       }
 
-      expect desk.execute(:report(feed.name, reports, now)) == :reported(refusals)
+      expect desk.execute(:report(feed.name, reports, now)) is :reported(given, _)
+        and given == refusals
     }
     :next(analyst) => {
       expect assigned_id(edit desk, analyst.name) == model.assign(analyst.name, raised)

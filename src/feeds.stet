@@ -1,6 +1,9 @@
 // Serves a feed that has signed in.
+import error
 import logging
+import server/config
 import server/listener
+import ./desk { Command }
 import ./engine
 import ./market { Report }
 import ./refusal { Refusal }
@@ -12,16 +15,29 @@ const max_batch_size = 1_000
 // Lines that have arrived together are saved as one command. So they share a wait for the disk, and
 // a mark is never saved without the reports that came before it.
 pub fn serve(edit connection: listener.Connection, feed: Str, parse: fn(Str) -> Report?) {
+  var last_reserve: Size? = none
   loop {
     var batch: List<Report> = [requests.read(edit connection, parse)]
     while batch.size < max_batch_size {
       batch.push(requests.read_if_ready(edit connection, parse) else break)
     }
 
-    :reported(refusals) =
-      engine.execute_unrefused(:report(feed, batch, Clock.now())) else engine.mismatch()
+    command: Command = :report(feed, batch, Clock.now())
+    if desk.may_grow(command) { check_memory(last_reserve) }
+    :reported(refusals, reserve) = engine.execute_unrefused(command) else engine.mismatch()
+    last_reserve = reserve
     warn_of_refusals(feed, refusals)
     connection.send(refusals.map(reply_line).join(""))
+  }
+}
+
+// Fails unless there's room for the alerts that are still to be raised. A query can wait for other
+// feeds' writes, so the reserve in this feed's last answer is used for as long as that fits.
+fn check_memory(last_reserve: Size?) {
+  if last_reserve is some(reserve) and config.has_memory_for_growth(reserve) { return }
+  :memory_reserve(reserve) = engine.look_up(:memory_reserve) else engine.mismatch()
+  if not config.has_memory_for_growth(reserve) {
+    fail error.new(507, "memory is full, apart from the room that's kept for alerts")
   }
 }
 

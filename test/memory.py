@@ -6,6 +6,7 @@ from harness import Client, start_server
 
 MEMORY = "64M"
 BATCH = 500
+ALERTS = 500
 MAX_LINES = 5_000_000
 QUOTE = "QUOTE 9000000 ACME ARCA 99 101"
 EXECUTION = "EXECUTION 9000000 ACME IEX buy 101 later"
@@ -28,25 +29,29 @@ def fill(client, line_for):
     raise AssertionError("nothing was refused")
 
 
-def raise_first_alert():
+def raise_alerts():
     quotes = Client("quotes", "sip")
     assert quotes.ask("QUOTE 10 ACME NYSE 99 101") == quotes.ask("COMPLETE 100") == "OK"
-    assert Client("executions", "oms").ask("EXECUTION 50 ACME IEX buy 102 first") == "OK"
+    Client("executions", "oms").stream([f"EXECUTION 50 ACME IEX buy 102 a{i}" for i in range(ALERTS)])
 
 
 def check_while_short():
-    """Reports are refused and leave no trace, and nor does a mark that follows one. Reviews go on."""
+    """Reviews go on. A report is refused and leaves no trace, and so does a mark that follows it."""
+    # The first refusal comes up to about 0.5 MB early, if the server is writing a snapshot. These
+    # notes take 2 MB, so that memory is still short when that's done.
+    note = "x" * 4_000
+    analyst = Client("analyst", "analyst0")
+    for i in range(1, ALERTS + 1):
+        assert analyst.ask("NEXT 0").startswith(f"ALERT {i} ")
+        assert analyst.ask(f"CLOSE {i} exempt {note}") == "OK"
+    assert Client("supervisor", "sue").ask(f"SHOW {ALERTS}").endswith(f" note={note}")
+
     before = status()
     for role, name, line in [("quotes", "sip", QUOTE), ("executions", "oms", EXECUTION)]:
         feed = Client(role, name)
         feed.send([line, "COMPLETE 9000001"])
         assert [feed.read(), feed.read()] == ["ERR down", ""]
     assert status() == before
-
-    analyst = Client("analyst", "analyst0")
-    assert analyst.ask("NEXT 0").startswith("ALERT 1 ")
-    assert analyst.ask("CLOSE 1 exempt checked") == "OK"
-    assert Client("supervisor", "sue").ask("SHOW 1").endswith(" note=checked")
 
 
 def complete_everything():
@@ -80,8 +85,15 @@ def full_of_waiting_executions(price):
 
 def full_of_fair_executions():
     full_of_waiting_executions(price=101)
-    assert status()["alerts"] == 1
+    assert status()["alerts"] == ALERTS
     assert Client("quotes", "sip").ask(QUOTE) == Client("executions", "oms").ask(EXECUTION) == "OK"
+
+
+def full_of_trade_throughs():
+    """The mark that releases them isn't refused, so their alerts have to fit."""
+    accepted = full_of_waiting_executions(price=102)
+    assert status()["alerts"] == ALERTS + accepted
+    assert Client("analyst", "analyst0").ask("NEXT 0").startswith(f"ALERT {ALERTS + 1} ")
 
 
 def check(scenario):
@@ -89,7 +101,7 @@ def check(scenario):
     shutil.rmtree("data", ignore_errors=True)
     server = start_server(STET_MEMORY=MEMORY)
     try:
-        raise_first_alert()
+        raise_alerts()
         scenario()
         before = status()
         print(scenario.__name__, before)
@@ -105,3 +117,4 @@ def check(scenario):
 
 check(full_of_quotes)
 check(full_of_fair_executions)
+check(full_of_trade_throughs)
