@@ -1,5 +1,6 @@
 // These tests run the real main on a simulated network, disk and clock.
 import concurrency_check
+import sim
 import tasks
 import server/scenarios {
   checkpoint, close, kill, move_clock, power_loss, send_sigterm, set_disk_fault, start, wait,
@@ -84,6 +85,16 @@ test "a malformed line ends the connection, and nothing after it is run" with sc
     reply = write_bytes("sip", "QUOTE 10 ACME\nQUOTE 20 ACME NYSE 99 101\n", 1s)
     expect reply.bytes() == "ERR syntax\n" and reply.is_closed()
     expect status("quotes") == 0
+  })
+}
+
+test "a line that isn't UTF-8 is malformed" with scenarios {
+  with_server(() => {
+    raise_alerts(1)
+    _ = send("ann", "NEXT\n")
+    expect write_bytes("ann", concat(["CLOSE 1 exempt caf", [0xE9], "\n"]), 1s).bytes()
+      == "ERR syntax\n"
+    expect field(send("sue", "SHOW 1\n"), "stage") == "assigned"
   })
 }
 
@@ -194,6 +205,53 @@ test "an execution waits for every quote feed, until a silent one is removed" wi
   })
 }
 
+// Restarts the server with a second feed of each kind.
+fn add_feeds() {
+  restart(:sigterm, [
+    "QUOTE_FEEDS=sip:sip-0123456789abcdef,bats:bats-0123456789abcdef",
+    "EXECUTION_FEEDS=oms:oms-0123456789abcdef,algo:algo-0123456789abcdef",
+  ])
+  sign_in("bats", "quotes")
+  sign_in("algo", "executions")
+}
+
+test "each feed has its own mark, and the slowest of each kind counts" with scenarios {
+  with_server(() => {
+    add_feeds()
+    for (feed, mark) in [("sip", 90), ("bats", 70), ("oms", 60), ("algo", 40)] {
+      expect send(feed, "COMPLETE {mark}\n") == "OK\n"
+    }
+
+    expect send("sip", "QUOTE 80 ACME NYSE 99 101\n") == "ERR late\n"
+    expect send("bats", "QUOTE 80 ACME BATS 99 101\n") == "OK\n"
+    expect send("oms", "EXECUTION 39 ACME IEX buy 102 e1\n") == "ERR late\n"
+    expect send("oms", "EXECUTION 40 ACME IEX buy 102 e2\n") == "OK\n"
+    expect send("algo", "EXECUTION 80 ACME IEX buy 102 e3\nEXECUTION 90 ACME IEX buy 102 e4\n")
+      == "OK\nOK\n"
+    expect send("sue", "STATUS\n")
+      == "OK quotes=1 quotes_complete=70 executions_complete=40 waiting_executions=2 alerts=0\n"
+  })
+}
+
+test "feeds that act at once raise one alert, against the best quote" with scenarios {
+  with_server(() => {
+    add_feeds()
+    scripts: List<(Text, List<Text>)> = [
+      ("sip", ["QUOTE 10 ACME NYSE 99 101\n", "COMPLETE 100\n"]),
+      ("bats", ["QUOTE 50 ACME BATS 99 100\n", "COMPLETE 100\n"]),
+      ("oms", [trade_through_line("e1"), "COMPLETE 100\n"]),
+      ("algo", [trade_through_line("e1"), "COMPLETE 100\n"]),
+    ]
+    simulate(only: [], () => tasks.map(scripts, ((feed, lines)) => {
+      wait(Duration.from_ms(150 * Sim.below(3)))
+      for line in lines { expect send(feed, line) == "OK\n" }
+    }))
+
+    expect flagged_executions() == ["e1"]
+    expect field(send("sue", "SHOW 1\n"), "best_venue") == "BATS"
+  })
+}
+
 test "a new cutoff applies to the executions that are judged after the restart that sets it"
     with scenarios {
   with_server(() => {
@@ -281,6 +339,35 @@ test "an alert stays with its analyst until they close it, even through a restar
     expect send("sue", "SHOW 1\n") == closed
     expect alert_id(send("ann", "NEXT\n")) == 3
     expect send("cy", "NEXT 0\n") == "NONE\n"
+  })
+}
+
+test "an alert's line and its log lines report all that happened" with scenarios {
+  with_server(() => {
+    verdict = each("violation", "exempt", "bad_data")
+    since = checkpoint()
+    _ = send("oms", "EXECUTION 50 ACME IEX sell 97 e1\n")
+    wait(10s)
+    raised_at = checkpoint().at / 1_000
+    complete_quotes()
+    wait(10s)
+    _ = send("bob", "NEXT\n")
+    closed_at = checkpoint().at / 1_000
+    expect send("bob", "CLOSE 1 {verdict} as discussed\n") == "OK\n"
+
+    shown = send("sue", "SHOW 1\n")
+    (raised, closed) =
+      (field(shown, "raised")?.to_int() else 0, field(shown, "closed")?.to_int() else 0)
+    expect raised / 1_000_000 == raised_at and closed / 1_000_000 == closed_at
+    expect shown
+      == "ALERT 1 execution=e1 time=50 symbol=ACME venue=IEX side=sell price=97 "
+        + "best_venue=NYSE best_price=99 best_time=10 raised={raised} "
+        + "stage=closed analyst=bob closed={closed} verdict={verdict} note=as discussed\n"
+    expect since.was_logged(
+      `"execution":"e1","symbol":"ACME","venue":"IEX","side":"sell","best_venue":"NYSE",`
+        + `"alert":1,"price":97,"best_price":99`
+    )
+    expect since.was_logged("\"analyst\":\"bob\",\"verdict\":\"{verdict}\",\"alert\":1")
   })
 }
 
@@ -421,6 +508,36 @@ test "each alert and disposition is logged once, without the note" with scenario
   })
 }
 
+test "a burst of alerts is logged in full, even if it's a restart that releases them"
+    with scenarios {
+  with_server(() => {
+    by_restart = each(false, true)
+    add_feeds()
+    complete_quotes()
+    _ = send("oms", List.filled_by(1_001, i => trade_through_line("e{i}")).join(""))
+    expect status("waiting_executions") == 1_001
+
+    since = checkpoint()
+    if by_restart {
+      restart(:kill, ["QUOTE_FEEDS=sip:sip-0123456789abcdef"])
+    } else {
+      expect send("bats", "COMPLETE 100\n") == "OK\n"
+    }
+
+    expect since.log_lines().count(line => line.contains("alert raised")) == 1_001
+  })
+}
+
+test "no token is logged, even one that's refused" with scenarios {
+  with_server(() => {
+    since = checkpoint()
+    restart(:sigterm)
+    expect send("a", "LOGIN supervisor ann-0123456789abcdef\n") == "ERR denied\n"
+    expect send("b", "LOGIN boss sue-0123456789abcdef\n") == "ERR syntax\n"
+    expect not since.was_logged("0123456789abcdef")
+  })
+}
+
 // ## Clients that act at once
 
 type Step = trade(id: Text) | next(analyst: Text) | close(analyst: Text, id: Int)
@@ -543,5 +660,22 @@ test "on a full disk nothing is confirmed, and supervisors can still look" with 
     set_disk_fault(:ok)
     wait(1m)
     expect alert_id(send("bob", "NEXT\n")) == 1
+  })
+}
+
+test "an analyst who waits while the disk fails gets the alert once it works" with scenarios {
+  with_server(() => {
+    _ = send("sip", "QUOTE 10 ACME NYSE 99 101\n")
+    _ = send("oms", trade_through_line("e1"))
+    expect send("ann", "NEXT\n") == ""
+    set_disk_fault(each(:full, :error))
+    expect request_once("sip", "quotes", "COMPLETE 100") == "ERR down"
+    expect receive("ann") == ""
+
+    set_disk_fault(:ok)
+    wait(1m)
+    expect request_once("sip", "quotes", "COMPLETE 100") == "OK"
+    expect alert_id(receive("ann")) == 1
+    expect status("alerts") == 1
   })
 }
