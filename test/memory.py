@@ -96,6 +96,27 @@ def full_of_trade_throughs():
     assert Client("analyst", "analyst0").ask("NEXT 0").startswith(f"ALERT {ALERTS + 1} ")
 
 
+def fill_with_notes():
+    """Closes alerts with the longest notes until one is refused, and returns that alert's id."""
+    analyst = Client("analyst", "analyst0")
+    while True:
+        alert = analyst.ask("NEXT 0")
+        assert alert.startswith("ALERT "), alert
+        alert_id = int(alert.split()[1])
+        if (reply := analyst.ask(f"CLOSE {alert_id} exempt ".ljust(4_096, "x"))) != "OK":
+            assert reply == "ERR down", reply
+            return alert_id
+
+
+def full_of_notes():
+    """The note that doesn't fit is refused, and its alert stays with its analyst."""
+    Client("executions", "oms").stream([f"EXECUTION 50 ACME IEX buy 102 n{i}" for i in range(15_000)])
+    refused = fill_with_notes()
+    assert refused > 5_000, f"only {refused} notes fit"
+    assert Client("supervisor", "sue").ask(f"SHOW {refused}").endswith(" analyst=analyst0")
+    assert Client("analyst", "analyst0").ask("NEXT 0").startswith(f"ALERT {refused} ")
+
+
 def check(scenario):
     """Runs it on a new server, and then checks that a crash loses nothing."""
     shutil.rmtree("data", ignore_errors=True)
@@ -118,3 +139,4 @@ def check(scenario):
 check(full_of_quotes)
 check(full_of_fair_executions)
 check(full_of_trade_throughs)
+check(full_of_notes)
