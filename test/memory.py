@@ -1,5 +1,6 @@
 #!/usr/bin/env python3
 """Fills the built server's memory, which a simulation doesn't limit, and checks what goes on."""
+import itertools
 import shutil
 
 from harness import Client, start_server
@@ -17,14 +18,14 @@ def status():
     return {name: int(value) for name, value in (field.split("=") for field in fields)}
 
 
-def fill(client, line_for):
+def fill(client, line_for, at_least=10_001):
     """Sends lines until one is refused, and returns how many were accepted."""
     for first in range(0, MAX_LINES, BATCH):
         client.send([line_for(i) for i in range(first, first + BATCH)])
         for i in range(first, first + BATCH):
             if (reply := client.read()) != "OK":
                 assert reply == "ERR down", reply
-                assert i > 10_000, f"only {i} lines fit"
+                assert i >= at_least, f"only {i} lines fit"
                 return i
     raise AssertionError("nothing was refused")
 
@@ -108,22 +109,53 @@ def fill_with_notes():
             return alert_id
 
 
+def raise_alerts_for_notes():
+    """There are more of these than there's room to close with the longest notes."""
+    Client("executions", "oms").stream([f"EXECUTION 50 ACME IEX buy 102 n{i}" for i in range(15_000)])
+
+
 def full_of_notes():
     """The note that doesn't fit is refused, and its alert stays with its analyst."""
-    Client("executions", "oms").stream([f"EXECUTION 50 ACME IEX buy 102 n{i}" for i in range(15_000)])
+    raise_alerts_for_notes()
     refused = fill_with_notes()
     assert refused > 5_000, f"only {refused} notes fit"
     assert Client("supervisor", "sue").ask(f"SHOW {refused}").endswith(" analyst=analyst0")
     assert Client("analyst", "analyst0").ask("NEXT 0").startswith(f"ALERT {refused} ")
 
 
-def check(scenario):
+def fill_with_quotes():
+    fill(Client("quotes", "sip"), lambda i: f"QUOTE {1_000 + i} S{i % 50} NYSE 99 101", at_least=0)
+
+
+def fill_with_trade_throughs():
+    fill(
+        Client("executions", "oms"),
+        lambda i: f"EXECUTION {1_000 + i} ACME IEX buy 102 {i:064}",
+        at_least=0,
+    )
+
+
+def full_of_everything(fills):
+    """Each kind of client adds all that it can. Whoever goes first, the server still answers, and
+    still has room to judge every execution that it accepted."""
+    raise_alerts_for_notes()
+    for fill_with in fills:
+        fill_with()
+    before = status()
+    assert Client("supervisor", "sue").ask("OPEN * 0") == "OK 100 more"
+
+    complete_everything()
+    assert status()["alerts"] == before["alerts"] + before["waiting_executions"]
+    assert Client("analyst", "analyst1").ask("NEXT 0").startswith("ALERT ")
+
+
+def check(scenario, *arguments):
     """Runs it on a new server, and then checks that a crash loses nothing."""
     shutil.rmtree("data", ignore_errors=True)
     server = start_server(STET_MEMORY=MEMORY)
     try:
         raise_alerts()
-        scenario()
+        scenario(*arguments)
         before = status()
         print(scenario.__name__, before)
 
@@ -140,3 +172,5 @@ check(full_of_quotes)
 check(full_of_fair_executions)
 check(full_of_trade_throughs)
 check(full_of_notes)
+for order in itertools.permutations([fill_with_quotes, fill_with_trade_throughs, fill_with_notes]):
+    check(full_of_everything, order)
