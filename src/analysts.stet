@@ -4,6 +4,7 @@ import logging
 import server/listener
 import ./alerts { Alert, Disposition }
 import ./engine
+import ./memory
 import ./refusal { Refusal }
 import ./replies
 import ./requests
@@ -47,6 +48,7 @@ fn take_turn(analyst: Str) -> Turn? {
 }
 
 fn close(analyst: Str, id: Size, disposition: Disposition) -> Text {
+  memory.check_room(:analyst)
   _ = engine.execute(:close(analyst, id, disposition)) catch Refusal(reason) {
     return replies.refusal_line(reason)
   }

@@ -38,9 +38,14 @@ pub type Command =
 
 pub Command is Bytes
 
-// When memory is short, these commands are refused. Reviews go on, and so do marks, which free it.
+// When memory is full, these commands are refused. Marks go on, since they free it.
 pub fn may_grow(command: Command) -> Bool {
-  command is :report(_, reports, _) and reports.any(report => report is :quote(_) | :execution(_))
+  match command {
+    :report(_, reports, _) => reports.any(report => report is :quote(_) | :execution(_))
+    :close(_, _, _) => true
+    :assign(_) => false  // An analyst gets no second alert without closing the first.
+    :configure(_, _) => false
+  }
 }
 
 // A mark can turn every waiting execution into an alert at once, and is never refused for memory.

@@ -1,11 +1,10 @@
 // Serves a feed that has signed in.
-import error
 import logging
-import server/config
 import server/listener
 import ./desk { Command }
 import ./engine
 import ./market { Report }
+import ./memory
 import ./refusal { Refusal }
 import ./replies
 import ./requests
@@ -31,14 +30,11 @@ pub fn serve(edit connection: listener.Connection, feed: Str, parse: fn(Str) -> 
   }
 }
 
-// Fails unless there's room for the alerts that are still to be raised. A query can wait for other
-// feeds' writes, so the reserve in this feed's last answer is used for as long as that fits.
+// Fails unless there's room for more reports. A query can wait for other feeds' writes, so the
+// reserve in this feed's last answer is used for as long as that fits.
 fn check_memory(last_reserve: Size?) {
-  if last_reserve is some(reserve) and config.has_memory_for_growth(reserve) { return }
-  :memory_reserve(reserve) = engine.look_up(:memory_reserve) else engine.mismatch()
-  if not config.has_memory_for_growth(reserve) {
-    fail error.new(507, "memory is full, apart from the room that's kept for alerts")
-  }
+  if last_reserve is some(reserve) and memory.has_room(:feed, reserve) { return }
+  memory.check_room(:feed)
 }
 
 fn reply_line(refusal: Refusal?) -> Text { replies.refusal_line(refusal else return "OK\n") }
