@@ -1,0 +1,83 @@
+#!/usr/bin/env python3
+"""Keeps a feed away until the others have filled the built server's memory, and brings it back."""
+import shutil
+
+from harness import Client, start_server, token
+
+START = 1_700_000_000_000_000
+SECONDS = 300
+QUOTES_PER_SECOND = 2_000
+EXECUTIONS_PER_SECOND = 200
+
+
+def quotes(name, start):
+    step = 1_000_000 // QUOTES_PER_SECOND
+    return [f"QUOTE {start + i * step} S{i % 50} {name.upper()} 99 101" for i in range(QUOTES_PER_SECOND)]
+
+
+def executions(name, start):
+    """One of them trades through."""
+    return [
+        f"EXECUTION {start + 500_000 + i} S{i % 50} IEX buy {101 if i else 102} {name}{i}"
+        for i in range(EXECUTIONS_PER_SECOND)
+    ]
+
+
+class Feed:
+    """Does as README.md asks: it marks each second, and sends again whatever wasn't confirmed."""
+
+    def __init__(self, role, name):
+        self.role, self.name = role, name
+        self.seconds_begun = 0
+        self.unconfirmed = []
+
+    def send(self):
+        """Sends up to the next mark, and returns whether any line was accepted."""
+        if not self.unconfirmed and self.seconds_begun < SECONDS:
+            start = START + self.seconds_begun * 1_000_000
+            reports = quotes if self.role == "quotes" else executions
+            self.unconfirmed = reports(self.name, start) + [f"COMPLETE {start + 1_000_000}"]
+            self.seconds_begun += 1
+
+        client = Client(self.role, self.name)
+        client.send(self.unconfirmed)
+        accepted = 0
+        while accepted < len(self.unconfirmed) and (reply := client.read()) != "ERR down":
+            assert reply == "OK", reply
+            accepted += 1
+        del self.unconfirmed[:accepted]
+        return accepted > 0
+
+
+def send_until_stuck(feeds):
+    while any([feed.send() for feed in feeds]):
+        pass
+
+
+def check(quote_feeds, execution_feeds, away):
+    shutil.rmtree("data", ignore_errors=True)
+    server = start_server(
+        STET_MEMORY="48M",
+        QUOTE_FEEDS=",".join(f"{name}:{token(name)}" for name in quote_feeds),
+        EXECUTION_FEEDS=",".join(f"{name}:{token(name)}" for name in execution_feeds),
+    )
+    try:
+        feeds = [Feed("quotes", name) for name in quote_feeds]
+        feeds += [Feed("executions", name) for name in execution_feeds]
+        send_until_stuck([feed for feed in feeds if feed.name not in away])
+        assert any(feed.unconfirmed for feed in feeds), "memory didn't fill"
+
+        send_until_stuck(feeds)
+        status = Client("supervisor", "sue").ask("STATUS")
+        print(away, status)
+        end = START + SECONDS * 1_000_000
+        assert status.endswith(
+            f" quotes_complete={end} executions_complete={end}"
+            f" waiting_executions=0 alerts={SECONDS * len(execution_feeds)}"
+        )
+    finally:
+        server.kill()
+        server.wait()
+
+
+check(["sip"], ["oms"], away=["sip"])
