@@ -1,12 +1,14 @@
 #!/usr/bin/env python3
-"""Keeps a feed away until the others have filled the built server's memory, and brings it back."""
+"""Keeps feeds away until the others have filled the built server's memory, and brings them back.
+Whichever were away, every execution has to be judged in the end."""
+import itertools
 import shutil
 
 from harness import Client, start_server, token
 
 START = 1_700_000_000_000_000
-SECONDS = 300
-QUOTES_PER_SECOND = 2_000
+SECONDS = 250
+QUOTES_PER_SECOND = 2_500
 EXECUTIONS_PER_SECOND = 200
 
 
@@ -54,16 +56,19 @@ def send_until_stuck(feeds):
         pass
 
 
-def check(quote_feeds, execution_feeds, away):
+def check(quote_feeds, execution_feeds, away, seconds_before=0):
     shutil.rmtree("data", ignore_errors=True)
     server = start_server(
-        STET_MEMORY="48M",
+        STET_MEMORY="32M",
         QUOTE_FEEDS=",".join(f"{name}:{token(name)}" for name in quote_feeds),
         EXECUTION_FEEDS=",".join(f"{name}:{token(name)}" for name in execution_feeds),
     )
     try:
         feeds = [Feed("quotes", name) for name in quote_feeds]
         feeds += [Feed("executions", name) for name in execution_feeds]
+        for _ in range(seconds_before):
+            assert all(feed.send() for feed in feeds)
+
         send_until_stuck([feed for feed in feeds if feed.name not in away])
         assert any(feed.unconfirmed for feed in feeds), "memory didn't fill"
 
@@ -81,3 +86,7 @@ def check(quote_feeds, execution_feeds, away):
 
 
 check(["sip"], ["oms"], away=["sip"])
+for quotes_away, executions_away in itertools.product(range(3), repeat=2):
+    away = ["sip", "bats"][:quotes_away] + ["oms", "algo"][:executions_away]
+    if 0 < len(away) < 4:
+        check(["sip", "bats"], ["oms", "algo"], away, seconds_before=3)
