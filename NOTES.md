@@ -33,10 +33,11 @@
 - A new cutoff applies to the executions that are judged after the restart that sets it.
 - Starting without a quote feed's name releases the executions that were waiting for it, and a new
   feed can't send quotes from before the time that the others had all completed.
-- When memory is short, quotes and executions are refused with `ERR down`. Reviews go on until their
-  notes have used another 5% of the limit, and then `CLOSE` is refused too. `NEXT`, a supervisor's
-  requests and a `COMPLETE` that's sent by itself always go on. Room for an alert on every waiting
-  execution counts as used.
+- When memory is short, quotes and executions are refused with `ERR down`. The feed with the earliest
+  `COMPLETE` is refused last, so that it can catch up and free memory. That works if what the feeds
+  send between two marks fits in 5% of the limit.
+- Reviews go on until their notes have used another 5%, and then `CLOSE` is refused too. `NEXT`, a
+  supervisor's requests and a `COMPLETE` that's sent by itself always go on.
 - A client that has signed in is never dropped for being idle. One that closes its sending side
   while it waits for an alert leaves the line.
 - The log has a line for each alert and each disposition, without its note, and warns of refused

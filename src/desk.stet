@@ -5,7 +5,7 @@ part desk_terms
 import bytes { Bytes }
 import server/state_machine
 import ./alerts { Alert, Alerts, Disposition, Search, Tally }
-import ./market { Execution, Report, Timestamp }
+import ./market { Execution, FeedKind, Report, Timestamp }
 import ./monitor { Monitor }
 import ./progress
 import ./refusal { Refusal }
@@ -181,6 +181,7 @@ pub type Query =
   | settings
   | status
   | memory_reserve
+  | is_slowest(kind: FeedKind, feed: Text)
   | alert(id: Size)
   | tally
   | raised_after(id: Size, limit: Size)
@@ -191,6 +192,7 @@ pub type Finding =
   | settings(monitor.Settings)
   | status(Status)
   | memory_reserve(Size)
+  | is_slowest(Bool)
   | alert(Alert?)
   | tally(Tally)
   | raised(List<Alert>, Tally)
@@ -210,6 +212,7 @@ pub fn Desk.look_up(self, query: Query) -> Finding {
     :settings => :settings(@monitor.settings)
     :status => :status(@status())
     :memory_reserve => :memory_reserve(@memory_reserve())
+    :is_slowest(kind, feed) => :is_slowest(@monitor.is_slowest(kind, feed))
     :alert(id) => :alert(@alerts.get(id))
     :open(search, now, limit) => :alerts(@alerts.find_open(search, now, limit))
     :tally => :tally(@alerts.tally())

@@ -270,6 +270,15 @@ fn take_step(edit desk: Desk, edit model: Model, step: Step) {
   expect status.waiting_executions == model.waiting.size
   expect status.quotes_complete == model.quote_feeds.slowest()
   expect status.executions_complete == model.execution_feeds.slowest()
+
+  slowest = min(model.quote_feeds.slowest(), model.execution_feeds.slowest())
+  for feed, mark in model.quote_feeds.marks {
+    expect desk.look_up(:is_slowest(:quotes, feed)) == :is_slowest(mark == slowest)
+  }
+
+  for feed, mark in model.execution_feeds.marks {
+    expect desk.look_up(:is_slowest(:executions, feed)) == :is_slowest(mark == slowest)
+  }
 }
 
 // Returns the alerts.

@@ -3,7 +3,7 @@ import logging
 import server/listener
 import ./desk { Command }
 import ./engine
-import ./market { Report }
+import ./market { FeedKind, Report }
 import ./memory
 import ./refusal { Refusal }
 import ./replies
@@ -13,7 +13,12 @@ const max_batch_size = 1_000
 
 // Lines that have arrived together are saved as one command. So they share a wait for the disk, and
 // a mark is never saved without the reports that came before it.
-pub fn serve(edit connection: listener.Connection, feed: Str, parse: fn(Str) -> Report?) {
+pub fn serve(
+  edit connection: listener.Connection,
+  kind: FeedKind,
+  feed: Str,
+  parse: fn(Str) -> Report?,
+) {
   var last_reserve: Size? = none
   loop {
     var batch: List<Report> = [requests.read(edit connection, parse)]
@@ -22,7 +27,7 @@ pub fn serve(edit connection: listener.Connection, feed: Str, parse: fn(Str) -> 
     }
 
     command: Command = :report(feed, batch, Clock.now())
-    if desk.may_grow(command) { check_memory(last_reserve) }
+    if desk.may_grow(command) { check_memory(kind, feed, last_reserve) }
     :reported(refusals, reserve) = engine.execute_unrefused(command) else engine.mismatch()
     last_reserve = reserve
     warn_of_refusals(feed, refusals)
@@ -32,9 +37,10 @@ pub fn serve(edit connection: listener.Connection, feed: Str, parse: fn(Str) -> 
 
 // Fails unless there's room for more reports. A query can wait for other feeds' writes, so the
 // reserve in this feed's last answer is used for as long as that fits.
-fn check_memory(last_reserve: Size?) {
+fn check_memory(kind: FeedKind, feed: Str, last_reserve: Size?) {
   if last_reserve is some(reserve) and memory.has_room(:feed, reserve) { return }
-  memory.check_room(:feed)
+  :is_slowest(is_slowest) = engine.look_up(:is_slowest(kind, feed)) else engine.mismatch()
+  memory.check_room(if is_slowest { :slowest_feed } else { :feed })
 }
 
 fn reply_line(refusal: Refusal?) -> Text { replies.refusal_line(refusal else return "OK\n") }

@@ -30,6 +30,8 @@ pub data Execution {
   id: ExecutionId,
 }
 
+pub type FeedKind = quotes | executions
+
 // One line of a feed.
 pub type Report =
   | quote(VenueQuote)

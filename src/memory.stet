@@ -7,7 +7,8 @@ import ./engine
 // Nothing may be added once 70% of the memory limit is in use or reserved. A writer is refused this
 // much of the limit sooner, which leaves room for those below it.
 pub table Writer | percent_left: Int {
-  feed           | 5
+  feed           | 10
+  slowest_feed   | 5  // Nothing can be freed until its backlog has been taken.
   analyst        | 0
 }
 

@@ -4,7 +4,7 @@ part monitor_terms
 
 import sorted
 import ./book { Book }
-import ./market { Code, Execution, Price, Quote, Timestamp, VenueQuote }
+import ./market { Code, Execution, FeedKind, Price, Quote, Timestamp, VenueQuote }
 import ./progress { Progress }
 import ./refusal { Refusal }
 import ./trade_through { Cutoff, TradeThrough }
@@ -231,6 +231,16 @@ fn first_key_at(time: Timestamp) -> ExecutionKey { (time, "", "") }
 // Every execution before this time has arrived and been judged.
 fn Monitor.horizon(self) -> Timestamp {
   min(@quote_feeds.complete_before, @execution_feeds.complete_before)
+}
+
+// Whether the horizon can't move until this feed does.
+pub fn Monitor.is_slowest(self, kind: FeedKind, feed: Str) -> Bool {
+  mark = match kind {
+    :quotes => @quote_feeds.mark(feed)
+    :executions => @execution_feeds.mark(feed)
+  }
+
+  mark == @horizon()
 }
 
 // Drops what no execution can need any more. Judge the released executions first.

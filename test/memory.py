@@ -63,6 +63,9 @@ def complete_everything():
 def full_of_quotes():
     accepted = fill(Client("quotes", "sip"), lambda i: f"QUOTE {1_000 + i} S{i % 50} NYSE 99 101")
     assert status()["quotes"] == 1 + accepted
+
+    # The execution feed is the slowest, so it has some room of its own.
+    fill(Client("executions", "oms"), lambda i: f"EXECUTION {1_000 + i} ACME IEX buy 101 e{i}", at_least=1_000)
     check_while_short()
 
     complete_everything()

@@ -3,11 +3,12 @@
 Whichever were away, every execution has to be judged in the end."""
 import itertools
 import shutil
+import time
 
 from harness import Client, start_server, token
 
 START = 1_700_000_000_000_000
-SECONDS = 250
+MAX_SECONDS = 500
 QUOTES_PER_SECOND = 2_500
 EXECUTIONS_PER_SECOND = 200
 
@@ -30,12 +31,16 @@ class Feed:
 
     def __init__(self, role, name):
         self.role, self.name = role, name
+        self.seconds = MAX_SECONDS
         self.seconds_begun = 0
         self.unconfirmed = []
 
+    def is_done(self):
+        return self.seconds_begun == self.seconds and not self.unconfirmed
+
     def send(self):
         """Sends up to the next mark, and returns whether any line was accepted."""
-        if not self.unconfirmed and self.seconds_begun < SECONDS:
+        if not self.unconfirmed and self.seconds_begun < self.seconds:
             start = START + self.seconds_begun * 1_000_000
             reports = quotes if self.role == "quotes" else executions
             self.unconfirmed = reports(self.name, start) + [f"COMPLETE {start + 1_000_000}"]
@@ -51,9 +56,15 @@ class Feed:
         return accepted > 0
 
 
-def send_until_stuck(feeds):
-    while any([feed.send() for feed in feeds]):
-        pass
+def send_until_stuck(feeds, retries):
+    """A snapshot holds some memory while it's written, so a refusal may pass by itself."""
+    failures = 0
+    while failures <= retries and not all(feed.is_done() for feed in feeds):
+        if any([feed.send() for feed in feeds]):
+            failures = 0
+        else:
+            failures += 1
+            time.sleep(0.05)
 
 
 def check(quote_feeds, execution_feeds, away, seconds_before=0):
@@ -69,16 +80,19 @@ def check(quote_feeds, execution_feeds, away, seconds_before=0):
         for _ in range(seconds_before):
             assert all(feed.send() for feed in feeds)
 
-        send_until_stuck([feed for feed in feeds if feed.name not in away])
+        send_until_stuck([feed for feed in feeds if feed.name not in away], retries=5)
         assert any(feed.unconfirmed for feed in feeds), "memory didn't fill"
 
-        send_until_stuck(feeds)
+        seconds = max(feed.seconds_begun for feed in feeds) + 10
+        for feed in feeds:
+            feed.seconds = seconds
+        send_until_stuck(feeds, retries=200)
         status = Client("supervisor", "sue").ask("STATUS")
         print(away, status)
-        end = START + SECONDS * 1_000_000
+        end = START + seconds * 1_000_000
         assert status.endswith(
             f" quotes_complete={end} executions_complete={end}"
-            f" waiting_executions=0 alerts={SECONDS * len(execution_feeds)}"
+            f" waiting_executions=0 alerts={seconds * len(execution_feeds)}"
         )
     finally:
         server.kill()
