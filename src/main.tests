@@ -427,6 +427,17 @@ test "an analyst who waits on two connections doesn't keep an alert from the oth
   })
 }
 
+test "an analyst who has reconnected gets the alert that went to their old connection"
+    with scenarios {
+  with_server(() => {
+    _ = send("ann-2", "LOGIN analyst ann-0123456789abcdef\n")
+    for name in ["ann", "bob", "ann-2"] { expect send(name, "NEXT\n") == "" }
+    raise_alerts(1)
+    expect alert_id(receive("ann-2")) == 1
+    expect receive("bob") == ""
+  })
+}
+
 // Stops the server, and returns how long that took.
 fn shut_down() -> Duration {
   since = checkpoint()
