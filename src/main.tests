@@ -1,5 +1,6 @@
 // These tests run the real main on a simulated network, disk and clock.
 import concurrency_check
+import random
 import sim
 import tasks
 import server/scenarios {
@@ -435,6 +436,88 @@ test "an analyst who has reconnected gets the alert that went to their old conne
     raise_alerts(1)
     expect alert_id(receive("ann-2")) == 1
     expect receive("bob") == ""
+  })
+}
+
+// Each connection is named for its analyst.
+const seats: List<Text> = ["ann-1", "ann-2", "ann-3", "bob-1", "bob-2", "cy-1"]
+
+fn analyst_at(seat: Str) -> Text { seat.cut('-').0 }
+
+fn receive_at_once(seat: Str) -> Text { write_bytes(seat, "", 10ms).bytes().utf8_lossy() }
+
+fn take_seat(seat: Str) {
+  name = analyst_at(seat)
+  expect send(seat, "LOGIN analyst {name}-0123456789abcdef\n") == "OK {name}\n"
+}
+
+// A line in which nobody waits for an alert that they could have.
+data PlainLine {
+  waiting: List<Text> = [],
+  held: Map<Text, Int> = Map(),
+  raised: Int = 0,
+  assigned: Int = 0,
+}
+
+// Returns the id of the alert that each connection is sent.
+fn PlainLine.serve(edit self) -> Map<Text, Int> {
+  var sent = Map<Text, Int>()
+  for seat in @waiting {
+    if not @held.has(analyst_at(seat)) and @assigned < @raised {
+      @assigned += 1
+      @held[analyst_at(seat)] = @assigned
+    }
+
+    if @held.get(analyst_at(seat)) is some(id) { sent[seat] = id }
+  }
+
+  @waiting.retain(seat => not sent.has(seat))
+  sent
+}
+
+test "no connection waits while its analyst holds an alert, or while one is free" with scenarios {
+  with_server(() => {
+    var rng = random.new(each(0..6)), line = PlainLine {}
+    complete_quotes()
+    for seat in seats { take_seat(seat) }
+
+    for _ in 0..60 {
+      seat = seats[rng.below(seats.size)]
+      var reply = ""  // what has already arrived for `seat`
+      match rng.below(8) {
+        0 => {
+          line.raised += 1
+          expect send("oms", trade_through_line("e{line.raised}")) == "OK\n"
+        }
+        1 => {
+          close(seat)
+          line.waiting.retain(other => other != seat)
+          take_seat(seat)
+        }
+        2..=4 => {
+          name = analyst_at(seat)
+          id = line.held.swap_remove(name) else continue
+          expect send(name, "CLOSE {id} exempt ISO\n") == "OK\n"
+        }
+        else => {
+          if line.waiting.has(seat) { continue }
+          line.waiting.push(seat)
+          reply = send(seat, "NEXT\n")
+        }
+      }
+
+      waiting = copy line.waiting
+      sent = line.serve()
+      for other in waiting {
+        arrived = if other == seat and not reply.is_empty() {
+          copy reply
+        } else {
+          receive_at_once(other)
+        }
+
+        expect alert_id(arrived) == sent.get(other)
+      }
+    }
   })
 }
 
