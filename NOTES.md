@@ -40,5 +40,6 @@
   supervisor's requests and a `COMPLETE` that's sent by itself always go on.
 - A client that has signed in is never dropped for being idle. One that closes its sending side
   while it waits for an alert leaves the line.
+- An analyst who is waiting on several connections gets their alert on all of them.
 - The log has a line for each alert and each disposition, without its note, and warns of refused
   reports. A crash or a disk failure can lose a line, so `SHOW` is the record.

@@ -73,10 +73,19 @@ pub fn Alerts.new() -> Alerts { Alerts {} }
 
 pub fn Alerts.get(self, id: Size) -> Alert? { @all.get(id - 1) }
 
-// How many alerts have ever been raised, and how many of those have been given to an analyst.
-pub data Tally { raised: Size, assigned: Size }
+// How many alerts have ever been raised, how many of those have been given to an analyst, and who
+// holds one now.
+pub data Tally { raised: Size, assigned: Size, holders: List<Text> }
 
-pub fn Alerts.tally(self) -> Tally { Tally { raised: @all.size, assigned: @assigned_count } }
+// Counts each raising, assignment and closing, so of two tallies the later has more.
+pub fn Tally.events(self) -> Int {
+  closed = @assigned - @holders.size
+  @raised + @assigned + closed
+}
+
+pub fn Alerts.tally(self) -> Tally {
+  Tally { raised: @all.size, assigned: @assigned_count, holders: @held.keys() }
+}
 
 pub fn Alerts.raised_after(self, id: Size) -> [Alert] { @all[min(id, @all.size)..] }
 

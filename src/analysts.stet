@@ -8,7 +8,7 @@ import ./memory
 import ./refusal { Refusal }
 import ./replies
 import ./requests
-import ./waiting_line { WaitingLine }
+import ./waiting_line { Turn, WaitingLine }
 
 pub fn serve(edit connection: listener.Connection, analyst: Str) {
   loop {
@@ -28,23 +28,38 @@ pub fn serve(edit connection: listener.Connection, analyst: Str) {
 
 fn next_alert(edit connection: listener.Connection, analyst: Str, timeout: Duration) -> Alert? {
   connection.flush()
-  :held(held, tally) = engine.look_up(:held_by(analyst)) else engine.mismatch()
-  if held is not none { return held }
-
-  WaitingLine.observe(tally)  // The announcer may not have caught up yet.
-  match try waiting_line.wait(edit connection, timeout, () => take_turn(analyst)) {
+  if held_alert(analyst) is some(alert) { return alert }
+  match try waiting_line.wait(edit connection, analyst, timeout, turn => take_turn(analyst, turn)) {
     :assigned(alert) => alert
     :failed(failure) => fail failure
   }
 }
 
-type Turn = assigned(Alert) | failed(error.Error)
+type Outcome = assigned(Alert) | failed(error.Error)
 
-fn take_turn(analyst: Str) -> Turn? {
-  answer = engine.execute_unrefused(:assign(analyst)) catch failure { return :failed(failure) }
-  :assigned(alert, tally) = answer else engine.mismatch()
-  WaitingLine.observe(tally)
+fn take_turn(analyst: Str, turn: Turn) -> Outcome? {
+  alert = {
+    match turn {
+      :first_in_line => assign(analyst)
+      :holding => held_alert(analyst)
+    }
+  } catch failure {
+    return :failed(failure)
+  }
+
   :assigned(try alert)
+}
+
+fn held_alert(analyst: Str) -> Alert? {
+  :held(alert, tally) = engine.look_up(:held_by(analyst)) else engine.mismatch()
+  WaitingLine.observe(tally)  // The announcer may not have caught up yet.
+  alert
+}
+
+fn assign(analyst: Str) -> Alert? {
+  :assigned(alert, tally) = engine.execute_unrefused(:assign(analyst)) else engine.mismatch()
+  WaitingLine.observe(tally)
+  alert
 }
 
 fn close(analyst: Str, id: Size, disposition: Disposition) -> Text {

@@ -1,51 +1,62 @@
 // The line of analysts who are waiting for an alert. It only decides whose turn it is to ask. The
-// Desk makes each assignment, so an outdated count here can't give an alert to two people.
+// Desk makes each assignment, so an outdated tally here can't give an alert to two people.
 import server/listener
 import server/waiters
 import ./alerts { Tally }
 
-const key = "alerts"
+// A connection waits under this key, and under its analyst's name, which can't be empty.
+const line_key = ""
 
 pub shared port WaitingLine = Line { observe, answer_waiter }
 
 pub type Line {
   waiting: waiters.Waiters = waiters.Waiters.new(),
-  raised: Size = 0,
-  assigned: Size = 0,
+  latest: Tally = Tally { raised: 0, assigned: 0, holders: [] },
 }
 
 pub fn Line.new() -> Line { Line {} }
 
-// Both counts only grow, so tasks can report them in any order.
+// Tasks can report their tallies in any order.
 fn Line.observe(edit self, tally: Tally) {
-  @raised = max(@raised, tally.raised)
-  @assigned = max(@assigned, tally.assigned)
-  @waiting.wake(key, @open_turns())
+  if tally.events() <= @latest.events() { return }
+  @latest = tally
+  @waiting.wake(line_key, open_turns(tally, line_key))
+  for analyst in tally.holders { @waiting.wake(analyst, open_turns(tally, analyst)) }
 }
 
 fn Line.answer_waiter(edit self, query: waiters.Query) -> waiters.Reply {
-  turns = @open_turns()
-  @waiting.answer(query, _ => turns)
+  @waiting.answer(query, key => open_turns(@latest, key))
 }
 
-// Analysts go one at a time, so that whoever has waited longest gets the oldest alert.
-fn Line.open_turns(self) -> Size {
-  if @raised > @assigned { 1 } else { 0 }
+// Connections go one at a time, so that whoever has waited longest gets the oldest alert.
+fn open_turns(tally: Tally, key: [u8]) -> Size {
+  is_open = if key == line_key.bytes {
+    tally.raised > tally.assigned
+  } else {
+    tally.holders.any(analyst => analyst.bytes == key)
+  }
+
+  if is_open { 1 } else { 0 }
 }
 
-// Calls `take_turn` once this connection is first in line and an alert is free. If that returns
-// none, the connection keeps its place. Returns none at the timeout, or when the server stops.
+pub type Turn =
+  | first_in_line  // and an alert is free
+  | holding        // The analyst has been given an alert on another connection.
+
+// Calls `take_turn` once this connection has a turn. If that returns none, the connection keeps its
+// place. Returns none at the timeout, or when the server stops.
 pub fn wait<T: Owned>(
   edit connection: listener.Connection,
+  analyst: Str,
   timeout: Duration,
-  take_turn: concurrent fn() -> T?,
+  take_turn: concurrent fn(Turn) -> T?,
 ) -> T? {
   waiters.wait_in_queue(
     edit connection,
-    [key],
+    [line_key, analyst],
     timeout,
-    waiters.WaitOptions {},
+    waiters.WaitOptions { max_keys: 2 },
     query => WaitingLine.answer_waiter(query),
-    _ => take_turn(),
+    key => take_turn(if key == line_key.bytes { :first_in_line } else { :holding }),
   )
 }
