@@ -13,7 +13,7 @@ def token(name):
     return f"{name}-0123456789abcdef"
 
 
-def start_server(**settings):
+def launch(**settings):
     names = {
         "QUOTE_FEEDS": ["sip"],
         "EXECUTION_FEEDS": ["oms"],
@@ -21,12 +21,16 @@ def start_server(**settings):
         "SUPERVISORS": ["sue"],
     }
     tokens = {key: ",".join(f"{name}:{token(name)}" for name in names[key]) for key in names}
-    server = subprocess.Popen(
+    return subprocess.Popen(
         [os.environ["PROGRAM"], "--listen", f"127.0.0.1:{PORT}", "--cutoff", "1000000"],
         env=os.environ | tokens | settings,
         stdout=subprocess.PIPE,
         stderr=open("log", "a"),
     )
+
+
+def start_server(**settings):
+    server = launch(**settings)
     assert server.stdout.readline().startswith(b"listening"), "the server didn't start"
     return server
 
