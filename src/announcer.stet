@@ -28,7 +28,7 @@ pub fn run(already_announced: Size) {
 }
 
 // Returns false if the Desk couldn't be read.
-fn catch_up(edit announced: Size) -> Bool {
+pub fn catch_up(edit announced: Size) -> Bool {
   loop {
     finding = engine.look_up(:raised_after(announced, batch_size)) catch e {
       if not tasks.is_canceled() {

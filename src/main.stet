@@ -33,6 +33,9 @@ fn configure(settings: monitor.Settings) {
 }
 
 fn serve(address: net.Address, access: Access, cutoff: Cutoff) fails error.Error {
+  // Whatever happens next, the alerts that new settings raise are looked for and logged.
+  claim after configure(_) returned _ { announcer.catch_up called }
+
   earlier_alerts = announcer.alerts_so_far()  // New settings can raise alerts, so count first.
   configure(monitor.Settings {
     cutoff,
