@@ -27,7 +27,8 @@ pub fn run(already_announced: Size) {
   _ = as_cleanup(() => catch_up(edit announced))
 }
 
-// Returns false if the Desk couldn't be read.
+// Announces the alerts after the first `announced`, and counts them in. Returns false if the Desk
+// couldn't be read.
 pub fn catch_up(edit announced: Size) -> Bool {
   loop {
     finding = engine.look_up(:raised_after(announced, batch_size)) catch e {

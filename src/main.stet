@@ -36,13 +36,14 @@ fn serve(address: net.Address, access: Access, cutoff: Cutoff) fails error.Error
   // Whatever happens next, the alerts that new settings raise are looked for and logged.
   claim after configure(_) returned _ { announcer.catch_up called }
 
-  earlier_alerts = announcer.alerts_so_far()  // New settings can raise alerts, so count first.
+  var announced = announcer.alerts_so_far()  // New settings can raise alerts, so count first.
   configure(monitor.Settings {
     cutoff,
     quote_feeds: access.names(:quotes),
     execution_feeds: access.names(:executions),
   })
 
+  _ = announcer.catch_up(edit announced)  // If this fails, `announcer.run` tries again.
   has_listened = listener.serve(
     address.host,
     address.port,
@@ -50,7 +51,7 @@ fn serve(address: net.Address, access: Access, cutoff: Cutoff) fails error.Error
     port => Console.line("listening on {address.line_with_port(port)}"),
     connection => talk.handle_connection(edit connection, access),
     talk.send_goodbye,
-    background: () => announcer.run(earlier_alerts),
+    background: () => announcer.run(announced),
   )
   if not has_listened { fail config.exit_error(1, "can't listen") }
 }
