@@ -773,3 +773,22 @@ test "an analyst who waits while the disk fails gets the alert once it works" wi
     expect status("alerts") == 1
   })
 }
+
+test "an alert that's saved once the disk recovers is announced, though nobody sends anything"
+    with scenarios {
+  with_server(() => {
+    _ = send("sip", "QUOTE 10 ACME NYSE 99 101\n")
+    _ = send("oms", trade_through_line("e1"))
+    expect send("ann", "NEXT\n") == ""
+    since = checkpoint()
+    set_disk_fault(:error)
+    expect request_once("sip", "quotes", "COMPLETE 100") == "ERR down"
+    wait(5s)
+    expect since.was_logged("can't look for new alerts")
+
+    set_disk_fault(:ok)
+    wait(10s)
+    expect alert_id(receive("ann")) == 1
+    expect since.log_lines().count(line => line.contains("alert raised")) == 1
+  })
+}
