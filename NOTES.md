@@ -9,7 +9,14 @@
 - **What are an alert's venue and age?** Here they're the venue where the execution took place, and
   the time since the server raised the alert.
 - **What if an analyst never finishes an alert?** "Each alert goes to one analyst", so it stays
-  theirs, and nobody can reassign it.
+  theirs, and nobody can reassign it, even once they've been taken off ANALYSTS.
+- **Should closed alerts be archived?** Here they stay in memory with their notes. Once they fill it,
+  feeds and then `CLOSE` are refused until the server is started with a higher limit.
+- **May a venue's last quote for a symbol be dropped once it's stale?** Here it's kept, at about 300
+  bytes, since a longer cutoff could make it fresh again. So symbols that expire, such as options,
+  slowly fill memory. Dropping them needs a limit on how long the cutoff can ever be.
+- **Should an execution that comes too late be recorded?** Its quotes may be gone, so here it's never
+  judged. The feed gets `ERR late` and the log counts it, but supervisors don't see it.
 
 ## Rules that must always hold
 1. An execution is compared with each venue's latest quote at or before its timestamp, and never
@@ -30,9 +37,12 @@
 - If several venues share the best price, the alert names one of them.
 - An execution is known by its time, venue and id together, so an id may be used again at another time.
 - A feed that resends a report after its `COMPLETE` was saved can get `ERR late`. The first copy stands.
+- A note can't contain a tab, another control character or a mark that changes the text's direction.
+  It gets `ERR syntax`, and the alert stays open.
 - A new cutoff applies to the executions that are judged after the restart that sets it.
 - Starting without a quote feed's name releases the executions that were waiting for it, and a new
-  feed can't send quotes from before the time that the others had all completed.
+  feed can't send quotes from before the time that the others had all completed. That's so even if the
+  server then fails to listen.
 - When memory is short, quotes and executions are refused with `ERR down`. The feed with the earliest
   `COMPLETE` is refused last, so that it can catch up and free memory. That works if what the feeds
   send between two marks fits in 5% of the limit.
@@ -42,4 +52,4 @@
   while it waits for an alert leaves the line.
 - An analyst who is waiting on several connections gets their alert on all of them.
 - The log has a line for each alert and each disposition, without its note, and warns of refused
-  reports. A crash or a disk failure can lose a line, so `SHOW` is the record.
+  reports. A crash, a disk failure or a stalled reader of the log can lose lines, so `SHOW` is the record.
