@@ -40,8 +40,10 @@ fn sign_in(name: Str, role: Str) {
   expect send(name, "LOGIN {role} {name}-0123456789abcdef\n") == "OK {name}\n"
 }
 
-fn sign_in_everyone() {
-  for (name, role) in clients { sign_in(name, role) }
+fn sign_in_everyone(absent: [Text] = []) {
+  for (name, role) in clients {
+    if not absent.has(name) { sign_in(name, role) }
+  }
 }
 
 // Sends text on the named connection, which stays open, and returns what arrives within a second.
@@ -60,7 +62,8 @@ fn status(name: Str) -> Int? { field(send("sue", "STATUS\n"), name)?.to_int() }
 
 type Stop = sigterm | kill | power_loss
 
-fn restart(stop: Stop, changed_settings: [Text] = []) {
+// Those who are `absent` don't sign in again.
+fn restart(stop: Stop, changed_settings: [Text] = [], absent: [Text] = []) {
   match stop {
     :sigterm => send_sigterm()
     :kill => kill()
@@ -69,7 +72,12 @@ fn restart(stop: Stop, changed_settings: [Text] = []) {
 
   for (name, _) in clients { close(name) }
   start(changed_settings)
-  sign_in_everyone()
+  sign_in_everyone(absent)
+}
+
+// Returns the setting that lists these names, each with its usual token.
+fn listing(variable: Str, names: [Text]) -> Text {
+  "{variable}={names.map(name => "{name}:{name}-0123456789abcdef").join(",")}"
 }
 
 test "quotes and marks survive a restart" with scenarios {
@@ -380,6 +388,44 @@ test "only its analyst can close an alert, and only once" with scenarios {
       == "ERR not_yours\nERR not_yours\nERR unknown\nERR unknown\n"
     expect send("ann", "CLOSE 1 violation first\nCLOSE 1 exempt second\n") == "OK\nERR closed\n"
     expect field(send("sue", "SHOW 1\n"), "note") == "first"
+  })
+}
+
+// ## Closing an analyst's alert for them
+
+// There are three alerts, and ann holds the first.
+fn with_held_alert(scenario: fn()) {
+  with_server(() => {
+    restart(:sigterm, ["--listen", "127.0.0.1:8090", "--cutoff", "1000000"])
+    expect send("sip", "QUOTE 1000 ACME NYSE 9999 10001\nCOMPLETE 2000\n") == "OK\nOK\n"
+    for i, time in [1_500, 1_600, 1_700] {
+      expect send("oms", "EXECUTION {time} ACME IEX buy 10002 e{i + 1}\n") == "OK\n"
+    }
+
+    expect alert_id(send("ann", "NEXT\n")) == 1
+    scenario()
+  })
+}
+
+test "a supervisor closes the alert of an analyst who has left" with scenarios {
+  with_held_alert(() => {
+    restart(:sigterm, [listing("ANALYSTS", ["bob", "cy"])], absent: ["ann"])
+    wait(10s)
+    asked_at = checkpoint().at
+    expect send("sue", "CLOSE 1 exempt Ann has left. It was a sweep.\n") == "OK\n"
+    answered_at = checkpoint().at
+
+    shown = send("sue", "SHOW 1\n")
+    closed = field(shown, "closed")?.to_int() else 0
+    expect asked_at <= closed / 1_000 <= answered_at
+    expect shown.ends_with(
+      " stage=closed analyst=ann supervisor=sue closed={closed} "
+        + "verdict=exempt note=Ann has left. It was a sweep.\n"
+    )
+    expect open_ids("* 0") == [2, 3]
+
+    restart(each(Stop.all), absent: ["ann"])
+    expect send("sue", "SHOW 1\n") == shown
   })
 }
 
