@@ -42,7 +42,8 @@ fn sign_in(name: Str, role: Str) {
 
 fn sign_in_everyone(absent: [Text] = []) {
   for (name, role) in clients {
-    if not absent.has(name) { sign_in(name, role) }
+    // Everyone connects, since `restart` closes all of their connections.
+    if absent.has(name) { _ = receive(name) } else { sign_in(name, role) }
   }
 }
 
@@ -426,6 +427,58 @@ test "a supervisor closes the alert of an analyst who has left" with scenarios {
 
     restart(each(Stop.all), absent: ["ann"])
     expect send("sue", "SHOW 1\n") == shown
+  })
+}
+
+// Restarts the server with some of the analysts at work, and returns their names. Each of the
+// others is either away or no longer listed.
+fn change_staff(edit rng: random.Rng) -> List<Text> {
+  var analysts: List<Text> = ["ann", "bob", "cy"]
+  rng.shuffle(edit analysts)
+  at_work = 1 + rng.below(3)
+  listed = at_work + rng.below(4 - at_work)
+  restart(
+    Stop.all[rng.below(3)],
+    [listing("ANALYSTS", analysts[..listed])],
+    absent: analysts[at_work..],
+  )
+  copy analysts[..at_work]
+}
+
+// Has each person try to close the alert, with their name as the note. Returns how many could.
+fn try_closing(id: Int, people: [(Text, Text)]) -> Size {
+  people.count(((name, role)) => {
+    if role == "analyst" { _ = request_once(name, role, "NEXT 0") }
+    request_once(name, role, "CLOSE {id} exempt {name}") == "OK"
+  })
+}
+
+test "whoever has gone, those at work can close every alert, each in their own name"
+    with scenarios {
+  with_server(() => {
+    var rng = random.new(each(0..8)), analysts = List<Text>()
+    raise_alerts(8)
+    for _ in 0..3 {
+      analysts = change_staff(edit rng)
+      for name in analysts {
+        id = alert_id(send(name, "NEXT 0\n")) else continue
+        if rng.below(3) == 0 { expect send(name, "CLOSE {id} exempt {name}\n") == "OK\n" }
+      }
+    }
+
+    var people: List<(Text, Text)> = [("sue", "supervisor")]
+    for name in analysts { people.push((name, "analyst")) }
+    for id in open_ids("* 0") {
+      rng.shuffle(edit people)
+      expect try_closing(id, people) == 1
+    }
+
+    _ = change_staff(edit rng)
+    expect open_ids("* 0") == []
+    for id in 1..=8 {
+      shown = send("sue", "SHOW {id}\n")
+      expect field(shown, "note") == (field(shown, "supervisor") else field(shown, "analyst"))
+    }
   })
 }
 
