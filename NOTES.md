@@ -8,8 +8,6 @@
   "every venue's quote". Here only other venues can be traded through.
 - **What are an alert's venue and age?** Here they're the venue where the execution took place, and
   the time since the server raised the alert.
-- **What if an analyst never finishes an alert?** "Each alert goes to one analyst", so it stays
-  theirs, and nobody can reassign it, even once they've been taken off ANALYSTS.
 - **Should closed alerts be archived?** Here they stay in memory with their notes. Once they fill it,
   feeds and then `CLOSE` are refused until the server is started with a higher limit.
 - **May a venue's last quote for a symbol be dropped once it's stale?** Here it's kept, at about 300
@@ -25,9 +23,10 @@
    causes an alert.
 3. A buy is flagged exactly when its price is above the best fresh offer of another venue, and a sell
    exactly when its price is below the best fresh bid. No execution is flagged twice.
-4. Each alert goes to one analyst.
-5. Each alert receives one disposition, from that analyst, and it never changes.
+4. Each alert goes to one analyst, and is never passed to another.
+5. Each alert receives one disposition, from that analyst or from a supervisor, and it never changes.
 6. Nothing that the server has confirmed is lost in a restart or a crash.
+7. The record says truly who closed each alert, also after a restart or a crash.
 
 ## Other rules
 - Of two quotes with the same symbol, venue and timestamp, the one that arrives last stands.
@@ -46,10 +45,13 @@
 - When memory is short, quotes and executions are refused with `ERR down`. The feed with the earliest
   `COMPLETE` is refused last, so that it can catch up and free memory. That works if what the feeds
   send between two marks fits in 5% of the limit.
-- Reviews go on until their notes have used another 5%, and then `CLOSE` is refused too. `NEXT`, a
-  supervisor's requests and a `COMPLETE` that's sent by itself always go on.
+- Reviews go on until their notes have used another 5%, and then anyone's `CLOSE` is refused too.
+  `NEXT`, a supervisor's other requests and a `COMPLETE` that's sent by itself always go on.
 - A client that has signed in is never dropped for being idle. One that closes its sending side
   while it waits for an alert leaves the line.
 - An analyst who is waiting on several connections gets their alert on all of them.
+- One name may be both an analyst's and a supervisor's. The record has the role that they signed in
+  with, so they can be an alert's `analyst` and its `supervisor`.
 - The log has a line for each alert and each disposition, without its note, and warns of refused
   reports. A crash, a disk failure or a stalled reader of the log can lose lines, so `SHOW` is the record.
+- The log's line for a disposition names the analyst, and also the supervisor if one recorded it.

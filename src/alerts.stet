@@ -15,6 +15,20 @@ pub type Stage =
   | unassigned
   | assigned(analyst: Text)
   | closed(analyst: Text, disposition: Disposition)
+  // This disposition is behind a pointer, so that the second name doesn't make every alert larger.
+  | closed_by_supervisor(analyst: Text, supervisor: Text, disposition: Frozen<Disposition>)
+
+fn Stage.is_open(self) -> Bool { self is :unassigned | :assigned(_) }
+
+fn Stage.analyst(self) -> Text? {
+  match self {
+    :unassigned => none
+    :assigned(name) | :closed(name, _) | :closed_by_supervisor(name, _, _) => name
+  }
+}
+
+// Who is recording a disposition. One name may be listed in both roles.
+pub type Closer = analyst(name: Text) | supervisor(name: Text)
 
 pub data Alert {
   id: Int,  // They count up from 1.
@@ -42,7 +56,10 @@ pub type Alerts {
 
   // The alert that an analyst holds is the last that they were given, which `restore` relies on.
   claim every i, alert in @all {
-    if alert.stage is :closed(analyst, _) and @held.get(analyst) is some(open) { i < open }
+    if alert.stage is :closed(analyst, _) | :closed_by_supervisor(analyst, _, _)
+        and @held.get(analyst) is some(open) {
+      i < open
+    }
   }
 
   // No alert is lost or altered, given to a second analyst, or given a second disposition.
@@ -57,11 +74,12 @@ spec fn may_become(before: Alert, after: Alert) -> Bool {
   after.trade_through == before.trade_through
     and after.raised_at == before.raised_at
     and match before.stage {
-      :unassigned => after.stage is not :closed(_, _)
+      :unassigned => after.stage is :unassigned | :assigned(_)
       :assigned(analyst) => {
-        after.stage == before.stage or (after.stage is :closed(closer, _) and closer == analyst)
+        after.stage is :assigned(name) | :closed(name, _) | :closed_by_supervisor(name, _, _)
+          and name == analyst
       }
-      :closed(_, _) => after.stage == before.stage
+      :closed(_, _) | :closed_by_supervisor(_, _, _) => after.stage == before.stage
     }
 }
 
@@ -138,24 +156,35 @@ pub fn Alerts.assign(edit self, analyst: Str) -> Alert? {
   @held_by(analyst)
 }
 
-pub fn Alerts.close(edit self, analyst: Str, id: Size, disposition: Disposition) {
-  claim succeeds == ((old @all).get(id - 1)?.stage is some(:assigned(holder)) and holder == analyst)
+// An analyst may close their own alert, and a supervisor any analyst's. Returns the analyst's name.
+pub fn Alerts.close(edit self, closer: Closer, id: Size, disposition: Disposition) -> Text {
+  claim succeeds
+    == ((old @all).get(id - 1)?.stage is some(:assigned(holder))
+      and (if closer is :analyst(name) { name == holder }))
   claim if succeeds {
-    @all[id - 1].stage is :closed(_, recorded)
-      and recorded == disposition
+    (old @all)[id - 1].stage == :assigned(result)
       and changes_only(id - 1, old @all, @all)
+      and match closer {
+        :analyst(name) => @all[id - 1].stage == :closed(name, disposition)
+        :supervisor(name) =>
+          @all[id - 1].stage == :closed_by_supervisor(result, name, Frozen.of(disposition))
+      }
   }
 
   claim if fails { identical(self, old self) }
 
-  match @get(id)?.stage else fail Refusal.unknown {
-    :assigned(holder) if holder == analyst => {}
-    :closed(closer, _) if closer == analyst => fail Refusal.closed
-    :unassigned | :assigned(_) | :closed(_, _) => fail Refusal.not_yours
+  stage = @get(id)?.stage else fail Refusal.unknown
+  analyst = stage.analyst() else fail Refusal.not_yours
+  if closer is :analyst(name) and name != analyst { fail Refusal.not_yours }
+  if not stage.is_open() { fail Refusal.closed }
+
+  @all[id - 1].stage = match closer {
+    :analyst(_) => :closed(analyst, disposition)
+    :supervisor(name) => :closed_by_supervisor(analyst, name, Frozen.of(disposition))
   }
 
-  @all[id - 1].stage = :closed(analyst, disposition)
   @held.swap_remove(analyst)
+  analyst
 }
 
 // `venue` is where the execution took place, or none for any. Only ids above `after` match.
@@ -168,7 +197,7 @@ pub fn Alerts.find_open(self, search: Search, now: Moment, limit: Size) -> List<
   var found = List<Alert>()
   for alert in @raised_after(search.after) {
     if found.size == limit { break }
-    if alert.stage is not :closed(_, _) and search.matches(alert, now) { found.push(alert) }
+    if alert.stage.is_open() and search.matches(alert, now) { found.push(alert) }
   }
 
   found
@@ -190,20 +219,21 @@ fn Search.matches(self, alert: Alert, now: Moment) -> Bool {
 // have to be restored in order.
 pub fn restore(edit alerts: Alerts, saved: Alert) {
   alerts.raise(saved.trade_through, saved.raised_at)
-  match saved.stage {
-    :unassigned => {}
-    :assigned(analyst) => _ = alerts.assign(analyst)
-    :closed(analyst, disposition) => {
-      _ = alerts.assign(analyst)
-      alerts.close(analyst, alerts.all.size, disposition) catch _ {
-        panic("an analyst holds the alert that they were just given")
-      }
-    }
+  _ = alerts.assign(saved.stage.analyst() else return)
+  (closer, disposition) = match saved.stage {
+    :unassigned | :assigned(_) => return
+    :closed(analyst, disposition) => (Closer.analyst(analyst), disposition)
+    :closed_by_supervisor(_, supervisor, disposition) =>
+      (Closer.supervisor(supervisor), disposition.value)
+  }
+
+  _ = alerts.close(closer, alerts.all.size, disposition) catch _ {
+    panic("an analyst holds the alert that they were just given")
   }
 }
 
-// Restoring a snapshot's alerts gives back each one as it was saved, with its analyst and its
-// disposition. Nothing calls this: it's here to be proved.
+// Restoring a snapshot's alerts gives back each one as it was saved, with its analyst, its
+// disposition and who recorded that. Nothing calls this: it's here to be proved.
 pub fn survives_restore(saved: Alerts) -> Bool {
   claim result
   claim never panics

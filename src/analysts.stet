@@ -1,11 +1,9 @@
 // Serves an analyst who has signed in.
 import error
-import logging
 import server/listener
-import ./alerts { Alert, Disposition }
+import ./alerts { Alert }
+import ./dispositions
 import ./engine
-import ./memory
-import ./refusal { Refusal }
 import ./replies
 import ./requests
 import ./waiting_line { Turn, WaitingLine }
@@ -17,9 +15,7 @@ pub fn serve(edit connection: listener.Connection, analyst: Str) {
         some(alert) => replies.alert_line(alert)
         none => "NONE\n"
       }
-      :close(id, verdict, note) => {
-        close(analyst, id, Disposition { verdict, note, recorded_at: Clock.now() })
-      }
+      :close(request) => dispositions.record(:analyst(analyst), request)
     }
 
     connection.send(reply)
@@ -60,20 +56,4 @@ fn assign(analyst: Str) -> Alert? {
   :assigned(alert, tally) = engine.execute_unrefused(:assign(analyst)) else engine.mismatch()
   WaitingLine.observe(tally)
   alert
-}
-
-fn close(analyst: Str, id: Size, disposition: Disposition) -> Text {
-  memory.check_room(:analyst)
-  _ = engine.execute(:close(analyst, id, disposition)) catch Refusal(reason) {
-    return replies.refusal_line(reason)
-  }
-
-  // The note may name a customer, so it stays out of the log.
-  logging.log(
-    :info,
-    "disposition recorded",
-    fields: [("analyst", "{analyst}"), ("verdict", "{disposition.verdict.name}")],
-    numbers: [("alert", id)],
-  )
-  "OK\n"
 }

@@ -35,6 +35,7 @@ pub type Command =
   | report(feed: Text, reports: List<Report>, now: Moment)
   | assign(analyst: Text)
   | close(analyst: Text, id: Size, disposition: Disposition)
+  | close_as_supervisor(supervisor: Text, id: Size, disposition: Disposition)
 
 pub Command is Bytes
 
@@ -42,8 +43,8 @@ pub Command is Bytes
 pub fn may_grow(command: Command) -> Bool {
   match command {
     :report(_, reports, _) => reports.any(report => report is :quote(_) | :execution(_))
-    :close(_, _, _) => true
-    :assign(_) => false  // An analyst gets no second alert without closing the first.
+    :close(_, _, _) | :close_as_supervisor(_, _, _) => true
+    :assign(_) => false  // An analyst gets no second alert until the first is closed.
     :configure(_, _) => false
   }
 }
@@ -58,6 +59,7 @@ pub type Answer =
   | done
   | reported(refusals: List<Refusal?>, memory_reserve: Size)
   | assigned(Alert?, Tally)
+  | closed(analyst: Text)
 
 pub fn Desk.execute(edit self, command: Command) -> Answer fails Refusal {
   // New settings take effect at once, even for the executions that they release.
@@ -84,7 +86,7 @@ pub fn Desk.execute(edit self, command: Command) -> Answer fails Refusal {
   }
 
   // A review raises no alert, and doesn't affect how any execution is judged.
-  claim if command is :assign(_) | :close(_, _, _) {
+  claim if command is :assign(_) | :close(_, _, _) | :close_as_supervisor(_, _, _) {
     identical(@monitor, old @monitor) and @alerts.all.size == (old @alerts).all.size
   }
 
@@ -102,7 +104,12 @@ pub fn Desk.execute(edit self, command: Command) -> Answer fails Refusal {
       alert = @alerts.assign(analyst)
       return :assigned(alert, @alerts.tally())
     }
-    :close(analyst, id, disposition) => @alerts.close(analyst, id, disposition)
+    :close(analyst, id, disposition) => {
+      return :closed(@alerts.close(:analyst(analyst), id, disposition))
+    }
+    :close_as_supervisor(supervisor, id, disposition) => {
+      return :closed(@alerts.close(:supervisor(supervisor), id, disposition))
+    }
   }
 
   :done

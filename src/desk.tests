@@ -1,6 +1,6 @@
 // Compares the Desk with a plain model, which keeps everything and judges only in hindsight.
 import random
-import ./alerts { Stage, Verdict }
+import ./alerts { Closer, Stage, Verdict }
 import ./market { Code, Execution, Quote, Side, VenueQuote }
 
 const now = Moment.from_seconds(1_000_000)
@@ -38,6 +38,9 @@ table Symbol | code: Code {
 
 type Analyst = ann | bob | cy
 
+// Ann has both roles.
+type Supervisor = sue | ann
+
 type Offset = Int where -2 <= it <= 3
 type SmallPrice = Int where 1 <= it <= 4
 
@@ -54,6 +57,7 @@ type Step =
   | send(Feed, batch: List<Line>)
   | next(Analyst)
   | close(Analyst, Offset, Verdict)  // The id is this far from the last that they were given.
+  | close_for(Supervisor, Analyst, Offset, Verdict)  // The same, by a supervisor.
   | configure(cutoff: Distance?, quote_feeds: Feeds, execution_feeds: Feeds)  // none is no limit
   | restart
 
@@ -189,21 +193,30 @@ fn Model.assign(edit self, analyst: Str, raised: Size) -> Int? {
 // Returns why the disposition should be refused, if it should.
 fn Model.close(
   edit self,
-  analyst: Str,
+  closer: Closer,
   id: Size,
   disposition: Disposition,
   raised: Size,
 ) -> Refusal? {
   if id == 0 or id > raised { return :unknown }
-  if @stages.get(id - 1) is some(:closed(closer, _)) and closer == analyst { return :closed }
-  if @stages.get(id - 1) != :assigned(analyst) { return :not_yours }
-  @stages[id - 1] = :closed(analyst, disposition)
+  if id > @stages.size { return :not_yours }
+  @stages[id - 1] = match (closer, @stages[id - 1]) {
+    (:analyst(name), :assigned(holder)) if name == holder => :closed(name, disposition)
+    (:analyst(name), :closed(holder, _) | :closed_by_supervisor(holder, _, _)) if name == holder =>
+      return :closed
+    (:analyst(_), _) => return :not_yours
+    (:supervisor(name), :assigned(holder)) =>
+      :closed_by_supervisor(holder, name, Frozen.of(disposition))
+    (:supervisor(_), _) => return :closed
+  }
+
   none
 }
 
 fn Model.id_near_last(self, analyst: Str, offset: Offset) -> Size {
   last = @stages.find_last_where(stage => {
-    stage is :assigned(name) | :closed(name, _) and name == analyst
+    stage is :assigned(name) | :closed(name, _) | :closed_by_supervisor(name, _, _)
+      and name == analyst
   })
 
   max((last else -1) + 1 + offset, 0)
@@ -224,8 +237,18 @@ fn assigned_id(edit desk: Desk, analyst: Str) -> Int? {
   alert?.id
 }
 
-fn refusal_to_close(edit desk: Desk, analyst: Str, id: Size, disposition: Disposition) -> Refusal? {
-  _ = desk.execute(:close(analyst, id, disposition)) catch reason { return reason }
+fn refusal_to_close(
+  edit desk: Desk,
+  closer: Closer,
+  id: Size,
+  disposition: Disposition,
+) -> Refusal? {
+  command: Command = match closer {
+    :analyst(name) => :close(name, id, disposition)
+    :supervisor(name) => :close_as_supervisor(name, id, disposition)
+  }
+
+  _ = desk.execute(command) catch reason { return reason }
   none
 }
 
@@ -246,11 +269,17 @@ fn take_step(edit desk: Desk, edit model: Model, step: Step) {
     :next(analyst) => {
       expect assigned_id(edit desk, analyst.name) == model.assign(analyst.name, raised)
     }
-    :close(analyst, offset, verdict) => {
+    :close(analyst, offset, verdict) | :close_for(_, analyst, offset, verdict) => {
+      closer: Closer = if step is :close_for(supervisor, _, _, _) {
+        :supervisor(supervisor.name)
+      } else {
+        :analyst(analyst.name)
+      }
+
       id = model.id_near_last(analyst.name, offset)
       disposition = Disposition { verdict, note: "about {id}", recorded_at: now }
-      expect refusal_to_close(edit desk, analyst.name, id, disposition)
-        == model.close(analyst.name, id, disposition, raised)
+      expect refusal_to_close(edit desk, closer, id, disposition)
+        == model.close(closer, id, disposition, raised)
     }
     :configure(cutoff, quote_feeds, execution_feeds) => {
       settings = monitor.Settings {
@@ -312,11 +341,12 @@ test "the same holds for long, busy runs" {
   raised = compare_with_model(each(Tick.all), List.filled_by(1_250, _ => random_step(edit rng)))
   expect raised.size >= 10
   expect raised.count(alert => alert.stage is :closed(_, _)) >= 5
+  expect raised.any(alert => alert.stage is :closed_by_supervisor(_, _, _))
 }
 
 fn random_step(edit rng: random.Rng) -> Step {
   analyst = Analyst.all[rng.below(3)]
-  match rng.below(50) {
+  match rng.below(53) {
     0 | 1 => :restart
     2 => {
       cutoff = if rng.below(6) == 0 { none } else { some(random_distance(edit rng)) }
@@ -324,6 +354,10 @@ fn random_step(edit rng: random.Rng) -> Step {
     }
     3..=6 => :next(analyst)
     7..=12 => :close(analyst, rng.below(3) - 1, Verdict.all[rng.below(3)])
+    13..=15 => {
+      supervisor = Supervisor.all[rng.below(2)]
+      :close_for(supervisor, analyst, rng.below(3) - 1, Verdict.all[rng.below(3)])
+    }
     else => {
       size = 1 + rng.below(3)
       :send(Feed.all[rng.below(2)], List.filled_by(size, _ => random_line(edit rng)))

@@ -142,7 +142,8 @@ test "a client can't make another role's requests" with scenarios {
       ("sip", "STATUS"),
       ("oms", "QUOTE 10 ACME NYSE 99 101"),
       ("ann", "SHOW 1"),
-      ("sue", "CLOSE 1 exempt ISO"),
+      ("sue", "NEXT"),
+      ("oms", "CLOSE 1 exempt ISO"),
     )
     expect send(name, "{line}\n") == "ERR syntax\n"
   })

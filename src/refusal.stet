@@ -4,5 +4,5 @@ pub type Refusal =
   | future     // It's stamped well after the server's own time.
   | conflict   // Another execution has the same time, venue and id.
   | unknown    // No alert has that id.
-  | not_yours  // The alert wasn't given to this analyst.
-  | closed     // The analyst has already recorded the alert's disposition.
+  | not_yours  // The alert is unassigned, or an analyst asked about another's.
+  | closed     // The alert already has its disposition.

@@ -1,5 +1,5 @@
 // The lines that several kinds of client are sent.
-import ./alerts { Alert, Stage }
+import ./alerts { Alert, Disposition, Stage }
 import ./refusal { Refusal }
 
 pub fn refusal_line(reason: Refusal) -> Text { "ERR {reason.name}\n" }
@@ -24,8 +24,15 @@ fn stage_fields(stage: Stage) -> Text {
     :unassigned => "stage=unassigned"
     :assigned(analyst) => "stage=assigned analyst={analyst}"
     :closed(analyst, disposition) => {
-      "stage=closed analyst={analyst} closed={disposition.recorded_at.micros()} "
-        + "verdict={disposition.verdict.name} note={disposition.note}"
+      "stage=closed analyst={analyst} {disposition_fields(disposition)}"
+    }
+    :closed_by_supervisor(analyst, supervisor, disposition) => {
+      "stage=closed analyst={analyst} supervisor={supervisor} {disposition_fields(disposition)}"
     }
   }
+}
+
+fn disposition_fields(disposition: Disposition) -> Text {
+  "closed={disposition.recorded_at.micros()} "
+    + "verdict={disposition.verdict.name} note={disposition.note}"
 }

@@ -64,16 +64,24 @@ pub fn parse_execution_feed(line: Str) -> Report? {
   }
 }
 
-pub type AnalystRequest = next(timeout: Duration) | close(id: Size, verdict: Verdict, note: Note)
+pub type AnalystRequest = next(timeout: Duration) | close(Close)
 
 pub fn parse_analyst(line: Str) -> AnalystRequest? {
   match line.words().list() {
     ["NEXT"] => :next(forever)
     ["NEXT", seconds] => :next(try parse_seconds(seconds))
-    ["CLOSE", id, verdict, ..] => {
-      :close(try parse_id(id), try Verdict.from_name(verdict), try Note.of(after_words(line, 3)))
-    }
-    else => none
+    else => :close(try parse_close(line))
+  }
+}
+
+pub data Close { id: Size, verdict: Verdict, note: Note }
+
+fn parse_close(line: Str) -> Close? {
+  ["CLOSE", id, verdict, ..] = line.words().list() else return none
+  Close {
+    id: try parse_id(id),
+    verdict: try Verdict.from_name(verdict),
+    note: try Note.of(after_words(line, 3)),
   }
 }
 
@@ -85,7 +93,7 @@ fn after_words(line: Str, count: Int) -> Str {
   rest
 }
 
-pub type SupervisorRequest = status | show(id: Size) | open(Search)
+pub type SupervisorRequest = status | show(id: Size) | open(Search) | close(Close)
 
 pub fn parse_supervisor(line: Str) -> SupervisorRequest? {
   match line.words().list() {
@@ -93,7 +101,7 @@ pub fn parse_supervisor(line: Str) -> SupervisorRequest? {
     ["SHOW", id] => :show(try parse_id(id))
     ["OPEN", venue, age] => :open(try parse_search(venue, age, 0))
     ["OPEN", venue, age, after] => :open(try parse_search(venue, age, try parse_id(after)))
-    else => none
+    else => :close(try parse_close(line))
   }
 }
 

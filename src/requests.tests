@@ -29,11 +29,12 @@ test "a malformed execution is refused" {
 }
 
 test "a note is the rest of its line" {
-  expect parse_analyst(" CLOSE  7 exempt exempt:  ISO, per Zoë ")
-    == :close(7, :exempt, "exempt:  ISO, per Zoë")
+  line = " CLOSE  7 exempt exempt:  ISO, per Zoë "
+  request = Close { id: 7, verdict: :exempt, note: "exempt:  ISO, per Zoë" }
+  expect parse_analyst(line) == :close(request) and parse_supervisor(line) == :close(request)
 }
 
 test "a disposition needs a verdict and a printable note" {
   line = each("CLOSE 7 exempt", "CLOSE 7 exempt  ", "CLOSE 7 fine why", "CLOSE 7 exempt a\rOK")
-  expect parse_analyst(line) is none
+  expect parse_analyst(line) is none and parse_supervisor(line) is none
 }

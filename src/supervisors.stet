@@ -1,18 +1,20 @@
 // Serves a supervisor who has signed in.
 import server/listener
 import ./alerts { Search }
+import ./dispositions
 import ./engine
 import ./replies
 import ./requests
 
 const page_size = 100
 
-pub fn serve(edit connection: listener.Connection) {
+pub fn serve(edit connection: listener.Connection, supervisor: Str) {
   loop {
     reply = match requests.read(edit connection, requests.parse_supervisor) {
       :status => status()
       :show(id) => show(id)
       :open(search) => list_open(search)
+      :close(request) => dispositions.record(:supervisor(supervisor), request)
     }
 
     connection.send(reply)

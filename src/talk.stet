@@ -42,7 +42,7 @@ fn sign_in_and_serve(edit connection: listener.Connection, access: Access) {
   match login.role {
     :quotes => feeds.serve(edit connection, :quotes, name, requests.parse_quote_feed)
     :executions => feeds.serve(edit connection, :executions, name, requests.parse_execution_feed)
-    :supervisor => supervisors.serve(edit connection)
+    :supervisor => supervisors.serve(edit connection, name)
     :analyst => analysts.serve(edit connection, name)
   }
 }
