@@ -16,7 +16,7 @@ const server_settings: List<Str> = [
   "QUOTE_FEEDS=sip:sip-0123456789abcdef",
   "EXECUTION_FEEDS=oms:oms-0123456789abcdef",
   "ANALYSTS=ann:ann-0123456789abcdef,bob:bob-0123456789abcdef,cy:cy-0123456789abcdef",
-  "SUPERVISORS=sue:sue-0123456789abcdef",
+  "SUPERVISORS=sue:sue-0123456789abcdef,sam:sam-0123456789abcdef",
 ]
 
 // Each of these has a connection of the same name.
@@ -27,6 +27,7 @@ const clients: List<(Str, Str)> = [
   ("bob", "analyst"),
   ("cy", "analyst"),
   ("sue", "supervisor"),
+  ("sam", "supervisor"),
 ]
 
 fn with_server(scenario: fn()) {
@@ -382,7 +383,7 @@ test "an alert's line and its log lines report all that happened" with scenarios
   })
 }
 
-test "only its analyst can close an alert, and only once" with scenarios {
+test "an analyst can close only their own alert, and only once" with scenarios {
   with_server(() => {
     raise_alerts(2)
     _ = send("ann", "NEXT\n")
@@ -428,6 +429,58 @@ test "a supervisor closes the alert of an analyst who has left" with scenarios {
 
     restart(each(Stop.all), absent: ["ann"])
     expect send("sue", "SHOW 1\n") == shown
+  })
+}
+
+test "a supervisor's disposition stands, and its analyst moves on" with scenarios {
+  with_held_alert(() => {
+    since = checkpoint()
+    expect send("sue", "CLOSE 1 violation No exception applies.\n") == "OK\n"
+    expect send("ann", "CLOSE 1 exempt Mine.\n") == "ERR closed\n"
+    expect send("bob", "CLOSE 1 exempt Mine.\n") == "ERR not_yours\n"
+    expect send("sam", "CLOSE 1 exempt Mine.\n") == "ERR closed\n"
+    expect alert_id(send("ann", "NEXT 0\n")) == 2 and alert_id(send("bob", "NEXT 0\n")) == 3
+    expect send("sue", "SHOW 1\n").ends_with(" verdict=violation note=No exception applies.\n")
+
+    expect since.was_logged(`"analyst":"ann","supervisor":"sue","verdict":"violation","alert":1`)
+    expect not since.was_logged("No exception")
+  })
+}
+
+test "a supervisor's refused disposition changes nothing" with scenarios {
+  with_held_alert(() => {
+    open = send("sam", "OPEN * 0\n")
+    expect send("sue", "CLOSE 2 exempt Early.\n") == "ERR not_yours\n"
+    expect send("sue", "CLOSE 4 exempt None.\n") == "ERR unknown\n"
+    expect send("sue", "CLOSE 1 exempt\n") == "ERR syntax\n"
+    expect send("sam", "OPEN * 0\n") == open
+    expect alert_id(send("bob", "NEXT 0\n")) == 2 and alert_id(send("ann", "NEXT 0\n")) == 1
+  })
+}
+
+test "a supervisor can't replace an analyst's disposition" with scenarios {
+  with_held_alert(() => {
+    expect send("ann", "CLOSE 1 bad_data The quote was wrong.\n") == "OK\n"
+    expect send("sue", "CLOSE 1 violation I disagree.\n") == "ERR closed\n"
+    shown = send("sue", "SHOW 1\n")
+    expect shown.ends_with(
+      " stage=closed analyst=ann closed={field(shown, "closed") else ""} "
+        + "verdict=bad_data note=The quote was wrong.\n"
+    )
+  })
+}
+
+test "someone who has both roles is recorded in the one that they signed in with" with scenarios {
+  with_held_alert(() => {
+    restart(:sigterm, [listing("SUPERVISORS", ["sue", "sam", "ann"])])
+    expect request_once("ann", "supervisor", "CLOSE 1 exempt ISO") == "OK"
+    _ = send("bob", "NEXT\n")
+    expect send("ann", "CLOSE 2 exempt ISO\n") == "ERR not_yours\n"
+    _ = send("ann", "NEXT\nCLOSE 3 exempt ISO\n")
+
+    restart(each(Stop.all))
+    expect send("sue", "SHOW 1\n").contains(" analyst=ann supervisor=ann closed=")
+    expect send("sue", "SHOW 3\n").contains(" analyst=ann closed=")
   })
 }
 
@@ -577,6 +630,7 @@ fn PlainLine.serve(edit self) -> Map<Text, Int> {
 
 test "no connection waits while its analyst holds an alert, or while one is free" with scenarios {
   with_server(() => {
+    by_supervisor = each(false, true)
     var rng = random.new(each(0..6)), line = PlainLine {}
     complete_quotes()
     for seat in seats { take_seat(seat) }
@@ -597,7 +651,8 @@ test "no connection waits while its analyst holds an alert, or while one is free
         2..=4 => {
           name = analyst_at(seat)
           id = line.held.swap_remove(name) else continue
-          expect send(name, "CLOSE {id} exempt ISO\n") == "OK\n"
+          closer = if by_supervisor { "sue" } else { name }
+          expect send(closer, "CLOSE {id} exempt ISO\n") == "OK\n"
         }
         else => {
           if line.waiting.has(seat) { continue }
@@ -795,6 +850,27 @@ test "analysts who act at once never claim the same alert" with scenarios {
   })
 }
 
+test "of those who close an alert at once, one gets OK, and theirs is the disposition"
+    with scenarios {
+  with_held_alert(() => {
+    since = checkpoint()
+    var closers: List<Text> = ["ann", "sue", "sam"]
+    closers.swap(0, each(0..3))
+    replies = simulate(only: [], () => {
+      tasks.map(closers, name => send(name, "CLOSE 1 exempt {name}\n"))
+    })
+
+    expect replies.sorted() == ["ERR closed\n", "ERR closed\n", "OK\n"]
+    winner = closers[replies.find("OK\n") else panic("there's one")]
+    shown = send("sue", "SHOW 1\n")
+    expect field(shown, "analyst") == "ann" and field(shown, "note") == winner
+    expect field(shown, "supervisor") == (if winner == "ann" { none } else { some(winner) })
+
+    recorded = since.log_lines().filter(line => line.contains("disposition recorded"))
+    expect recorded.size == 1 and recorded[0].contains("\"{winner}\",\"verdict\"")
+  })
+}
+
 // ## Crashes and a failing disk
 
 // Makes one request on a new connection. Returns "" if the server went away.
@@ -840,6 +916,26 @@ test "whatever fails, confirmed work is kept and nothing is done twice" with sce
     } else {
       expect alert_id(next) == 1
     }
+  })
+}
+
+test "whatever fails, the record says who closed an alert" with scenarios {
+  with_held_alert(() => {
+    (by_sue, by_ann) = simulate(
+      () => (
+        request_once("sue", "supervisor", "CLOSE 1 exempt sue"),
+        request_once("ann", "analyst", "CLOSE 1 exempt ann"),
+      )
+    )
+
+    power_loss()
+    start([])
+    shown = request_once("sam", "supervisor", "SHOW 1")
+    if by_sue == "OK" or by_ann == "ERR closed" { expect field(shown, "note") == "sue" }
+    if by_ann == "OK" { expect field(shown, "note") == "ann" }
+    expect field(shown, "analyst") == "ann"
+    expect field(shown, "supervisor")
+      == (if field(shown, "note") == "sue" { some("sue") } else { none })
   })
 }
 
