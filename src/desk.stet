@@ -85,6 +85,25 @@ pub fn Desk.execute(edit self, command: Command) -> Answer fails Refusal {
       and reports.get(Desk.take_report.calls.size) == report
   }
 
+  // The record says truly who closed an alert: it's closed only by a command that names it, and
+  // in that command's name and role.
+  claim every i, alert in @alerts.all {
+    if (old @alerts).all.get(i) != alert {
+      match alert.stage {
+        :unassigned | :assigned(_) => true
+        :closed(analyst, disposition) => command == :close(analyst, i + 1, disposition)
+        :closed_by_supervisor(_, supervisor, disposition) =>
+          command == :close_as_supervisor(supervisor, i + 1, disposition.value)
+      }
+    }
+  }
+
+  // No alert is stuck with its analyst, whoever they are: any supervisor can close it.
+  claim if command is :close_as_supervisor(_, id, _)
+      and (old @alerts).all.get(id - 1)?.stage is some(:assigned(_)) {
+    succeeds and @alerts.all[id - 1].stage is :closed_by_supervisor(_, _, _)
+  }
+
   // A review raises no alert, and doesn't affect how any execution is judged.
   claim if command is :assign(_) | :close(_, _, _) | :close_as_supervisor(_, _, _) {
     identical(@monitor, old @monitor) and @alerts.all.size == (old @alerts).all.size
