@@ -100,14 +100,15 @@ def full_of_trade_throughs():
     assert Client("analyst", "analyst0").ask("NEXT 0").startswith(f"ALERT {ALERTS + 1} ")
 
 
-def fill_with_notes():
+def fill_with_notes(by_supervisor=False):
     """Closes alerts with the longest notes until one is refused, and returns that alert's id."""
     analyst = Client("analyst", "analyst0")
+    closer = Client("supervisor", "sue") if by_supervisor else analyst
     while True:
         alert = analyst.ask("NEXT 0")
         assert alert.startswith("ALERT "), alert
         alert_id = int(alert.split()[1])
-        if (reply := analyst.ask(f"CLOSE {alert_id} exempt ".ljust(4_096, "x"))) != "OK":
+        if (reply := closer.ask(f"CLOSE {alert_id} exempt ".ljust(4_096, "x"))) != "OK":
             assert reply == "ERR down", reply
             return alert_id
 
@@ -117,10 +118,10 @@ def raise_alerts_for_notes():
     Client("executions", "oms").stream([f"EXECUTION 50 ACME IEX buy 102 n{i}" for i in range(15_000)])
 
 
-def full_of_notes():
+def full_of_notes(by_supervisor):
     """The note that doesn't fit is refused, and its alert stays with its analyst."""
     raise_alerts_for_notes()
-    refused = fill_with_notes()
+    refused = fill_with_notes(by_supervisor)
     assert refused > 5_000, f"only {refused} notes fit"
     assert Client("supervisor", "sue").ask(f"SHOW {refused}").endswith(" analyst=analyst0")
     assert Client("analyst", "analyst0").ask("NEXT 0").startswith(f"ALERT {refused} ")
@@ -174,6 +175,7 @@ def check(scenario, *arguments):
 check(full_of_quotes)
 check(full_of_fair_executions)
 check(full_of_trade_throughs)
-check(full_of_notes)
+check(full_of_notes, False)
+check(full_of_notes, True)
 for order in itertools.permutations([fill_with_quotes, fill_with_trade_throughs, fill_with_notes]):
     check(full_of_everything, order)

@@ -24,14 +24,16 @@ def send_feeds():
 
 
 def review_everything():
-    """Has all the analysts work at once, and returns the ids of the alerts that they closed."""
+    """Has all the analysts work at once, with a supervisor closing every other alert for them.
+    Returns the ids of the alerts that were closed."""
     closed = []
 
     def review(name):
-        analyst = Client("analyst", name)
+        analyst, supervisor = Client("analyst", name), Client("supervisor", "sue")
         while (alert := analyst.ask("NEXT 1")) != "NONE":
             alert_id = int(alert.split()[1])
-            assert analyst.ask(f"CLOSE {alert_id} exempt ".ljust(4_096, "x")) == "OK"
+            closer = analyst if alert_id % 2 else supervisor
+            assert closer.ask(f"CLOSE {alert_id} exempt ".ljust(4_096, "x")) == "OK"
             closed.append(alert_id)
 
     with ThreadPoolExecutor(len(ANALYSTS)) as pool:
@@ -59,6 +61,8 @@ def main():
         supervisor = Client("supervisor", "sue")
         assert supervisor.ask("STATUS") == status
         assert supervisor.open_ids("*") == []
+        by_supervisor = [i for i in every_id if " supervisor=sue " in supervisor.ask(f"SHOW {i}")]
+        assert by_supervisor == every_id[1::2]
     finally:
         server.kill()
         server.wait()

@@ -1,0 +1,65 @@
+#!/usr/bin/env python3
+"""Starts the built server on data that commit 08aa36d saved. There are three alerts: "Ann Lee" holds
+the first, and bob has closed the second."""
+import base64
+import pathlib
+import shutil
+
+from harness import Client, start_server
+
+# What a shutdown left.
+SNAPSHOT = """
+CgoKCgoKCgoKCgoKCgoKCgoKCgoKCgoKCgoKCgoKCgoKCgoKCgoKCgoKCgoKCjMyNzYxNTExMzAgIzIgNjE1CgoyMTE4OTYzMzQw
+IDAgUsEndMEOE4P9A0KaJtNhQ29tcxpAQg9hQ3NpcMEndMEm04KOiV/hGdAHYkNzaXAZ0AfBJ3TB/QOCjolf4QBiQ29tcwDBJ3TB
+pLOGZhvkSW5O2F0qotjGQ0lFWMC+EhkSJ0JlMURBQ01FGdwFwSd0waSzhmYb5EluTthdKqLYxkNJRVjAvhIZEidCZTJEQUNNRRlA
+BsEndMGks4ZmG+RJbk7YXSqi2MZDSUVYwL4SGRInQmUzREFDTUUZpAbBJ3TBX8mDZhsqol/JRE5ZU0VEQUNNRYMECMqZ2MYZEScZ
+DycZ6APBOu+EdxJNT9hdg9vBXU5HQW5uIExlZR4U+lbweWQGAYI4FKSzg2Ybbk7YxkROWVNFGREnGegDhmYb5EluTthdKqLYxkNJ
+RVjAvhIZEidCZTFEQUNNRRncBcE674R3Ek1P2F2D28Iru0Nib2KDv0PWi6edHvT9VvB5ZAbAFfJUVGhlIHF1b3RlIHdhcyB3cm9u
+Zy4eFPpW8HlkBgKCOBSks4NmG25O2MZETllTRRkRJxnoA4ZmG+RJbk7YXSqi2MZDSUVYwL4SGRInQmUyREFDTUUZQAbBOu+EdxJN
+T9hdg9vAzk8eFPpW8HlkBgOCOBSks4NmG25O2MZETllTRRkRJxnoA4ZmG+RJbk7YXSqi2MZDSUVYwL4SGRInQmUzREFDTUUZpAYK
+CjIxODQyMTM0OTYgMSAK
+"""
+
+# What a kill left, without the zeros at its end.
+COMMANDS = """
+CjIxODQyMTM0OTYgMSAKCjI3MDM4MzkwMTggMTUgUsEndMEOE4P9A0KaJtNgAGDBJ3TBJtOCjolf4QBgwSd0wf0Dgo6JX+EAYAoK
+NzE3OTU1MzYyIDc0IFRidWlsZNmvcUAN+0pJogoKODcwNjEzMDYgNzQgQ8L7uyGD/QNCmibTYUNvbXMaQEIPYUNzaXAewCpa8Hlk
+BgoKMzIwNTM3MDM4OSAxNTIgQ8NQLUNzaXBiwV/Jg2YbKqJfyUROWVNFREFDTUWDBAjKmdjGGREnGQ8nGegDwSh6GdAHHus3WvB5
+ZAYKCjMyODI4NjYwODEgMjI4IEPDUC1Db21zY8Gks4ZmG+RJbk7YXSqi2MZDSUVYwL4SGRInQmUxREFDTUUZ3AXBpLOGZhvkSW5O
+2F0qotjGQ0lFWMC+EhkSJ0JlMkRBQ01FGUAGwaSzhmYb5EluTthdKqLYxkNJRVjAvhIZEidCZTNEQUNNRRmkBh62O1rweWQGCgo4
+MTA0NDcwODIgMzczIEPBGKlHQW5uIExlZQoKMzYyNjMzMTMwMyA0MDEgQ8EYqUNib2IKCjk1MzU3NDczMiA0MjYgQ8PoHENib2IC
+g79D1ounnR6TQFrweWQGwBXyVFRoZSBxdW90ZSB3YXMgd3JvbmcuCg==
+"""
+
+UNUSED_FILE = b"\n" + b"-" * 62 + b"\n"
+
+
+def check(files, closed_at, **settings):
+    shutil.rmtree("data", ignore_errors=True)
+    pathlib.Path("data").mkdir(mode=0o700)
+    for i, contents in enumerate(files):
+        pathlib.Path(f"data/state_machine.{i}").write_bytes(contents)
+
+    server = start_server(**settings)
+    try:
+        sue = Client("supervisor", "sue")
+        assert sue.ask("SHOW 1").endswith(" stage=assigned analyst=Ann Lee")
+        assert sue.ask("SHOW 2").endswith(
+            f" stage=closed analyst=bob closed={closed_at} verdict=bad_data note=The quote was wrong."
+        )
+        assert sue.ask("CLOSE 1 exempt Renamed.") == "OK"
+        assert sue.open_ids("*") == [3]
+        shown = sue.ask("SHOW 1")
+        assert " stage=closed analyst=Ann Lee supervisor=sue closed=" in shown
+
+        server.terminate()
+        assert server.wait(60) == 0
+        server = start_server()
+        assert Client("supervisor", "sue").ask("SHOW 1") == shown
+    finally:
+        server.kill()
+        server.wait()
+
+
+check([UNUSED_FILE, base64.b64decode(SNAPSHOT)], 1799324746317300)
+check([base64.b64decode(COMMANDS), UNUSED_FILE], 1799324746530963, DATA_NEW_RULES="1")
