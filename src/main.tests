@@ -4,8 +4,8 @@ import random
 import sim
 import tasks
 import server/scenarios {
-  checkpoint, close, kill, move_clock, power_loss, send_sigterm, set_disk_fault, start, wait,
-  write_bytes, write_bytes_until,
+  checkpoint, close, kill, move_clock, power_loss, read_file_bytes, send_sigterm, set_disk_fault,
+  start, wait, write_bytes, write_bytes_until,
 }
 
 const server_settings: List<Str> = [
@@ -534,6 +534,36 @@ test "whoever has gone, those at work can close every alert, each in their own n
       expect field(shown, "note") == (field(shown, "supervisor") else field(shown, "analyst"))
     }
   })
+}
+
+// ## People's names
+
+test "a name with a space stops the start, and nothing that's saved changes" with scenarios {
+  with_held_alert(() => {
+    (variable, name) = each(("ANALYSTS", "Ann Lee"), ("SUPERVISORS", "Sue\u{a0}Ray"))
+    before = send("sue", "STATUS\n")
+    send_sigterm()
+    files = saved_files()
+
+    since = checkpoint()
+    start([listing(variable, [name]), listing("QUOTE_FEEDS", ["bats"])])
+    expect since.exit_codes() == [2] and since.was_logged("{variable}: ")
+    expect not since.was_logged("0123456789abcdef")
+    expect saved_files() == files
+
+    start([
+      listing("QUOTE_FEEDS", ["sip"]),
+      listing("ANALYSTS", ["ann", "bob", "zoë"]),
+      listing("SUPERVISORS", ["sue", "sam"]),
+    ])
+    expect request_once("sue", "supervisor", "STATUS") == before.trim()
+    next = request_once("zoë", "analyst", "NEXT 0")
+    expect alert_id(next) == 2 and next.ends_with(" analyst=zoë")
+  })
+}
+
+fn saved_files() -> List<List<u8>> {
+  List.filled_by(2, i => read_file_bytes("data/state_machine.{i}") else panic("it's missing"))
 }
 
 // ## Waiting for alerts
