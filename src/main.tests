@@ -1,8 +1,10 @@
 // These tests run the real main on a simulated network, disk and clock.
 import concurrency_check
+import json
 import random
 import sim
 import tasks
+import unicode
 import server/scenarios {
   checkpoint, close, kill, move_clock, power_loss, read_file_bytes, send_sigterm, set_disk_fault,
   start, wait, write_bytes, write_bytes_until,
@@ -564,6 +566,68 @@ test "a name with a space stops the start, and nothing that's saved changes" wit
 
 fn saved_files() -> List<List<u8>> {
   List.filled_by(2, i => read_file_bytes("data/state_machine.{i}") else panic("it's missing"))
+}
+
+// Returns a setting in the JSON form, which can hold any name.
+fn json_listing(variable: Str, owner_of_token: Str, name: Str) -> Text {
+  "{variable}=\{\"{owner_of_token}-0123456789abcdef\":{json.encode(name).replace("}", `\u007d`)}}"
+}
+
+// Whatever might split a line or a field, or make it read differently, by Unicode's own tables.
+fn disruptive_chars() -> List<Char> {
+  var chars: List<Char> = ['\u{200b}', '\u{feff}']  // the spaces that have no width
+  for property in ["White_Space", "Cc", "Bidi_Control"] {
+    for range in (unicode.property_ranges(property) else panic("it's a property")).chunks(2) {
+      for code in range[0]..=range[1] { chars.push(Char.of(u32(code)) else panic("it's a Char")) }
+    }
+  }
+
+  chars
+}
+
+test "no person's name can have a character that would disrupt an alert's line" with scenarios {
+  with_server(() => {
+    variable = each("ANALYSTS", "SUPERVISORS")
+    send_sigterm()
+    for c in disruptive_chars() {
+      for name in ["{c}Ann", "Ann{c}Lee", "Ann{c}"] {
+        since = checkpoint()
+        start([json_listing(variable, "ann", name)])
+        expect since.exit_codes() == [2] and since.was_logged("{variable}: ")
+        expect not since.was_logged("0123456789abcdef")
+      }
+    }
+  })
+}
+
+test "any other name is accepted, and is read back whole from an alert's line" with scenarios {
+  with_server(() => {
+    name = each(
+      List.filled_by(94, i => "{Char(u8(33 + i))}").join(""),  // all of visible ASCII
+      "zoë",
+      "zoe\u{308}",
+      "李明",
+      "علی\u{200c}رضا",  // Persian needs this non-joiner.
+      "x".repeat(255),
+    )
+    raise_alerts(1)
+    start([json_listing("ANALYSTS", "ann", name), json_listing("SUPERVISORS", "sue", name)])
+    expect field(request_once("ann", "analyst", "NEXT"), "analyst") == name
+    expect request_once("sue", "supervisor", "CLOSE 1 exempt ISO") == "OK"
+    shown = request_once("sue", "supervisor", "SHOW 1")
+    expect field(shown, "analyst") == name and field(shown, "supervisor") == name
+  })
+}
+
+test "a feed's name may have a space" with scenarios {
+  with_server(() => {
+    start([
+      json_listing("QUOTE_FEEDS", "sip", "The SIP"),
+      json_listing("EXECUTION_FEEDS", "oms", "Our OMS"),
+    ])
+    expect request_once("sip", "quotes", "COMPLETE 100") == "OK"
+    expect request_once("oms", "executions", "COMPLETE 100") == "OK"
+  })
 }
 
 // ## Waiting for alerts
