@@ -38,6 +38,10 @@
 - A feed that resends a report after its `COMPLETE` was saved can get `ERR late`. The first copy stands.
 - A note can't contain a tab, another control character or a mark that changes the text's direction.
   It gets `ERR syntax`, and the alert stays open.
+- White space in a person's name includes the zero-width spaces U+200B and U+FEFF, but not the joiners
+  that some scripts need. A start that's refused for a name exits with 2, shows no name or token, and
+  changes nothing that's saved.
+- An alert keeps the names that it was saved with, so an old one can still have a name with a space.
 - A new cutoff applies to the executions that are judged after the restart that sets it.
 - Starting without a quote feed's name releases the executions that were waiting for it, and a new
   feed can't send quotes from before the time that the others had all completed. That's so even if the
