@@ -1,20 +1,7 @@
 # Notes
 
 ## Open questions
-- **When has an execution's instant been seen in full?** The feeds are separate, so a quote can
-  arrive after an execution that it applies to. Here each quote feed says how far it's complete, and
-  an execution waits until all of them have passed its timestamp. So a silent feed delays every alert.
-- **Does the execution's own venue count?** The spec says both "another venue's protected quote" and
-  "every venue's quote". Here only other venues can be traded through.
-- **What are an alert's venue and age?** Here they're the venue where the execution took place, and
-  the time since the server raised the alert.
-- **Should closed alerts be archived?** Here they stay in memory with their notes. Once they fill it,
-  feeds and then `CLOSE` are refused until the server is started with a higher limit.
-- **May a venue's last quote for a symbol be dropped once it's stale?** Here it's kept, at about 300
-  bytes, since a longer cutoff could make it fresh again. So symbols that expire, such as options,
-  slowly fill memory. Dropping them needs a limit on how long the cutoff can ever be.
-- **Should an execution that comes too late be recorded?** Its quotes may be gone, so here it's never
-  judged. The feed gets `ERR late` and the log counts it, but supervisors don't see it.
+None.
 
 ## Rules that must always hold
 1. An execution is compared with each venue's latest quote at or before its timestamp, and never
@@ -33,6 +20,7 @@
 - A venue's latest quote replaces both of its sides, so an empty side withdraws the earlier price.
 - Locked and crossed quotes are protected like any others. An analyst can close such an alert as exempt.
 - An execution that has no fresh quote from another venue raises no alert.
+- An alert's venue is where the execution took place, and its age runs from when it was raised.
 - If several venues share the best price, the alert names one of them.
 - An execution is known by its time, venue and id together, so an id may be used again at another time.
 - A feed that resends a report after its `COMPLETE` was saved can get `ERR late`. The first copy stands.
