@@ -29,7 +29,6 @@ const clients: List<(Str, Str)> = [
   ("bob", "analyst"),
   ("cy", "analyst"),
   ("sue", "supervisor"),
-  ("sam", "supervisor"),
 ]
 
 fn with_server(scenario: fn()) {
@@ -398,10 +397,11 @@ test "an analyst can close only their own alert, and only once" with scenarios {
 
 // ## Closing an analyst's alert for them
 
-// There are three alerts, and ann holds the first.
+// There are three alerts, and ann holds the first. A second supervisor, sam, has signed in.
 fn with_held_alert(scenario: fn()) {
   with_server(() => {
     restart(:sigterm, ["--listen", "127.0.0.1:8090", "--cutoff", "1000000"])
+    sign_in("sam", "supervisor")
     expect send("sip", "QUOTE 1000 ACME NYSE 9999 10001\nCOMPLETE 2000\n") == "OK\nOK\n"
     for i, time in [1_500, 1_600, 1_700] {
       expect send("oms", "EXECUTION {time} ACME IEX buy 10002 e{i + 1}\n") == "OK\n"
