@@ -14,6 +14,13 @@ None.
 5. Each alert receives one disposition, from that analyst or from a supervisor, and it never changes.
 6. Nothing that the server has confirmed is lost in a restart or a crash.
 7. The record says truly who closed each alert, also after a restart or a crash.
+8. An alert's evidence is the market as it stood at its execution, and in the second before, in whatever
+   order the feeds arrived. It never changes, whatever later quotes, settings, restarts or crashes come.
+9. The evidence agrees with its alert: the best venue has a `through` line with that price and time,
+   and no `through` line has a better price.
+10. No exception keeps an alert from being raised or reviewed.
+11. A `COMPLETE` never brings the server down, however many alerts it releases and however many venues
+    they have.
 
 ## Other rules
 - Of two quotes with the same symbol, venue and timestamp, the one that arrives last stands.
@@ -23,6 +30,10 @@ None.
 - An alert's venue is where the execution took place, and its age runs from when it was raised.
 - If several venues share the best price, the alert names one of them.
 - An execution is known by its time, venue and id together, so an id may be used again at another time.
+- An execution's id may itself be `sweep`. Only a word after the id is the mark.
+- A venue whose own bid is above its own offer makes the market `crossed`, unless it's stale.
+- `STATUS` doesn't count the quotes that are kept only as evidence.
+- If an earlier build crashed, the alerts that its log raises again under `DATA_NEW_RULES=1` get evidence.
 - A feed that resends a report after its `COMPLETE` was saved can get `ERR late`. The first copy stands.
 - A note can't contain a tab, another control character or a mark that changes the text's direction.
   It gets `ERR syntax`, and the alert stays open.
@@ -36,9 +47,9 @@ None.
   server then fails to listen.
 - When memory is short, quotes and executions are refused with `ERR down`. The feed with the earliest
   `COMPLETE` is refused last, so that it can catch up and free memory. That works if what the feeds
-  send between two marks fits in 5% of the limit.
+  send between two marks fits in 5% of the limit, along with the second of quotes before the first mark.
 - Reviews go on until their notes have used another 5%, and then anyone's `CLOSE` is refused too.
-  `NEXT`, a supervisor's other requests and a `COMPLETE` that's sent by itself always go on.
+  `NEXT`, `SHOW`, `EVIDENCE`, `OPEN`, `STATUS` and a `COMPLETE` that's sent by itself always go on.
 - A client that has signed in is never dropped for being idle. One that closes its sending side
   while it waits for an alert leaves the line.
 - An analyst who is waiting on several connections gets their alert on all of them.
