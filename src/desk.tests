@@ -49,7 +49,7 @@ data Distance { ticks: Offset, nudge: Nudge = 0 }
 
 type Line =
   | quote(Distance, Symbol, Venue, bid: SmallPrice?, offer: SmallPrice?)
-  | execution(Distance, Symbol, Venue, Side, SmallPrice)
+  | execution(Distance, Symbol, Venue, Side, SmallPrice, is_sweep: Bool)
   | quotes_complete(Distance)
   | executions_complete(Distance)
 
@@ -169,13 +169,14 @@ fn Model.report_for(self, feed: Str, line: Line) -> Report? {
       quote = Quote { time: @time_from(try quote_mark, distance), bid, offer }
       :quote(VenueQuote { symbol: symbol.code, venue: venue.code, quote })
     }
-    :execution(distance, symbol, venue, side, price) => :execution(Execution {
+    :execution(distance, symbol, venue, side, price, is_sweep) => :execution(Execution {
       time: @time_from(try execution_mark, distance),
       symbol: symbol.code,
       venue: venue.code,
       side,
       price,
       id: feed,
+      is_sweep,
     })
     :quotes_complete(distance) => :quotes_complete(@time_from(try quote_mark, distance))
     :executions_complete(distance) => :executions_complete(@time_from(try execution_mark, distance))
@@ -376,7 +377,10 @@ fn random_line(edit rng: random.Rng) -> Line {
   match rng.below(19) {
     0 | 1 => :quotes_complete(distance)
     2 | 3 => :executions_complete(distance)
-    4..=8 => :execution(distance, symbol, venue, Side.all[rng.below(2)], rng.below(4) + 1)
+    4..=8 => {
+      side = Side.all[rng.below(2)]
+      :execution(distance, symbol, venue, side, rng.below(4) + 1, rng.below(4) == 0)
+    }
     else =>
       :quote(distance, symbol, venue, SmallPrice.of(rng.below(5)), SmallPrice.of(rng.below(5)))
   }

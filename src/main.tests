@@ -206,6 +206,17 @@ test "an execution that's sent again raises no second alert" with scenarios {
   })
 }
 
+test "a copy that differs in its sweep mark is a conflict, even after a restart" with scenarios {
+  with_server(() => {
+    (sent, other) = each(("e1 sweep", "e1"), ("e1", "e1 sweep"))
+    complete_quotes()
+    expect send("oms", trade_through_line(sent)) == "OK\n"
+    restart(each(Stop.all))
+    expect send("oms", trade_through_line(sent) + trade_through_line(other)) == "OK\nERR conflict\n"
+    expect flagged_executions() == ["e1"]
+  })
+}
+
 test "an execution waits for every quote feed, until a silent one is removed" with scenarios {
   with_server(() => {
     restart(:sigterm, ["QUOTE_FEEDS=sip:sip-0123456789abcdef,bats:bats-0123456789abcdef"])

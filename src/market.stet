@@ -28,6 +28,7 @@ pub data Execution {
   side: Side,
   price: Price,
   id: ExecutionId,
+  is_sweep: Bool = false,
 }
 
 pub type FeedKind = quotes | executions

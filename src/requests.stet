@@ -50,14 +50,20 @@ pub fn parse_quote_feed(line: Str) -> Report? {
 }
 
 pub fn parse_execution_feed(line: Str) -> Report? {
-  match line.words().list() {
-    ["EXECUTION", time, symbol, venue, side, price, id] => :execution(Execution {
+  words = line.words().list()
+  match words {
+    ["EXECUTION", time, symbol, venue, side, price, id, ..] => :execution(Execution {
       time: try parse_timestamp(time),
       symbol: try Code.of(symbol),
       venue: try Code.of(venue),
       side: try Side.from_name(side),
       price: try parse_price(price),
       id: try ExecutionId.of(id),
+      is_sweep: match words[7..] {
+        [] => false
+        ["sweep"] => true
+        else => return none
+      },
     })
     ["COMPLETE", time] => :executions_complete(try parse_timestamp(time))
     else => none

@@ -24,8 +24,19 @@ test "a malformed execution is refused" {
     "EXECUTION 7 ACME NYSE short 100 e1",
     "EXECUTION 7 ACME NYSE buy - e1",
     "EXECUTION 7 ACME NYSE buy 100 é1",
+    "EXECUTION 7 ACME NYSE buy 100 e1 iso",
+    "EXECUTION 7 ACME NYSE buy 100 e1 SWEEP",
+    "EXECUTION 7 ACME NYSE buy 100 e1 sweep sweep",
   )
   expect parse_execution_feed(line) is none
+}
+
+test "only a word after the id marks a sweep" {
+  (ending, id, is_sweep) =
+    each(("e1 sweep", "e1", true), ("sweep", "sweep", false), ("sweep sweep", "sweep", true))
+  expect parse_execution_feed("EXECUTION 7 ACME NYSE buy 100 {ending}") is some(:execution(parsed))
+    and parsed.id == id
+    and parsed.is_sweep == is_sweep
 }
 
 test "a note is the rest of its line" {
