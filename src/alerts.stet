@@ -27,8 +27,8 @@ fn Stage.analyst(self) -> Text? {
   }
 }
 
-// Who is recording a disposition. One name may be listed in both roles.
-pub type Closer = analyst(name: Text) | supervisor(name: Text)
+// Who is making a request. One name may be listed in both roles.
+pub type Person = analyst(name: Text) | supervisor(name: Text)
 
 pub data Alert {
   id: Int,  // They count up from 1.
@@ -89,7 +89,25 @@ spec fn changes_only(position: Int, before: [Alert], after: [Alert]) -> Bool {
 
 pub fn Alerts.new() -> Alerts { Alerts {} }
 
-pub fn Alerts.get(self, id: Size) -> Alert? { @all.get(id - 1) }
+fn Alerts.get(self, id: Size) -> Alert? { @all.get(id - 1) }
+
+// A supervisor may see any alert, and an analyst any that was given to them, open or closed.
+pub fn Alerts.show(self, reader: Person, id: Size) -> Alert {
+  claim succeeds
+    == (1 <= id <= @all.size
+      and if reader is :analyst(name) {
+        @all[id - 1].stage is :assigned(holder)
+            | :closed(holder, _)
+            | :closed_by_supervisor(holder, _, _)
+          and holder == name
+      })
+
+  claim if succeeds { result == @all[id - 1] }
+
+  alert = @get(id) else fail Refusal.unknown
+  if reader is :analyst(name) and alert.stage.analyst() != name { fail Refusal.not_yours }
+  alert
+}
 
 // How many alerts have ever been raised, how many of those have been given to an analyst, and who
 // holds one now.
@@ -157,7 +175,7 @@ pub fn Alerts.assign(edit self, analyst: Str) -> Alert? {
 }
 
 // An analyst may close their own alert, and a supervisor any analyst's. Returns the analyst's name.
-pub fn Alerts.close(edit self, closer: Closer, id: Size, disposition: Disposition) -> Text {
+pub fn Alerts.close(edit self, closer: Person, id: Size, disposition: Disposition) -> Text {
   claim succeeds
     == ((old @all).get(id - 1)?.stage is some(:assigned(holder))
       and (if closer is :analyst(name) { name == holder }))
@@ -222,9 +240,9 @@ pub fn restore(edit alerts: Alerts, saved: Alert) {
   _ = alerts.assign(saved.stage.analyst() else return)
   (closer, disposition) = match saved.stage {
     :unassigned | :assigned(_) => return
-    :closed(analyst, disposition) => (Closer.analyst(analyst), disposition)
+    :closed(analyst, disposition) => (Person.analyst(analyst), disposition)
     :closed_by_supervisor(_, supervisor, disposition) =>
-      (Closer.supervisor(supervisor), disposition.value)
+      (Person.supervisor(supervisor), disposition.value)
   }
 
   _ = alerts.close(closer, alerts.all.size, disposition) catch _ {

@@ -4,6 +4,7 @@ import server/listener
 import ./alerts { Alert }
 import ./dispositions
 import ./engine
+import ./lookups
 import ./replies
 import ./requests
 import ./waiting_line { Turn, WaitingLine }
@@ -15,6 +16,7 @@ pub fn serve(edit connection: listener.Connection, analyst: Str) {
         some(alert) => replies.alert_line(alert)
         none => "NONE\n"
       }
+      :show(id) => lookups.show(:analyst(analyst), id)
       :close(request) => dispositions.record(:analyst(analyst), request)
     }
 

@@ -4,7 +4,7 @@ part desk_terms
 
 import bytes { Bytes }
 import server/state_machine
-import ./alerts { Alert, Alerts, Disposition, Search, Tally }
+import ./alerts { Alert, Alerts, Disposition, Person, Search, Tally }
 import ./market { Execution, FeedKind, Report, Timestamp }
 import ./monitor { Monitor }
 import ./progress
@@ -208,7 +208,7 @@ pub type Query =
   | status
   | memory_reserve
   | is_slowest(kind: FeedKind, feed: Text)
-  | alert(id: Size)
+  | alert(reader: Person, id: Size)
   | tally
   | raised_after(id: Size, limit: Size)
   | held_by(analyst: Text)
@@ -219,7 +219,8 @@ pub type Finding =
   | status(Status)
   | memory_reserve(Size)
   | is_slowest(Bool)
-  | alert(Alert?)
+  | alert(Alert)
+  | refused(Refusal)
   | tally(Tally)
   | raised(List<Alert>, Tally)
   | held(Alert?, Tally)
@@ -239,7 +240,7 @@ pub fn Desk.look_up(self, query: Query) -> Finding {
     :status => :status(@status())
     :memory_reserve => :memory_reserve(@memory_reserve())
     :is_slowest(kind, feed) => :is_slowest(@monitor.is_slowest(kind, feed))
-    :alert(id) => :alert(@alerts.get(id))
+    :alert(reader, id) => :alert(@alerts.show(reader, id) catch reason { return :refused(reason) })
     :open(search, now, limit) => :alerts(@alerts.find_open(search, now, limit))
     :tally => :tally(@alerts.tally())
     :raised_after(id, limit) => {

@@ -1,6 +1,6 @@
 // Compares the Desk with a plain model, which keeps everything and judges only in hindsight.
 import random
-import ./alerts { Closer, Stage, Verdict }
+import ./alerts { Person, Stage, Verdict }
 import ./market { Code, Execution, Quote, Side, VenueQuote }
 
 const now = Moment.from_seconds(1_000_000)
@@ -194,7 +194,7 @@ fn Model.assign(edit self, analyst: Str, raised: Size) -> Int? {
 // Returns why the disposition should be refused, if it should.
 fn Model.close(
   edit self,
-  closer: Closer,
+  closer: Person,
   id: Size,
   disposition: Disposition,
   raised: Size,
@@ -240,7 +240,7 @@ fn assigned_id(edit desk: Desk, analyst: Str) -> Int? {
 
 fn refusal_to_close(
   edit desk: Desk,
-  closer: Closer,
+  closer: Person,
   id: Size,
   disposition: Disposition,
 ) -> Refusal? {
@@ -271,7 +271,7 @@ fn take_step(edit desk: Desk, edit model: Model, step: Step) {
       expect assigned_id(edit desk, analyst.name) == model.assign(analyst.name, raised)
     }
     :close(analyst, offset, verdict) | :close_for(_, analyst, offset, verdict) => {
-      closer: Closer = if step is :close_for(supervisor, _, _, _) {
+      closer: Person = if step is :close_for(supervisor, _, _, _) {
         :supervisor(supervisor.name)
       } else {
         :analyst(analyst.name)

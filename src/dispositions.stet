@@ -1,6 +1,6 @@
 // Serves `CLOSE`, for an analyst or a supervisor.
 import logging
-import ./alerts { Closer, Disposition, Verdict }
+import ./alerts { Person, Disposition, Verdict }
 import ./desk { Command }
 import ./engine
 import ./memory
@@ -9,7 +9,7 @@ import ./replies
 import ./requests { Close }
 
 // Returns the reply.
-pub fn record(closer: Closer, request: Close) -> Text {
+pub fn record(closer: Person, request: Close) -> Text {
   Close { id, verdict, note } = request
   disposition = Disposition { verdict, note, recorded_at: Clock.now() }
   command: Command = match closer {
@@ -25,7 +25,7 @@ pub fn record(closer: Closer, request: Close) -> Text {
 }
 
 // The note may name a customer, so it stays out of the log.
-fn log_recorded(id: Size, analyst: Str, closer: Closer, verdict: Verdict) {
+fn log_recorded(id: Size, analyst: Str, closer: Person, verdict: Verdict) {
   var fields: List<(LogLine, LogLine)> = [("analyst", "{analyst}")]
   if closer is :supervisor(name) { fields.push(("supervisor", "{name}")) }
   fields.push(("verdict", "{verdict.name}"))

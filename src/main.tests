@@ -143,7 +143,9 @@ test "a client can't make another role's requests" with scenarios {
       ("sue", "QUOTE 10 ACME NYSE 99 101"),
       ("sip", "STATUS"),
       ("oms", "QUOTE 10 ACME NYSE 99 101"),
-      ("ann", "SHOW 1"),
+      ("ann", "OPEN * 0"),
+      ("ann", "STATUS"),
+      ("oms", "SHOW 1"),
       ("sue", "NEXT"),
       ("oms", "CLOSE 1 exempt ISO"),
     )
@@ -403,6 +405,23 @@ test "an analyst can close only their own alert, and only once" with scenarios {
       == "ERR not_yours\nERR not_yours\nERR unknown\nERR unknown\n"
     expect send("ann", "CLOSE 1 violation first\nCLOSE 1 exempt second\n") == "OK\nERR closed\n"
     expect field(send("sue", "SHOW 1\n"), "note") == "first"
+  })
+}
+
+test "an analyst is shown the alerts that were given to them, and no others" with scenarios {
+  with_server(() => {
+    raise_alerts(4)
+    _ = send("ann", "NEXT\nCLOSE 1 exempt ISO\nNEXT\n")
+    _ = send("bob", "NEXT\n")
+    for id in 1..=2 {
+      expect send("ann", "SHOW {id}\n") == send("sue", "SHOW {id}\n")
+    }
+
+    for id in [1, 2, 4] { expect send("bob", "SHOW {id}\n") == "ERR not_yours\n" }
+
+    for id in [0, 5] { expect send("bob", "SHOW {id}\n") == "ERR unknown\n" }
+
+    expect alert_id(send("bob", "SHOW 3\n")) == 3
   })
 }
 

@@ -70,12 +70,13 @@ pub fn parse_execution_feed(line: Str) -> Report? {
   }
 }
 
-pub type AnalystRequest = next(timeout: Duration) | close(Close)
+pub type AnalystRequest = next(timeout: Duration) | show(id: Size) | close(Close)
 
 pub fn parse_analyst(line: Str) -> AnalystRequest? {
   match line.words().list() {
     ["NEXT"] => :next(forever)
     ["NEXT", seconds] => :next(try parse_seconds(seconds))
+    ["SHOW", id] => :show(try parse_id(id))
     else => :close(try parse_close(line))
   }
 }

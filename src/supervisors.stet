@@ -3,6 +3,7 @@ import server/listener
 import ./alerts { Search }
 import ./dispositions
 import ./engine
+import ./lookups
 import ./replies
 import ./requests
 
@@ -12,7 +13,7 @@ pub fn serve(edit connection: listener.Connection, supervisor: Str) {
   loop {
     reply = match requests.read(edit connection, requests.parse_supervisor) {
       :status => status()
-      :show(id) => show(id)
+      :show(id) => lookups.show(:supervisor(supervisor), id)
       :open(search) => list_open(search)
       :close(request) => dispositions.record(:supervisor(supervisor), request)
     }
@@ -30,11 +31,6 @@ fn status() -> Text {
   ]
 
   "OK {fields.join(" ")}\n"
-}
-
-fn show(id: Size) -> Text {
-  :alert(found) = engine.look_up(:alert(id)) else engine.mismatch()
-  replies.alert_line(found else return replies.refusal_line(:unknown))
 }
 
 fn list_open(search: Search) -> Text {
