@@ -1,6 +1,6 @@
 // The history of one venue's quotes for one symbol.
 import sorted
-import ./market { Quote, Timestamp }
+import ./market { Execution, Quote, Timestamp }
 
 pub type Book { pub readonly quotes: sorted.SortedMap<Int, Quote> = sorted.SortedMap.new() }
   claim @quotes.is_valid()
@@ -37,6 +37,17 @@ pub fn Book.at(self, time: Timestamp) -> Quote? {
   }
 
   @quotes.iter().at_most(time).descending().first()?.value
+}
+
+// Searches back from the execution for a quote that allows its price, and returns the one where the
+// search ends. If there's no such quote, that's the one that stood a second before the execution.
+pub fn Book.look_back(self, execution: Execution) -> Quote? {
+  start = market.second_before(execution.time)
+  for entry in @quotes.iter().at_most(execution.time).descending() {
+    if entry.value.allows(execution) or entry.key <= start { return entry.value }
+  }
+
+  none
 }
 
 // Drops the quotes that had been replaced by `horizon`.

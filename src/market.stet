@@ -31,6 +31,17 @@ pub data Execution {
   is_sweep: Bool = false,
 }
 
+// Whether it has an offer at or above the buy's price, or a bid at or below the sell's.
+pub fn Quote.allows(self, execution: Execution) -> Bool {
+  match execution.side {
+    :buy => @offer is some(offer) and offer >= execution.price
+    :sell => @bid is some(bid) and bid <= execution.price
+  }
+}
+
+// How far back an execution at `time` looks for a flickering quote.
+pub fn second_before(time: Timestamp) -> Timestamp { max(time - 1_000_000, 0) }
+
 pub type FeedKind = quotes | executions
 
 // One line of a feed.

@@ -72,16 +72,18 @@ fn protected(execution: Execution, venue: Code, book: Book, cutoff: Cutoff) -> P
   Protected { venue, price: try price_for(execution.side, quote), time: quote.time }
 }
 
-fn is_stale(quote: Quote, time: Timestamp, cutoff: Cutoff) -> Bool { time - quote.time > cutoff }
+pub fn is_stale(quote: Quote, time: Timestamp, cutoff: Cutoff) -> Bool {
+  time - quote.time > cutoff
+}
 
-fn price_for(side: Side, quote: Quote) -> Price? {
+pub fn price_for(side: Side, quote: Quote) -> Price? {
   match side {
     :buy => quote.offer
     :sell => quote.bid
   }
 }
 
-fn is_better(side: Side, price: Price, other: Price) -> Bool {
+pub fn is_better(side: Side, price: Price, other: Price) -> Bool {
   match side {
     :buy => price < other
     :sell => price > other
