@@ -17,3 +17,16 @@ test "of two quotes with one timestamp, the last to arrive stands" {
   book.record(offer_at(10, 2))
   expect book.at(10) == offer_at(10, 2)
 }
+
+test "forgetting keeps the quote that stands, the later ones and the cited ones" {
+  var book = Book.new()
+  for time in 1..=9 { book.record(offer_at(time * 10, 1)) }
+
+  for time in [20, 30, 50, 80] { book.cite(offer_at(time, 1)) }
+
+  book.forget_before(45, done_before: 0)
+  expect book.quotes.keys() == [20, 30, 40, 50, 60, 70, 80, 90]
+  book.forget_before(80, done_before: 45)
+  expect book.quotes.keys() == [20, 30, 50, 80, 90]
+  expect book.working_count(80) == 2
+}

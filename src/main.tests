@@ -310,7 +310,7 @@ fn flagged_executions() -> List<Text> {
   send("sue", "OPEN * 0\n").lines().filter_map(line => field(line, "execution"))
 }
 
-test "old quotes are dropped once every feed is past them" with scenarios {
+test "old quotes are dropped once every feed is a second past them" with scenarios {
   with_server(() => {
     for time in [10, 20, 1_999_950, 2_000_010] {
       _ = send("sip", "QUOTE {time} ACME NYSE 99 101\n")
@@ -319,12 +319,18 @@ test "old quotes are dropped once every feed is past them" with scenarios {
     _ = send("sip", "COMPLETE 3000000\n")
     expect status("quotes") == 4
     expect send("oms", "COMPLETE 2000000\n") == "OK\n"
-    expect status("quotes") == 2
+    expect status("quotes") == 3
 
     restart(each(Stop.all))
     expect send("oms", "EXECUTION 1999999 ACME IEX buy 102 e1\n") == "ERR late\n"
     expect send("oms", "EXECUTION 2000000 ACME IEX buy 102 e2\n") == "OK\n"
     expect field(send("sue", "SHOW 1\n"), "best_time") == "1999950"
+
+    _ = send("sip", "COMPLETE 4000000\n")
+    _ = send("oms", "COMPLETE 3000009\n")
+    expect status("quotes") == 2
+    _ = send("oms", "COMPLETE 4000000\n")
+    expect status("quotes") == 1
   })
 }
 

@@ -45,7 +45,7 @@ pub type Monitor {
   // What stood at an instant that's complete never changes while an execution may still need it.
   claim every pub method except [restore] {
     every symbol: Code, venue: Code, time: Timestamp {
-      if @horizon() <= time < old @quote_feeds.complete_before {
+      if @horizon() - 1_000_000 <= time < old @quote_feeds.complete_before {
         @quote_at(symbol, venue, time) == (old self).quote_at(symbol, venue, time)
       }
     }
@@ -82,11 +82,11 @@ pub fn Monitor.add_quote(edit self, feed: Str, quoted: VenueQuote) {
   @record(quoted)
 }
 
-fn Monitor.record(edit self, quoted: VenueQuote) {
+fn Monitor.record(edit self, quoted: VenueQuote, is_cited: Bool = false) {
   claim adds_quote(old self, self, quoted)
 
   edit venues = @books.get_or_insert_by(quoted.symbol, () => Map())
-  venues.get_or_insert_by(quoted.venue, () => Book.new()).record(quoted.quote)
+  venues.get_or_insert_by(quoted.venue, () => Book.new()).record(quoted.quote, is_cited)
 }
 
 // Returns the trade-throughs among the executions that were waiting for this.
@@ -102,10 +102,12 @@ pub fn Monitor.complete_quotes(edit self, feed: Str, before: Timestamp) -> List<
   found
 }
 
+// Leaves out the quotes that are kept only as evidence.
 pub fn Monitor.quote_count(self) -> Int {
+  oldest_needed = market.second_before(@horizon())
   var count = 0
   for _, venues in @books {
-    for _, book in venues { count += book.quotes.size }
+    for _, book in venues { count += book.working_count(oldest_needed) }
   }
 
   count
@@ -251,7 +253,10 @@ fn Monitor.forget_since(edit self, old_horizon: Timestamp) {
   if horizon / sweep_interval == old_horizon / sweep_interval { return }
 
   forget_executions(edit @executions, horizon)
-  for _, edit venues in @books { forget_quotes(edit venues, horizon) }
+  last_sweep = old_horizon - old_horizon % sweep_interval  // or somewhat later
+  for _, edit venues in @books {
+    forget_quotes(edit venues, market.second_before(horizon), market.second_before(last_sweep))
+  }
 }
 
 fn forget_executions(
@@ -268,14 +273,14 @@ fn forget_executions(
   executions.remove_range(first_key_at(0), first_key_at(horizon))
 }
 
-fn forget_quotes(edit venues: Map<Code, Book>, horizon: Timestamp) {
+fn forget_quotes(edit venues: Map<Code, Book>, horizon: Timestamp, done_before: Timestamp) {
   claim every venue: Code, time: Timestamp {
     if time >= horizon {
       venues.get(venue)?.at(time) == (old venues).get(venue)?.at(time)
     }
   }
 
-  for _, edit book in venues { book.forget_before(horizon) }
+  for _, edit book in venues { book.forget_before(horizon, done_before) }
 }
 
 // ## Snapshots
@@ -285,6 +290,7 @@ pub type Row =
   | quote_feeds(Progress)
   | execution_feeds(Progress)
   | quote(VenueQuote)
+  | cited_quote(VenueQuote)
   | execution(Execution)
 
 pub fn Monitor.each_row(self, save: fn(take Row)) {
@@ -296,7 +302,8 @@ pub fn Monitor.each_row(self, save: fn(take Row)) {
   for symbol, venues in @books {
     for venue, book in venues {
       for entry in book.quotes.iter() {
-        save(:quote(VenueQuote { symbol, venue, quote: entry.value }))
+        quoted = VenueQuote { symbol, venue, quote: entry.value.quoted_at(entry.key) }
+        save(if entry.value.is_cited { :cited_quote(quoted) } else { :quote(quoted) })
       }
     }
   }
@@ -308,6 +315,7 @@ pub fn Monitor.restore(edit self, row: Row) {
     :quote_feeds(progress) => @quote_feeds = progress
     :execution_feeds(progress) => @execution_feeds = progress
     :quote(quoted) => @record(quoted)
+    :cited_quote(quoted) => @record(quoted, is_cited: true)
     :execution(execution) => _ = @executions.put(key_of(execution), execution)
   }
 }

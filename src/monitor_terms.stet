@@ -8,10 +8,11 @@ pub spec fn Monitor.quote_at(self, symbol: Code, venue: Code, time: Timestamp) -
   @books.get(symbol)?.get(venue)?.at(time)
 }
 
-// The quotes are the same at every instant that an execution may still need.
+// The quotes are the same at every instant that an execution may still need, which includes the
+// second before it.
 pub spec fn keeps_quotes(before: Monitor, after: Monitor) -> Bool {
   every symbol: Code, venue: Code, time: Timestamp {
-    if time >= after.horizon() {
+    if time >= after.horizon() - 1_000_000 {
       after.quote_at(symbol, venue, time) == before.quote_at(symbol, venue, time)
     }
   }
