@@ -38,7 +38,7 @@ pub data Alert {
 }
 
 // The most memory that an unassigned alert takes, in bytes.
-pub const max_alert_size = 400
+pub const max_alert_size = 420
 
 pub type Alerts {
   pub readonly all: List<Alert> = [],

@@ -1,6 +1,7 @@
 // Compares the Desk with a plain model, which keeps everything and judges only in hindsight.
 import random
 import ./alerts { Person, Stage, Verdict }
+import ./evidence
 import ./market { Code, Execution, Quote, Side, VenueQuote }
 
 const now = Moment.from_seconds(1_000_000)
@@ -153,6 +154,95 @@ fn Model.better_price(self, execution: Execution, cutoff: Int) -> Int? {
 
 fn Model.alerts(self) -> List<(Execution, Int)> {
   @judged.filter_map(((execution, cutoff)) => (execution, try @better_price(execution, cutoff)))
+}
+
+// A venue's quotes up to the execution, in order, without those that another of their time
+// replaced.
+fn Model.history(self, execution: Execution, venue: Code) -> List<Quote> {
+  var by_time = Map<Int, Quote>()
+  for quoted in @quotes {
+    if quoted.symbol == execution.symbol
+        and quoted.venue == venue
+        and quoted.quote.time <= execution.time {
+      by_time[quoted.quote.time] = quoted.quote
+    }
+  }
+
+  by_time.values().sorted_by(quote => quote.time)
+}
+
+fn Model.line(self, execution: Execution, cutoff: Int, venue: Code) -> evidence.Line? {
+  history = @history(execution, venue)
+  quote = try history.last()
+  is_through = match execution.side {
+    :buy => quote.offer is some(offer) and offer < execution.price
+    :sell => quote.bid is some(bid) and bid > execution.price
+  }
+
+  state: evidence.State = if execution.time - quote.time > cutoff {
+    :stale
+  } else if venue == execution.venue {
+    :own
+  } else if is_through {
+    :through
+  } else {
+    :clear
+  }
+
+  first = history.find_last_where(each => each.time <= execution.time - 1_000_000) else 0
+  flickers: List<evidence.Flicker> = history[first..].filter_map(each => {
+    price = try if execution.side is :buy { each.offer } else { each.bid }
+    is_flicker = if execution.side is :buy {
+      price >= execution.price
+    } else {
+      price <= execution.price
+    }
+
+    if is_flicker { evidence.Flicker { time: each.time, price } } else { none }
+  })
+
+  evidence.Line {
+    venue,
+    quote,
+    state,
+    flicker: if state is :through { flickers.last() } else { none },
+  }
+}
+
+fn exceptions_in(execution: Execution, lines: [evidence.Line]) -> List<evidence.Exception> {
+  fresh = lines.filter(line => line.state is not :stale).map(line => line.quote)
+  evidence.Exception.all.filter(exception => match exception {
+    :sweep => execution.is_sweep
+    :crossed =>
+      fresh.any(a => fresh.any(b => a.bid is some(bid) and b.offer is some(offer) and bid > offer))
+    :flicker => lines.all(line => line.state is not :through or line.flicker is not none)
+  })
+}
+
+// Returns the lines.
+fn check_evidence(desk: Desk, model: Model, found: TradeThrough) -> List<evidence.Line> {
+  TradeThrough { execution, best, .. } = found
+  (_, cutoff) =
+    model.judged.first_where(((judged, _)) => judged == execution) else panic("it was judged")
+  venues: List<Code> = ["ARCA", "IEX", "NYSE"]
+  lines: List<evidence.Line> = venues.filter_map(venue => model.line(execution, cutoff, venue))
+  expect desk.monitor.evidence_lines(found, "", 9) == lines
+  expect desk.monitor.evidence_summary(found) == evidence.Summary {
+    line_count: lines.size,
+    cutoff,
+    exceptions: exceptions_in(execution, lines),
+  }
+
+  through = lines.filter(line => line.state is :through).map(line => {
+    (
+      line.venue,
+      line.quote.time,
+      if execution.side is :buy { line.quote.offer } else { line.quote.bid },
+    )
+  })
+
+  expect through.has((best.venue, best.time, best.price))
+  lines
 }
 
 fn Model.time_from(self, mark: Int, distance: Distance) -> Timestamp {
@@ -311,11 +401,29 @@ fn take_step(edit desk: Desk, edit model: Model, step: Step) {
   }
 }
 
-// Returns the alerts.
-fn compare_with_model(tick: Tick, steps: [Step]) -> List<Alert> {
+// Moves every feed far past all that it has sent, which leaves only the evidence and the latest
+// quotes.
+fn complete_everything(edit desk: Desk, edit model: Model) {
+  take_step(edit desk, edit model, :configure(none, :only_a, :only_a))
+  reports: List<Report> = [:quotes_complete(now.micros()), :executions_complete(now.micros())]
+  _ = desk.execute(:report("a", reports, now))
+  for report in reports { _ = model.take_report("a", report) }
+
+  books = Set.of(model.quotes.map(quoted => (quoted.symbol, quoted.venue)))
+  expect desk.status().quotes == books.size
+}
+
+// Returns the alerts, and the lines of their evidence.
+fn compare_with_model(tick: Tick, steps: [Step]) -> (List<Alert>, List<evidence.Line>) {
   var desk = Desk.new(), model = Model { tick: tick.micros }
   take_step(edit desk, edit model, :configure(Distance { ticks: 1 }, :both, :both))
-  for step in steps { take_step(edit desk, edit model, step) }
+  for step in steps {
+    raised_before = desk.alerts.all.size
+    take_step(edit desk, edit model, step)
+    for alert in desk.alerts.raised_after(raised_before) {
+      _ = check_evidence(desk, model, alert.trade_through)
+    }
+  }
 
   for i, alert in desk.alerts.all { expect alert.stage == (model.stages.get(i) else :unassigned) }
 
@@ -325,7 +433,13 @@ fn compare_with_model(tick: Tick, steps: [Step]) -> List<Alert> {
 
   expected = model.alerts()
   expect raised.size == expected.size and expected.all(alert => raised.has(alert))
-  desk.alerts.all
+
+  complete_everything(edit desk, edit model)
+  take_step(edit desk, edit model, :restart)
+  (
+    desk.alerts.all,
+    desk.alerts.all.flat_map(alert => check_evidence(desk, model, alert.trade_through)),
+  )
 }
 
 test "the alerts are those that hindsight gives, however the feeds interleave" (
@@ -339,10 +453,12 @@ test "the alerts are those that hindsight gives, however the feeds interleave" (
 // Generated lists are short, and seldom get as far as an alert that follows a sweep.
 test "the same holds for long, busy runs" {
   var rng = random.new(each(0..20))
-  raised = compare_with_model(each(Tick.all), List.filled_by(1_250, _ => random_step(edit rng)))
+  (raised, lines) =
+    compare_with_model(each(Tick.all), List.filled_by(1_250, _ => random_step(edit rng)))
   expect raised.size >= 10
   expect raised.count(alert => alert.stage is :closed(_, _)) >= 5
   expect raised.any(alert => alert.stage is :closed_by_supervisor(_, _, _))
+  expect lines.any(line => line.flicker is not none)
 }
 
 fn random_step(edit rng: random.Rng) -> Step {

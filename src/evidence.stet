@@ -1,4 +1,7 @@
 // What the market showed at an execution, and the exceptions that it suggests.
+//
+// An alert has no copy of its evidence. It cites quotes in the books, which then keep them, and the
+// evidence is worked out from those on request. So raising one takes no memory for its venues.
 import sorted
 import ./book { Book }
 import ./market { Code, Execution, Price, Quote, Timestamp }
@@ -31,6 +34,16 @@ fn find_flicker(execution: Execution, book: Book) -> Flicker? {
   quote = try book.look_back(execution)
   if not quote.allows(execution) { return none }
   Flicker { time: quote.time, price: try trade_through.price_for(execution.side, quote) }
+}
+
+// Has the book keep the quotes that `line_for` stops at, which are at most two. It then gives the
+// same line when any others are dropped.
+pub fn cite(execution: Execution, cutoff: Cutoff, venue: Code, edit book: Book) {
+  quote = book.at(execution.time) else return
+  book.cite(quote)
+  if state_of(execution, cutoff, venue, quote) is :through {
+    book.cite(book.look_back(execution) else return)
+  }
 }
 
 // Returns the first `limit` lines whose venues come after `after`, in byte order. `books` has each

@@ -4,6 +4,7 @@ part monitor_terms
 
 import sorted
 import ./book { Book }
+import ./evidence
 import ./market { Code, Execution, FeedKind, Price, Quote, Timestamp, VenueQuote }
 import ./progress { Progress }
 import ./refusal { Refusal }
@@ -65,6 +66,7 @@ pub fn Monitor.configure(edit self, settings: Settings) -> List<TradeThrough> {
   @quote_feeds.set_feeds(settings.quote_feeds)
   @execution_feeds.set_feeds(settings.execution_feeds)
   found = @judge_since(judged_before)
+  for each in found { @cite(each.execution) }
   @forget_since(old_horizon)
   found
 }
@@ -98,6 +100,7 @@ pub fn Monitor.complete_quotes(edit self, feed: Str, before: Timestamp) -> List<
   old_horizon = @horizon()
   @quote_feeds.advance(feed, before)
   found = @judge_since(judged_before)
+  for each in found { @cite(each.execution) }
   @forget_since(old_horizon)
   found
 }
@@ -146,7 +149,10 @@ pub fn Monitor.add_execution(edit self, execution: Execution) -> TradeThrough? {
   }
 
   _ = @executions.put(key, execution)
-  if execution.time < @quote_feeds.complete_before { @judge(execution) } else { none }
+  if execution.time >= @quote_feeds.complete_before { return none }
+  found = try @judge(execution)
+  @cite(execution)
+  found
 }
 
 pub fn Monitor.complete_executions(edit self, feed: Str, before: Timestamp) {
@@ -228,6 +234,34 @@ fn key_of(execution: Execution) -> ExecutionKey { (execution.time, execution.ven
 
 fn first_key_at(time: Timestamp) -> ExecutionKey { (time, "", "") }
 
+// ## Evidence
+
+// Keeps the evidence for an execution that has just been flagged.
+fn Monitor.cite(edit self, execution: Execution) {
+  edit venues = @books.get(execution.symbol) else return
+  for venue, edit book in venues { evidence.cite(execution, @settings.cutoff, venue, edit book) }
+}
+
+// A page of the evidence for a trade-through. Returns none if it was saved without any.
+pub fn Monitor.evidence_lines(
+  self,
+  found: TradeThrough,
+  after: Str,
+  limit: Size,
+) -> List<evidence.Line>? {
+  evidence.lines_after(
+    found.execution,
+    try found.cutoff,
+    @books[found.execution.symbol],
+    after,
+    limit,
+  )
+}
+
+pub fn Monitor.evidence_summary(self, found: TradeThrough) -> evidence.Summary? {
+  evidence.summarize(found.execution, try found.cutoff, @books[found.execution.symbol])
+}
+
 // ## Forgetting
 
 // Every execution before this time has arrived and been judged.
@@ -245,7 +279,8 @@ pub fn Monitor.is_slowest(self, kind: FeedKind, feed: Str) -> Bool {
   mark == @horizon()
 }
 
-// Drops what no execution can need any more. Judge the released executions first.
+// Drops what no execution can need any more. Judge the released executions first, and cite their
+// evidence.
 fn Monitor.forget_since(edit self, old_horizon: Timestamp) {
   claim keeps_quotes(old self, self) and keeps_executions(old self, self)
 

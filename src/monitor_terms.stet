@@ -90,7 +90,8 @@ pub spec fn Monitor.trades_through(self, execution: Execution, cutoff: Cutoff) -
 // The quote that it names is a real one, and has the best of the better prices.
 pub spec fn Monitor.bears_out(self, found: TradeThrough, cutoff: Cutoff) -> Bool {
   execution = found.execution
-  @better_price(execution, found.best.venue, cutoff) == found.best.price
+  found.cutoff == cutoff
+    and @better_price(execution, found.best.venue, cutoff) == found.best.price
     and @quote_at(execution.symbol, found.best.venue, execution.time)?.time == found.best.time
     and every venue: Code {
       if @better_price(execution, venue, cutoff) is some(price) {

@@ -8,7 +8,11 @@ pub type Cutoff = Int where it >= 0
 // The price that a venue showed to the execution's side: its offer to a buy, or its bid to a sell.
 pub data Protected { venue: Code, price: Price, time: Timestamp }
 
-pub data TradeThrough { execution: Execution, best: Protected }
+pub data TradeThrough {
+  execution: Execution,
+  best: Protected,
+  cutoff: Cutoff? = none,  // It's none if an earlier build found this, and kept no evidence.
+}
 
 // `books` has each venue's book for the execution's symbol.
 pub fn find(execution: Execution, books: Map<Code, Book>, cutoff: Cutoff) -> TradeThrough? {
@@ -26,6 +30,7 @@ pub fn find(execution: Execution, books: Map<Code, Book>, cutoff: Cutoff) -> Tra
   // Nobody is accused on a quote that's made up, from the future, stale or their own venue's.
   claim if result is some(found) {
     found.execution == execution
+      and found.cutoff == cutoff
       and found.best.venue != execution.venue
       and 0 <= execution.time - found.best.time <= cutoff
       and books.get(found.best.venue) is some(book)
@@ -62,7 +67,7 @@ pub fn find(execution: Execution, books: Map<Code, Book>, cutoff: Cutoff) -> Tra
     if is_better(execution.side, shown.price, best?.price else execution.price) { best = shown }
   }
 
-  TradeThrough { execution, best: try best }
+  TradeThrough { execution, best: try best, cutoff }
 }
 
 fn protected(execution: Execution, venue: Code, book: Book, cutoff: Cutoff) -> Protected? {
