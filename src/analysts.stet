@@ -17,6 +17,7 @@ pub fn serve(edit connection: listener.Connection, analyst: Str) {
         none => "NONE\n"
       }
       :show(id) => lookups.show(:analyst(analyst), id)
+      :evidence(id) => lookups.send_evidence(edit connection, :analyst(analyst), id)
       :close(request) => dispositions.record(:analyst(analyst), request)
     }
 

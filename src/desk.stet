@@ -5,6 +5,7 @@ part desk_terms
 import bytes { Bytes }
 import server/state_machine
 import ./alerts { Alert, Alerts, Disposition, Person, Search, Tally }
+import ./evidence
 import ./market { Execution, FeedKind, Report, Timestamp }
 import ./monitor { Monitor }
 import ./progress
@@ -209,6 +210,8 @@ pub type Query =
   | memory_reserve
   | is_slowest(kind: FeedKind, feed: Text)
   | alert(reader: Person, id: Size)
+  | evidence_summary(reader: Person, id: Size)
+  | evidence_lines(reader: Person, id: Size, after: Text, limit: Size)
   | tally
   | raised_after(id: Size, limit: Size)
   | held_by(analyst: Text)
@@ -220,6 +223,8 @@ pub type Finding =
   | memory_reserve(Size)
   | is_slowest(Bool)
   | alert(Alert)
+  | evidence_summary(evidence.Summary)
+  | evidence_lines(List<evidence.Line>)
   | refused(Refusal)
   | tally(Tally)
   | raised(List<Alert>, Tally)
@@ -235,12 +240,24 @@ pub data Status {
 }
 
 pub fn Desk.look_up(self, query: Query) -> Finding {
+  @find(query) catch reason { :refused(reason) }
+}
+
+fn Desk.find(self, query: Query) -> Finding fails Refusal {
   match query {
     :settings => :settings(@monitor.settings)
     :status => :status(@status())
     :memory_reserve => :memory_reserve(@memory_reserve())
     :is_slowest(kind, feed) => :is_slowest(@monitor.is_slowest(kind, feed))
-    :alert(reader, id) => :alert(@alerts.show(reader, id) catch reason { return :refused(reason) })
+    :alert(reader, id) => :alert(@alerts.show(reader, id))
+    :evidence_summary(reader, id) => {
+      found = @alerts.show(reader, id).trade_through
+      :evidence_summary(@monitor.evidence_summary(found) else fail Refusal.no_evidence)
+    }
+    :evidence_lines(reader, id, after, limit) => {
+      found = @alerts.show(reader, id).trade_through
+      :evidence_lines(@monitor.evidence_lines(found, after, limit) else fail Refusal.no_evidence)
+    }
     :open(search, now, limit) => :alerts(@alerts.find_open(search, now, limit))
     :tally => :tally(@alerts.tally())
     :raised_after(id, limit) => {

@@ -70,13 +70,18 @@ pub fn parse_execution_feed(line: Str) -> Report? {
   }
 }
 
-pub type AnalystRequest = next(timeout: Duration) | show(id: Size) | close(Close)
+pub type AnalystRequest =
+  | next(timeout: Duration)
+  | show(id: Size)
+  | evidence(id: Size)
+  | close(Close)
 
 pub fn parse_analyst(line: Str) -> AnalystRequest? {
   match line.words().list() {
     ["NEXT"] => :next(forever)
     ["NEXT", seconds] => :next(try parse_seconds(seconds))
     ["SHOW", id] => :show(try parse_id(id))
+    ["EVIDENCE", id] => :evidence(try parse_id(id))
     else => :close(try parse_close(line))
   }
 }
@@ -100,12 +105,18 @@ fn after_words(line: Str, count: Int) -> Str {
   rest
 }
 
-pub type SupervisorRequest = status | show(id: Size) | open(Search) | close(Close)
+pub type SupervisorRequest =
+  | status
+  | show(id: Size)
+  | evidence(id: Size)
+  | open(Search)
+  | close(Close)
 
 pub fn parse_supervisor(line: Str) -> SupervisorRequest? {
   match line.words().list() {
     ["STATUS"] => :status
     ["SHOW", id] => :show(try parse_id(id))
+    ["EVIDENCE", id] => :evidence(try parse_id(id))
     ["OPEN", venue, age] => :open(try parse_search(venue, age, 0))
     ["OPEN", venue, age, after] => :open(try parse_search(venue, age, try parse_id(after)))
     else => :close(try parse_close(line))

@@ -14,6 +14,7 @@ pub fn serve(edit connection: listener.Connection, supervisor: Str) {
     reply = match requests.read(edit connection, requests.parse_supervisor) {
       :status => status()
       :show(id) => lookups.show(:supervisor(supervisor), id)
+      :evidence(id) => lookups.send_evidence(edit connection, :supervisor(supervisor), id)
       :open(search) => list_open(search)
       :close(request) => dispositions.record(:supervisor(supervisor), request)
     }
