@@ -1145,6 +1145,37 @@ test "of those who close an alert at once, one gets OK, and theirs is the dispos
   })
 }
 
+test "evidence of several pages is read whole, while feeds add venues and move on" with scenarios {
+  with_server(() => {
+    venues: List<Text> = List.filled_by(each(1_000, 1_001), i => "V{i}")
+    _ = write_bytes_until(
+      "sip",
+      joined(venues.map(venue => "QUOTE 10 ACME {venue} 99 101") + ["COMPLETE 100"]),
+      10s,
+      so_far => so_far.bytes().size == "OK\n".size * (venues.size + 1),
+    )
+    report("oms", ["EXECUTION 50 ACME IEX buy 102 e1"])
+    _ = send("ann", "NEXT\n")
+
+    lines =
+      venues.sorted().map(venue => "MARKET venue={venue} time=10 bid=99 offer=101 state=through")
+    expected = "OK {venues.size} cutoff=100 exceptions=none\n{joined(lines)}ERR unknown\n"
+    _ = tasks.map(["sue", "ann", "sip", "oms"], name => match name {
+      "sip" => report(name, ["QUOTE 100 ACME V999 1 2", "QUOTE 100 ACME Z 1 2", "COMPLETE 9000000"])
+      "oms" => report(name, ["COMPLETE 9000000"])
+      else => {
+        reply = write_bytes_until(
+          name,
+          "EVIDENCE 1\nSHOW 2\n",
+          10s,
+          so_far => so_far.bytes().ends_with("unknown\n"),
+        )
+        expect reply.bytes() == expected.bytes
+      }
+    })
+  })
+}
+
 // ## Crashes and a failing disk
 
 // Makes one request on a new connection. Returns "" if the server went away.
@@ -1213,6 +1244,33 @@ test "whatever fails, the record says who closed an alert" with scenarios {
   })
 }
 
+test "whatever fails, an alert keeps the evidence that it was raised on" with scenarios {
+  scenarios.run(main, settings: server_settings, () => {
+    for quoted in [
+      "10 ACME NYSE 99 102",
+      "20 ACME NYSE 99 101",
+      "5 ACME IEX 98 -",
+      "60 ACME IEX 1 2",
+    ] {
+      expect request_once("sip", "quotes", "QUOTE {quoted}") == "OK"
+    }
+
+    expect request_once("oms", "executions", "EXECUTION 50 ACME IEX buy 102 e1 sweep") == "OK"
+    feeds: List<(Text, Text)> = [("sip", "quotes"), ("oms", "executions")]
+    _ = simulate(() => feeds.map(((name, role)) => request_once(name, role, "COMPLETE 9000000")))
+
+    power_loss()
+    start([])
+    for (name, role) in feeds { expect request_once(name, role, "COMPLETE 20000000") == "OK" }
+    sign_in("sue", "supervisor")
+    expect send("sue", "EVIDENCE 1\n") == joined([
+      "OK 2 cutoff=100 exceptions=sweep,flicker",
+      "MARKET venue=IEX time=5 bid=98 offer=- state=own",
+      "MARKET venue=NYSE time=20 bid=99 offer=101 state=through flicker_time=10 flicker_price=102",
+    ])
+  })
+}
+
 test "on a full disk nothing is confirmed, and supervisors can still look" with scenarios {
   with_server(() => {
     raise_alerts(1)
@@ -1220,6 +1278,7 @@ test "on a full disk nothing is confirmed, and supervisors can still look" with 
     expect request_once("oms", "executions", "EXECUTION 50 ACME IEX buy 102 e2") == "ERR down"
     expect request_once("ann", "analyst", "NEXT") == "ERR down"
     expect open_ids("* 0") == [1]
+    expect send("sue", "EVIDENCE 1\n").starts_with("OK 1 cutoff=100 ")
 
     set_disk_fault(:ok)
     wait(1m)

@@ -59,6 +59,12 @@ class Client:
             assert self.read() == "OK", line
         print(f"{len(lines)} lines in {time.monotonic() - began:.2f} s, from: {lines[0]}")
 
+    def evidence(self, alert_id):
+        """Returns all the lines of the reply."""
+        first = self.ask(f"EVIDENCE {alert_id}")
+        count = int(first.split()[1]) if first.startswith("OK ") else 0
+        return [first] + [self.read() for _ in range(count)]
+
     def open_ids(self, venue):
         ids = []
         while True:

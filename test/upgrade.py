@@ -1,13 +1,13 @@
 #!/usr/bin/env python3
-"""Starts the built server on data that commit 08aa36d saved. There are three alerts: "Ann Lee" holds
-the first, and bob has closed the second."""
+"""Starts the built server on data that earlier builds saved."""
 import base64
 import pathlib
 import shutil
 
 from harness import Client, start_server
 
-# What a shutdown left.
+# Commit 08aa36d saved these two. There are three alerts: "Ann Lee" holds the first, and bob has closed
+# the second. This is what a shutdown left.
 SNAPSHOT = """
 CgoKCgoKCgoKCgoKCgoKCgoKCgoKCgoKCgoKCgoKCgoKCgoKCgoKCgoKCgoKCjMyNzYxNTExMzAgIzIgNjE1CgoyMTE4OTYzMzQw
 IDAgUsEndMEOE4P9A0KaJtNhQ29tcxpAQg9hQ3NpcMEndMEm04KOiV/hGdAHYkNzaXAZ0AfBJ3TB/QOCjolf4QBiQ29tcwDBJ3TB
@@ -31,18 +31,37 @@ MTA0NDcwODIgMzczIEPBGKlHQW5uIExlZQoKMzYyNjMzMTMwMyA0MDEgQ8EYqUNib2IKCjk1MzU3NDcz
 g79D1ounnR6TQFrweWQGwBXyVFRoZSBxdW90ZSB3YXMgd3JvbmcuCg==
 """
 
+# What commit 8ab4213 left at a shutdown: an unassigned alert, and an execution that waits at 2500.
+WITH_WAITING_EXECUTION = """
+CgoKCgoKCgoKCgoKCgoKCgoKCgoKCgoKCgoKCgoKCgoKCgoKCgoKCgoKCgoKCjExNjA2NzE1ODggIzIgMzYxCgoyMzgwMjM4NzMg
+MCBSwSd0wQ4Tg/0DQpom02FDb21zGkBCD2FDc2lwwSd0wSbTgo6JX+EZ0AdiQ3NpcBnQB8EndMH9A4KOiV/hAGJDb21zAMEndMGk
+s4ZmG+RJbk7YXSqi2MZDSUVYwL4SGRInQmUxREFDTUUZ3AXBJ3TBpLOGZhvkSW5O2F0qotjGQ0lFWMC+EhkSJ0JlMkRBQ01FGcQJ
+wSd0wV/Jg2YbKqJfyUROWVNFREFDTUWDBAjKmdjGGREnGQ8nGegDwTrvhHcSTU/YXYPbwM5PHp3QmOF6ZAYBgjgUpLODZhtuTtjG
+RE5ZU0UZEScZ6AOGZhvkSW5O2F0qotjGQ0lFWMC+EhkSJ0JlMURBQ01FGdwFCgoyMTg0MjEzNDk2IDEgCg==
+"""
+
 UNUSED_FILE = b"\n" + b"-" * 62 + b"\n"
 
+EVIDENCE = [
+    "OK 1 cutoff=1000000 exceptions=none",
+    "MARKET venue=NYSE time=1000 bid=9999 offer=10001 state=through",
+]
 
-def check(files, closed_at, **settings):
+
+def start_on(files, **settings):
     shutil.rmtree("data", ignore_errors=True)
     pathlib.Path("data").mkdir(mode=0o700)
     for i, contents in enumerate(files):
         pathlib.Path(f"data/state_machine.{i}").write_bytes(contents)
 
-    server = start_server(**settings)
+    return start_server(**settings)
+
+
+def check(files, closed_at, evidence, **settings):
+    server = start_on(files, **settings)
     try:
         sue = Client("supervisor", "sue")
+        assert sue.evidence(2) == evidence
         assert sue.ask("SHOW 1").endswith(" stage=assigned analyst=Ann Lee")
         assert sue.ask("SHOW 2").endswith(
             f" stage=closed analyst=bob closed={closed_at} verdict=bad_data note=The quote was wrong."
@@ -61,5 +80,28 @@ def check(files, closed_at, **settings):
         server.wait()
 
 
-check([UNUSED_FILE, base64.b64decode(SNAPSHOT)], 1799324746317300)
-check([base64.b64decode(COMMANDS), UNUSED_FILE], 1799324746530963, DATA_NEW_RULES="1")
+def check_evidence():
+    server = start_on([UNUSED_FILE, base64.b64decode(WITH_WAITING_EXECUTION)])
+    try:
+        sue, analyst = Client("supervisor", "sue"), Client("analyst", "analyst0")
+        assert sue.evidence(1) == ["ERR no_evidence"]
+        assert analyst.evidence(1) == ["ERR not_yours"]
+        assert analyst.ask("NEXT").startswith("ALERT 1 ")
+        assert analyst.evidence(1) == ["ERR no_evidence"]
+        assert analyst.ask("CLOSE 1 violation Rebuilt by hand.") == "OK"
+        assert Client("quotes", "sip").ask("COMPLETE 3000") == "OK"
+        assert sue.evidence(2) == EVIDENCE
+
+        server.terminate()
+        assert server.wait(60) == 0
+        server = start_server()
+        sue = Client("supervisor", "sue")
+        assert sue.evidence(1) == ["ERR no_evidence"] and sue.evidence(2) == EVIDENCE
+    finally:
+        server.kill()
+        server.wait()
+
+
+check([UNUSED_FILE, base64.b64decode(SNAPSHOT)], 1799324746317300, ["ERR no_evidence"])
+check([base64.b64decode(COMMANDS), UNUSED_FILE], 1799324746530963, EVIDENCE, DATA_NEW_RULES="1")
+check_evidence()
