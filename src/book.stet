@@ -7,7 +7,19 @@ pub data Prices { bid: Price?, offer: Price?, is_cited: Bool = false }
 
 pub fn Prices.quoted_at(self, time: Timestamp) -> Quote { Quote { time, bid: @bid, offer: @offer } }
 
-pub type Book { pub readonly quotes: sorted.SortedMap<Timestamp, Prices> = sorted.SortedMap.new() }
+// Sums up the quotes that come after one time, as far as `widest.time`, by their lowest bid and
+// their highest offer.
+data Run { after: Timestamp, widest: Quote }
+
+const run_size = 128
+
+pub type Book {
+  pub readonly quotes: sorted.SortedMap<Timestamp, Prices> = sorted.SortedMap.new(),
+
+  // Without these, each of a burst of alerts would search a whole second of quotes. They're a
+  // cache, and aren't saved.
+  runs: List<Run> = [],
+}
   claim @quotes.is_valid()
 
 pub fn Book.new() -> Book { Book {} }
@@ -33,6 +45,7 @@ pub fn Book.record(edit self, quote: Quote, is_cited: Bool = false) {
       == if supersedes(quote, (old self).at(time), time) { quote } else { (old self).at(time) }
   }
 
+  if quote.time <= @runs_end() { @runs.clear() }
   _ = @quotes.put(quote.time, Prices { bid: quote.bid, offer: quote.offer, is_cited })
 }
 
@@ -47,20 +60,68 @@ pub fn Book.at(self, time: Timestamp) -> Quote? {
   entry.value.quoted_at(entry.key)
 }
 
-// Searches back from the execution for a quote that allows its price, and returns the one where the
-// search ends. If there's no such quote, that's the one that stood a second before the execution.
+// Returns the latest quote in the second before the execution that allows its price. If none was
+// made in that second, it returns the one that stood when the second began, whatever its price.
 pub fn Book.look_back(self, execution: Execution) -> Quote? {
   start = market.second_before(execution.time)
-  for entry in @quotes.iter().at_most(execution.time).descending() {
+  var end = execution.time
+  for run in reverse @runs[..@runs.partition_point(run => run.widest.time <= execution.time)] {
+    if run.widest.time <= start or run.widest.allows(execution) { break }
+    if run.widest.time < end and @last_allowing(execution, run.widest.time, end) is some(quote) {
+      return quote
+    }
+
+    end = min(end, run.after)
+  }
+
+  @last_allowing(execution, start, end) else @at(start)
+}
+
+fn Book.last_allowing(self, execution: Execution, after: Timestamp, end: Timestamp) -> Quote? {
+  for entry in @quotes.iter().greater_than(after).at_most(end).descending() {
     quote = entry.value.quoted_at(entry.key)
-    if quote.allows(execution) or quote.time <= start { return quote }
+    if quote.allows(execution) { return quote }
   }
 
   none
 }
 
-// Keeps one of this book's quotes for good.
-pub fn Book.cite(edit self, quote: Quote) { @record(quote, is_cited: true) }
+// Speeds up `look_back` as far as `time`, and changes no answer.
+pub fn Book.add_runs(edit self, time: Timestamp) {
+  while @next_run(time) is some(run) { @runs.push(run) }
+}
+
+// Returns none if there aren't enough quotes for one by `time`.
+fn Book.next_run(self, time: Timestamp) -> Run? {
+  after = @runs_end()
+  var widest = Quote { time: after, bid: none, offer: none }, count = 0
+  for entry in @quotes.iter().greater_than(after).at_most(time) {
+    widest = widened(widest, entry.value.quoted_at(entry.key))
+    count += 1
+    if count == run_size { return Run { after, widest } }
+  }
+
+  none
+}
+
+fn widened(widest: Quote, next: Quote) -> Quote {
+  Quote {
+    time: next.time,
+    bid: if next.bid is some(bid) { min(bid, widest.bid else bid) } else { widest.bid },
+    offer: if next.offer is some(offer) {
+      max(offer, widest.offer else offer)
+    } else {
+      widest.offer
+    },
+  }
+}
+
+fn Book.runs_end(self) -> Timestamp { @runs.last()?.widest.time else 0 }
+
+// Keeps the quote that has this timestamp for good.
+pub fn Book.cite(edit self, time: Timestamp) {
+  if edit @quotes.get(time) is some(prices) { prices.is_cited = true }
+}
 
 // Drops the quotes that had been replaced by `horizon`, unless they're cited. That has already been
 // done as far as `done_before`, so the evidence that has built up there needn't be searched again.
@@ -68,6 +129,9 @@ pub fn Book.forget_before(edit self, horizon: Timestamp, done_before: Timestamp)
   claim every time: Timestamp {
     if time >= horizon { @at(time) == (old self).at(time) }
   }
+
+  last_kept = min(horizon, @runs_end())  // The last run says where the next begins.
+  @runs.retain(run => run.widest.time >= last_kept)
 
   end = @at(horizon)?.time else return
   var start: Timestamp = @at(done_before)?.time else 0

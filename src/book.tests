@@ -1,3 +1,5 @@
+import random
+
 fn offer_at(time: Timestamp, offer: market.Price) -> Quote { Quote { time, bid: none, offer } }
 
 test "a book gives the latest quote at or before a time, in whatever order they came" {
@@ -22,11 +24,45 @@ test "forgetting keeps the quote that stands, the later ones and the cited ones"
   var book = Book.new()
   for time in 1..=9 { book.record(offer_at(time * 10, 1)) }
 
-  for time in [20, 30, 50, 80] { book.cite(offer_at(time, 1)) }
+  for time in [20, 30, 50, 80] { book.cite(time) }
 
   book.forget_before(45, done_before: 0)
   expect book.quotes.keys() == [20, 30, 40, 50, 60, 70, 80, 90]
   book.forget_before(80, done_before: 45)
   expect book.quotes.keys() == [20, 30, 50, 80, 90]
   expect book.working_count(80) == 2
+}
+
+// Most quotes are at 20, so that the others are often several runs away.
+fn rare_price(edit rng: random.Rng) -> Price? {
+  if rng.below(40) == 0 { Price.of(rng.below(41)) } else { 20 }
+}
+
+test "runs don't change what a search finds, as quotes are added and dropped" {
+  var rng = random.new(each(0..4)), book = Book.new(), plain = Book.new(), horizon = 0
+  for _ in 0..6 {
+    for _ in 0..1_500 {
+      time = horizon + 1_000 * rng.below(2_500)
+      quote = Quote { time, bid: rare_price(edit rng), offer: rare_price(edit rng) }
+      book.record(quote)
+      plain.record(quote)
+    }
+
+    book.add_runs(horizon + 2_000_000)
+    expect book.runs.size >= 5
+    horizon += 1_000 * rng.below(500)
+    book.forget_before(horizon, done_before: 0)
+    for _ in 0..200 {
+      execution = Execution {
+        time: horizon + 1_000_000 + 1_000 * rng.below(1_500),
+        symbol: "ACME",
+        venue: "IEX",
+        side: market.Side.all[rng.below(2)],
+        price: 1 + rng.below(41),
+        id: "e1",
+      }
+
+      expect book.look_back(execution) == plain.look_back(execution)
+    }
+  }
 }

@@ -40,9 +40,10 @@ fn find_flicker(execution: Execution, book: Book) -> Flicker? {
 // same line when any others are dropped.
 pub fn cite(execution: Execution, cutoff: Cutoff, venue: Code, edit book: Book) {
   quote = book.at(execution.time) else return
-  book.cite(quote)
+  book.cite(quote.time)
   if state_of(execution, cutoff, venue, quote) is :through {
-    book.cite(book.look_back(execution) else return)
+    book.add_runs(execution.time)
+    book.cite(book.look_back(execution)?.time else return)
   }
 }
 
