@@ -7,6 +7,8 @@ import time
 
 PORT = int(os.environ["PORT"])
 ANALYSTS = [f"analyst{i}" for i in range(50)]
+BATCH = 500
+MAX_LINES = 5_000_000
 
 
 def token(name):
@@ -72,3 +74,15 @@ class Client:
             ids += [int(self.read().split()[1]) for _ in range(int(count))]
             if not more:
                 return ids
+
+
+def fill(client, line_for, at_least=10_001):
+    """Sends lines until one is refused, and returns how many were accepted."""
+    for first in range(0, MAX_LINES, BATCH):
+        client.send([line_for(i) for i in range(first, first + BATCH)])
+        for i in range(first, first + BATCH):
+            if (reply := client.read()) != "OK":
+                assert reply == "ERR down", reply
+                assert i >= at_least, f"only {i} lines fit"
+                return i
+    raise AssertionError("nothing was refused")

@@ -3,31 +3,18 @@
 import itertools
 import shutil
 
-from harness import Client, start_server
+from harness import Client, fill, start_server
 
 MEMORY = "64M"
-BATCH = 500
 ALERTS = 500
-MAX_LINES = 5_000_000
 QUOTE = "QUOTE 9000000 ACME ARCA 99 101"
 EXECUTION = "EXECUTION 9000000 ACME IEX buy 101 later"
+EVIDENCE = ["OK 1 cutoff=1000000 exceptions=none", "MARKET venue=NYSE time=10 bid=99 offer=101 state=through"]
 
 
 def status():
     _, *fields = Client("supervisor", "sue").ask("STATUS").split()
     return {name: int(value) for name, value in (field.split("=") for field in fields)}
-
-
-def fill(client, line_for, at_least=10_001):
-    """Sends lines until one is refused, and returns how many were accepted."""
-    for first in range(0, MAX_LINES, BATCH):
-        client.send([line_for(i) for i in range(first, first + BATCH)])
-        for i in range(first, first + BATCH):
-            if (reply := client.read()) != "OK":
-                assert reply == "ERR down", reply
-                assert i >= at_least, f"only {i} lines fit"
-                return i
-    raise AssertionError("nothing was refused")
 
 
 def raise_alerts():
@@ -46,6 +33,8 @@ def check_while_short():
         assert analyst.ask("NEXT 0").startswith(f"ALERT {i} ")
         assert analyst.ask(f"CLOSE {i} exempt {note}") == "OK"
     assert Client("supervisor", "sue").ask(f"SHOW {ALERTS}").endswith(f" note={note}")
+    assert analyst.ask(f"SHOW {ALERTS}").endswith(f" note={note}")
+    assert analyst.evidence(ALERTS) == EVIDENCE
 
     before = status()
     for role, name, line in [("quotes", "sip", QUOTE), ("executions", "oms", EXECUTION)]:
@@ -147,6 +136,7 @@ def full_of_everything(fills):
         fill_with()
     before = status()
     assert Client("supervisor", "sue").ask("OPEN * 0") == "OK 100 more"
+    assert Client("supervisor", "sue").evidence(1) == EVIDENCE
 
     complete_everything()
     assert status()["alerts"] == before["alerts"] + before["waiting_executions"]
