@@ -21,11 +21,39 @@ pub type Book {
   runs: List<Run> = [],
 }
   claim @quotes.is_valid()
+  claim every run in @runs { run.widest.time <= @runs_end() and covers(run, @quotes) }
+
+spec fn covers(run: Run, quotes: sorted.SortedMap<Timestamp, Prices>) -> Bool {
+  every entry in quotes.entries() {
+    if run.after < entry.key <= run.widest.time { is_within(entry.value, run.widest) }
+  }
+}
+
+spec fn is_within(prices: Prices, widest: Quote) -> Bool {
+  (if prices.bid is some(bid) { widest.bid is some(lowest) and lowest <= bid })
+    and (if prices.offer is some(offer) { widest.offer is some(highest) and offer <= highest })
+}
 
 pub fn Book.new() -> Book { Book {} }
 
 // The quote that's stamped with exactly this time.
 pub spec fn Book.get(self, time: Timestamp) -> Quote? { @quotes.get(time)?.quoted_at(time) }
+
+pub spec fn Book.is_cited(self, time: Timestamp) -> Bool { @quotes.get(time)?.is_cited == true }
+
+// Forgetting can't change this answer, since it's none or a cited quote.
+pub spec fn Book.keeps(self, answer: Quote?) -> Bool {
+  if answer is some(quote) { @is_cited(quote.time) }
+}
+
+// Only the marks and the runs may differ.
+pub spec fn has_same_quotes(before: Book, after: Book) -> Bool {
+  (every time: Timestamp { after.at(time) == before.at(time) })
+    and (every time: Timestamp {
+      if before.is_cited(time) { after.is_cited(time) }
+    })
+    and every execution: Execution { after.look_back(execution) == before.look_back(execution) }
+}
 
 // Whether `quote` takes the place of `standing` as the quote at `time`.
 pub spec fn supersedes(quote: Quote, standing: Quote?, time: Timestamp) -> Bool {
@@ -43,6 +71,10 @@ pub fn Book.record(edit self, quote: Quote, is_cited: Bool = false) {
   claim every time: Timestamp {
     @at(time)
       == if supersedes(quote, (old self).at(time), time) { quote } else { (old self).at(time) }
+  }
+
+  claim every execution: Execution {
+    if execution.time < quote.time { @look_back(execution) == (old self).look_back(execution) }
   }
 
   if quote.time <= @runs_end() { @runs.clear() }
@@ -63,9 +95,18 @@ pub fn Book.at(self, time: Timestamp) -> Quote? {
 // Returns the latest quote in the second before the execution that allows its price. If none was
 // made in that second, it returns the one that stood when the second began, whatever its price.
 pub fn Book.look_back(self, execution: Execution) -> Quote? {
+  claim if result is some(quote) { @get(quote.time) == quote and ends_search(execution, quote) }
+  claim every entry in @quotes.entries() {
+    if ends_search(execution, entry.value.quoted_at(entry.key)) {
+      result is some(quote) and entry.key <= quote.time
+    }
+  }
+
   start = market.second_before(execution.time)
   var end = execution.time
   for run in reverse @runs[..@runs.partition_point(run => run.widest.time <= execution.time)] {
+    invariant end <= execution.time and @allows_none(execution, end, execution.time)
+
     if run.widest.time <= start or run.widest.allows(execution) { break }
     if run.widest.time < end and @last_allowing(execution, run.widest.time, end) is some(quote) {
       return quote
@@ -77,8 +118,35 @@ pub fn Book.look_back(self, execution: Execution) -> Quote? {
   @last_allowing(execution, start, end) else @at(start)
 }
 
+spec fn ends_search(execution: Execution, quote: Quote) -> Bool {
+  quote.time <= execution.time
+    and (quote.allows(execution) or quote.time <= market.second_before(execution.time))
+}
+
+spec fn Book.allows_none(self, execution: Execution, after: Timestamp, end: Timestamp) -> Bool {
+  every entry in @quotes.entries() {
+    if after < entry.key <= end { not entry.value.quoted_at(entry.key).allows(execution) }
+  }
+}
+
 fn Book.last_allowing(self, execution: Execution, after: Timestamp, end: Timestamp) -> Quote? {
-  for entry in @quotes.iter().greater_than(after).at_most(end).descending() {
+  claim @allows_none(execution, result?.time else after, end)
+  claim if result is some(quote) {
+    after < quote.time <= end and @get(quote.time) == quote and quote.allows(execution)
+  }
+
+  range = @quotes.iter().greater_than(after).at_most(end).descending()
+  prove every entry in @quotes.entries() {
+    if after < entry.key <= end { range.entries().has(entry) }
+  }
+
+  for entry in range {
+    invariant every each in @quotes.entries() {
+      if after < each.key <= end and each.value.quoted_at(each.key).allows(execution) {
+        _rest.entries().has(each)
+      }
+    }
+
     quote = entry.value.quoted_at(entry.key)
     if quote.allows(execution) { return quote }
   }
@@ -88,14 +156,24 @@ fn Book.last_allowing(self, execution: Execution, after: Timestamp, end: Timesta
 
 // Speeds up `look_back` as far as `time`, and changes no answer.
 pub fn Book.add_runs(edit self, time: Timestamp) {
+  claim has_same_quotes(old self, self)
+
   while @next_run(time) is some(run) { @runs.push(run) }
 }
 
 // Returns none if there aren't enough quotes for one by `time`.
 fn Book.next_run(self, time: Timestamp) -> Run? {
+  claim if result is some(run) { run.widest.time >= @runs_end() and covers(run, @quotes) }
+
   after = @runs_end()
   var widest = Quote { time: after, bid: none, offer: none }, count = 0
   for entry in @quotes.iter().greater_than(after).at_most(time) {
+    invariant after <= widest.time and covers(Run { after, widest }, @quotes)
+    invariant every each in _rest.entries() { each.key > widest.time }
+    invariant every each in @quotes.entries() {
+      if widest.time < each.key <= time { _rest.entries().has(each) }
+    }
+
     widest = widened(widest, entry.value.quoted_at(entry.key))
     count += 1
     if count == run_size { return Run { after, widest } }
@@ -120,6 +198,9 @@ fn Book.runs_end(self) -> Timestamp { @runs.last()?.widest.time else 0 }
 
 // Keeps the quote that has this timestamp for good.
 pub fn Book.cite(edit self, time: Timestamp) {
+  claim has_same_quotes(old self, self)
+  claim if (old self).get(time) is not none { @is_cited(time) }
+
   if edit @quotes.get(time) is some(prices) { prices.is_cited = true }
 }
 
@@ -127,8 +208,15 @@ pub fn Book.cite(edit self, time: Timestamp) {
 // done as far as `done_before`, so the evidence that has built up there needn't be searched again.
 pub fn Book.forget_before(edit self, horizon: Timestamp, done_before: Timestamp) {
   claim every time: Timestamp {
-    if time >= horizon { @at(time) == (old self).at(time) }
+    if time >= horizon or (old self).keeps((old self).at(time)) { @at(time) == (old self).at(time) }
   }
+
+  claim every execution: Execution {
+    found = (old self).look_back(execution)
+    if (old self).keeps(found) { @look_back(execution) == found }
+  }
+
+  claim every time: Timestamp { @is_cited(time) == (old self).is_cited(time) }
 
   last_kept = min(horizon, @runs_end())  // The last run says where the next begins.
   @runs.retain(run => run.widest.time >= last_kept)
@@ -136,12 +224,22 @@ pub fn Book.forget_before(edit self, horizon: Timestamp, done_before: Timestamp)
   end = @at(horizon)?.time else return
   var start: Timestamp = @at(done_before)?.time else 0
   while @first_time(start, end, is_cited: false) is some(first) {
+    invariant every time: Timestamp {
+      @quotes.get(time) == (old @quotes).get(time)
+        or (@quotes.get(time) is none and time < end and not (old self).is_cited(time))
+    }
+
     start = @first_time(first, end, is_cited: true) else end
     @quotes.remove_range(first, start)
   }
 }
 
 fn Book.first_time(self, start: Timestamp, end: Timestamp, is_cited: Bool) -> Timestamp? {
+  claim if result is some(time) { start <= time < end }
+  claim every entry in @quotes.entries() {
+    if start <= entry.key < (result else end) { entry.value.is_cited != is_cited }
+  }
+
   for entry in @quotes.iter().at_least(start).less_than(end) {
     if entry.value.is_cited == is_cited { return entry.key }
   }

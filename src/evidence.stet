@@ -3,7 +3,7 @@
 // An alert has no copy of its evidence. It cites quotes in the books, which then keep them, and the
 // evidence is worked out from those on request. So raising one takes no memory for its venues.
 import sorted
-import ./book { Book }
+import ./book { Book, has_same_quotes }
 import ./market { Code, Execution, Price, Quote, Timestamp }
 import ./trade_through { Cutoff }
 
@@ -39,6 +39,8 @@ fn find_flicker(execution: Execution, book: Book) -> Flicker? {
 // Has the book keep the quotes that `line_for` stops at, which are at most two. It then gives the
 // same line when any others are dropped.
 pub fn cite(execution: Execution, cutoff: Cutoff, venue: Code, edit book: Book) {
+  claim has_same_quotes(old book, book)
+
   quote = book.at(execution.time) else return
   book.cite(quote.time)
   if state_of(execution, cutoff, venue, quote) is :through {

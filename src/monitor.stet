@@ -66,7 +66,7 @@ pub fn Monitor.configure(edit self, settings: Settings) -> List<TradeThrough> {
   @quote_feeds.set_feeds(settings.quote_feeds)
   @execution_feeds.set_feeds(settings.execution_feeds)
   found = @judge_since(judged_before)
-  for each in found { @cite(each.execution) }
+  @cite_all(found)
   @forget_since(old_horizon)
   found
 }
@@ -100,7 +100,7 @@ pub fn Monitor.complete_quotes(edit self, feed: Str, before: Timestamp) -> List<
   old_horizon = @horizon()
   @quote_feeds.advance(feed, before)
   found = @judge_since(judged_before)
-  for each in found { @cite(each.execution) }
+  @cite_all(found)
   @forget_since(old_horizon)
   found
 }
@@ -238,8 +238,28 @@ fn first_key_at(time: Timestamp) -> ExecutionKey { (time, "", "") }
 
 // Keeps the evidence for an execution that has just been flagged.
 fn Monitor.cite(edit self, execution: Execution) {
+  claim only_cites(old self, self)
+
   edit venues = @books.get(execution.symbol) else return
-  for venue, edit book in venues { evidence.cite(execution, @settings.cutoff, venue, edit book) }
+  cite_quotes(edit venues, execution, @settings.cutoff)
+}
+
+fn Monitor.cite_all(edit self, found: [TradeThrough]) {
+  claim only_cites(old self, self)
+
+  for each in found {
+    invariant only_cites(old self, self)
+
+    @cite(each.execution)
+  }
+}
+
+fn cite_quotes(edit venues: Map<Code, Book>, execution: Execution, cutoff: Cutoff) {
+  claim every venue: Code, time: Timestamp {
+    venues.get(venue)?.at(time) == (old venues).get(venue)?.at(time)
+  }
+
+  for venue, edit book in venues { evidence.cite(execution, cutoff, venue, edit book) }
 }
 
 // A page of the evidence for a trade-through. Returns none if it was saved without any.

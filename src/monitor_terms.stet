@@ -18,6 +18,12 @@ pub spec fn keeps_quotes(before: Monitor, after: Monitor) -> Bool {
   }
 }
 
+spec fn only_cites(before: Monitor, after: Monitor) -> Bool {
+  every symbol: Code, venue: Code, time: Timestamp {
+    after.quote_at(symbol, venue, time) == before.quote_at(symbol, venue, time)
+  }
+}
+
 // The quote now stands until its venue's next for that symbol, and no other answer has changed.
 pub spec fn adds_quote(before: Monitor, after: Monitor, quoted: VenueQuote) -> Bool {
   every symbol: Code, venue: Code, time: Timestamp {
