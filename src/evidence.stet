@@ -2,6 +2,8 @@
 //
 // An alert has no copy of its evidence. It cites quotes in the books, which then keep them, and the
 // evidence is worked out from those on request. So raising one takes no memory for its venues.
+part evidence_terms
+
 import sorted
 import ./book { Book, has_same_quotes }
 import ./market { Code, Execution, Price, Quote, Timestamp }
@@ -17,6 +19,17 @@ pub data Line { venue: Code, quote: Quote, state: State, flicker: Flicker? }
 
 // Returns none if the venue hadn't quoted the symbol by then.
 pub fn line_for(execution: Execution, cutoff: Cutoff, venue: Code, book: Book) -> Line? {
+  claim result?.quote == book.at(execution.time)
+  claim if result is some(line) {
+    line.venue == venue
+      and line.state == due_state(execution, cutoff, venue, line.quote)
+      and if line.state is :through {
+        is_latest_flicker(line.flicker, execution, book)
+      } else {
+        line.flicker is none
+      }
+  }
+
   quote = try book.at(execution.time)
   state = state_of(execution, cutoff, venue, quote)
   flicker = if state is :through { find_flicker(execution, book) } else { none }
@@ -31,6 +44,8 @@ fn state_of(execution: Execution, cutoff: Cutoff, venue: Code, quote: Quote) -> 
 }
 
 fn find_flicker(execution: Execution, book: Book) -> Flicker? {
+  claim is_latest_flicker(result, execution, book)
+
   quote = try book.look_back(execution)
   if not quote.allows(execution) { return none }
   Flicker { time: quote.time, price: try trade_through.price_for(execution.side, quote) }
@@ -58,14 +73,49 @@ pub fn lines_after(
   after: Str,
   limit: Size,
 ) -> List<Line> {
+  claim result.size <= limit
+  claim every i in 1..result.size { result[i - 1].venue < result[i].venue }
+  claim every line in result {
+    line.venue > after
+      and books.get(line.venue) is some(book)
+      and line_for(execution, cutoff, line.venue, book) == line
+  }
+
+  // A line is left out only if it belongs to another page.
+  claim every venue, book in books {
+    if venue > after and line_for(execution, cutoff, venue, book) is some(line) {
+      result.has(line) or (result.size == limit and every shown in result { shown.venue < venue })
+    }
+  }
+
   var page = sorted.SortedMap.new<Text, Line>()
   for venue, book in books {
+    invariant page.is_valid() and page.size <= limit
+    invariant every entry in page.entries() {
+      entry.key == entry.value.venue
+        and entry.key > after
+        and not _rest.has(entry.value.venue)
+        and books.get(entry.value.venue) is some(its_book)
+        and line_for(execution, cutoff, entry.value.venue, its_book) == entry.value
+    }
+
+    invariant every seen, seen_book in books {
+      if not _rest.has(seen) and seen > after and seen_book.at(execution.time) is not none {
+        page.has(seen)
+          or (page.size == limit and every entry in page.entries() { entry.key < seen })
+      }
+    }
+
     is_too_late = page.size == limit and page.last() is some(last) and venue > last.key
     if venue <= after or is_too_late { continue }
     _ = page.put(venue, line_for(execution, cutoff, venue, book) else continue)
     if page.size > limit { _ = page.pop_last() }
   }
 
+  spec entries = page.entries()
+  proof page.is_ascending_when_valid()
+  prove every i in 1..entries.size { entries[i - 1].key < entries[i].key }
+  prove every i in 0..entries.size { entries[i].key == entries[i].value.venue }
   page.values()
 }
 
@@ -74,9 +124,53 @@ pub type Exception = sweep | crossed | flicker
 pub data Summary { line_count: Int, cutoff: Cutoff, exceptions: List<Exception> }
 
 pub fn summarize(execution: Execution, cutoff: Cutoff, books: Map<Code, Book>) -> Summary {
+  claim result.cutoff == cutoff
+  claim result.line_count == books.values().count(book => book.at(execution.time) is not none)
+  claim result.exceptions.has(:sweep) == execution.is_sweep
+  claim result.exceptions.has(:crossed) == any _, bidder in books {
+    any _, offerer in books {
+      fresh_quote(execution, cutoff, bidder)?.bid is some(bid)
+        and fresh_quote(execution, cutoff, offerer)?.offer is some(offer)
+        and bid > offer
+    }
+  }
+
+  claim result.exceptions.has(:flicker) == every venue, book in books {
+    if line_for(execution, cutoff, venue, book) is some(line) and line.state is :through {
+      line.flicker is not none
+    }
+  }
+
   var line_count = 0, all_flickered = true
   var highest_bid: Price? = none, lowest_offer: Price? = none
   for venue, book in books {
+    invariant all_flickered or any seen, seen_book in books {
+      line_for(execution, cutoff, seen, seen_book) is some(shown)
+        and shown.state is :through
+        and shown.flicker is none
+    }
+
+    invariant highest_bid is none
+      or any _, seen in books { fresh_quote(execution, cutoff, seen)?.bid == highest_bid }
+    invariant lowest_offer is none
+      or any _, seen in books { fresh_quote(execution, cutoff, seen)?.offer == lowest_offer }
+
+    invariant every seen, seen_book in books {
+      if not _rest.has(seen) and fresh_quote(execution, cutoff, seen_book) is some(quote) {
+        (if quote.bid is some(bid) { highest_bid is some(highest) and bid <= highest })
+          and (if quote.offer is some(offer) { lowest_offer is some(lowest) and lowest <= offer })
+      }
+    }
+
+    invariant every seen, seen_book in books {
+      if all_flickered
+          and not _rest.has(seen)
+          and line_for(execution, cutoff, seen, seen_book) is some(shown)
+          and shown.state is :through {
+        shown.flicker is not none
+      }
+    }
+
     line = line_for(execution, cutoff, venue, book) else continue
     line_count += 1
     if line.state is :stale { continue }
