@@ -23,8 +23,13 @@ pub type Desk { monitor: Monitor = Monitor.new(), alerts: Alerts = Alerts.new() 
     if (old self).flags_none_twice() { @flags_none_twice() }
   }
 
+  // Nor does it change any alert's evidence.
+  claim every pub method except [restore] {
+    if (old self).backs_alerts() { @backs_alerts() and keeps_evidence(old self, self) }
+  }
+
 pub fn Desk.new() -> Desk {
-  claim result.flags_none_twice()
+  claim result.flags_none_twice() and result.backs_alerts()
 
   Desk {}
 }
@@ -137,6 +142,8 @@ pub fn Desk.execute(edit self, command: Command) -> Answer fails Refusal {
 
 fn Desk.take_report(edit self, feed: Str, report: Report, now: Moment) {
   claim if (old self).flags_none_twice() { @flags_none_twice() }
+  claim if (old self).backs_alerts() { @backs_alerts() }
+  claim monitor.keeps_evidence(old @monitor, @monitor)
   claim @monitor.settings == old @monitor.settings
 
   // These are the only reasons to refuse a report, and one that's refused changes nothing.

@@ -12,13 +12,28 @@ pub spec fn Desk.flags_none_twice(self) -> Bool {
   }
 }
 
-// The earlier alerts are as they were, and the new ones are unassigned and dated `now`.
+pub spec fn Desk.backs_alerts(self) -> Bool {
+  every alert in @alerts.all { @monitor.backs(alert.trade_through) }
+}
+
+// Each alert that had evidence has the same line for every venue.
+spec fn keeps_evidence(before: Desk, after: Desk) -> Bool {
+  every alert in before.alerts.all {
+    if alert.trade_through.cutoff is not none {
+      monitor.captures(before.monitor, after.monitor, alert.trade_through)
+    }
+  }
+}
+
+// The earlier alerts are as they were, and the new ones are unassigned and dated `now`. Their
+// evidence is what the books showed before any quotes were dropped.
 spec fn only_raises(before: Desk, after: Desk, now: Moment) -> Bool {
   before.alerts.all.is_prefix_of(after.alerts.all)
     and every alert in after.alerts.all[before.alerts.all.size..] {
       alert.stage is :unassigned
         and alert.raised_at == now
         and before.monitor.bears_out(alert.trade_through, after.monitor.settings.cutoff)
+        and monitor.captures(before.monitor, after.monitor, alert.trade_through)
     }
 }
 

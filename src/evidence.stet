@@ -54,7 +54,7 @@ fn find_flicker(execution: Execution, book: Book) -> Flicker? {
 // Has the book keep the quotes that `line_for` stops at, which are at most two. It then gives the
 // same line when any others are dropped.
 pub fn cite(execution: Execution, cutoff: Cutoff, venue: Code, edit book: Book) {
-  claim has_same_quotes(old book, book)
+  claim has_same_quotes(old book, book) and is_kept(execution, cutoff, venue, book)
 
   quote = book.at(execution.time) else return
   book.cite(quote.time)

@@ -48,3 +48,13 @@ spec fn fresh_quote(execution: Execution, cutoff: Cutoff, book: Book) -> Quote? 
   quote = try book.at(execution.time)
   if execution.time - quote.time > cutoff { none } else { quote }
 }
+
+// The quotes that the venue's line is worked out from are cited.
+pub spec fn is_kept(execution: Execution, cutoff: Cutoff, venue: Code, book: Book) -> Bool {
+  if book.at(execution.time) is some(quote) {
+    book.is_cited(quote.time)
+      and if due_state(execution, cutoff, venue, quote) is :through {
+        book.keeps(book.look_back(execution))
+      }
+  }
+}

@@ -52,12 +52,16 @@ pub type Monitor {
     }
   }
 
+  // Evidence never changes.
+  claim every pub method except [restore] { keeps_evidence(old self, self) }
+
 pub fn Monitor.new() -> Monitor { Monitor {} }
 
 // Removing a slow feed can release executions, so this returns their trade-throughs.
 pub fn Monitor.configure(edit self, settings: Settings) -> List<TradeThrough> {
   claim @settings == settings
   claim releases(old self, self, result)
+  claim every found in result { captures(old self, self, found) and @backs(found) }
   claim keeps_quotes(old self, self) and keeps_executions(old self, self)
 
   judged_before = @quote_feeds.complete_before
@@ -86,6 +90,7 @@ pub fn Monitor.add_quote(edit self, feed: Str, quoted: VenueQuote) {
 
 fn Monitor.record(edit self, quoted: VenueQuote, is_cited: Bool = false) {
   claim adds_quote(old self, self, quoted)
+  claim if quoted.quote.time >= @quote_feeds.complete_before { keeps_evidence(old self, self) }
 
   edit venues = @books.get_or_insert_by(quoted.symbol, () => Map())
   venues.get_or_insert_by(quoted.venue, () => Book.new()).record(quoted.quote, is_cited)
@@ -94,6 +99,7 @@ fn Monitor.record(edit self, quoted: VenueQuote, is_cited: Bool = false) {
 // Returns the trade-throughs among the executions that were waiting for this.
 pub fn Monitor.complete_quotes(edit self, feed: Str, before: Timestamp) -> List<TradeThrough> {
   claim releases(old self, self, result)
+  claim every found in result { captures(old self, self, found) and @backs(found) }
   claim keeps_quotes(old self, self) and keeps_executions(old self, self)
 
   judged_before = @quote_feeds.complete_before
@@ -140,6 +146,8 @@ pub fn Monitor.add_execution(edit self, execution: Execution) -> TradeThrough? {
   claim if succeeds and result is some(found) {
     found.execution == execution and @bears_out(found, @settings.cutoff)
   }
+
+  claim if succeeds and result is some(found) { captures(old self, self, found) and @backs(found) }
 
   if execution.time < @horizon() { fail Refusal.late }
   key = key_of(execution)
@@ -239,6 +247,9 @@ fn first_key_at(time: Timestamp) -> ExecutionKey { (time, "", "") }
 // Keeps the evidence for an execution that has just been flagged.
 fn Monitor.cite(edit self, execution: Execution) {
   claim only_cites(old self, self)
+  claim every venue: Code {
+    @holds_line(execution, @settings.cutoff, venue) == @can_judge(execution)
+  }
 
   edit venues = @books.get(execution.symbol) else return
   cite_quotes(edit venues, execution, @settings.cutoff)
@@ -246,9 +257,19 @@ fn Monitor.cite(edit self, execution: Execution) {
 
 fn Monitor.cite_all(edit self, found: [TradeThrough]) {
   claim only_cites(old self, self)
+  claim every each in found {
+    every venue: Code {
+      @holds_line(each.execution, @settings.cutoff, venue) == @can_judge(each.execution)
+    }
+  }
 
-  for each in found {
+  for i, each in found {
     invariant only_cites(old self, self)
+    invariant every done in found[..i] {
+      every venue: Code {
+        @holds_line(done.execution, @settings.cutoff, venue) == @can_judge(done.execution)
+      }
+    }
 
     @cite(each.execution)
   }
@@ -257,6 +278,14 @@ fn Monitor.cite_all(edit self, found: [TradeThrough]) {
 fn cite_quotes(edit venues: Map<Code, Book>, execution: Execution, cutoff: Cutoff) {
   claim every venue: Code, time: Timestamp {
     venues.get(venue)?.at(time) == (old venues).get(venue)?.at(time)
+  }
+
+  claim every venue: Code { is_kept_in(venues, execution, cutoff, venue) }
+  claim every other: Execution, its_cutoff: Cutoff, venue: Code {
+    line_in(venues, other, its_cutoff, venue) == line_in(old venues, other, its_cutoff, venue)
+      and if is_kept_in(old venues, other, its_cutoff, venue) {
+        is_kept_in(venues, other, its_cutoff, venue)
+      }
   }
 
   for venue, edit book in venues { evidence.cite(execution, cutoff, venue, edit book) }
@@ -269,6 +298,11 @@ pub fn Monitor.evidence_lines(
   after: Str,
   limit: Size,
 ) -> List<evidence.Line>? {
+  claim (result is none) == (found.cutoff is none)
+  claim if result is some(lines) and found.cutoff is some(cutoff) {
+    every line in lines { @line(found.execution, cutoff, line.venue) == line }
+  }
+
   evidence.lines_after(
     found.execution,
     try found.cutoff,
@@ -303,6 +337,7 @@ pub fn Monitor.is_slowest(self, kind: FeedKind, feed: Str) -> Bool {
 // evidence.
 fn Monitor.forget_since(edit self, old_horizon: Timestamp) {
   claim keeps_quotes(old self, self) and keeps_executions(old self, self)
+  claim keeps_evidence(old self, self)
 
   horizon = @horizon()
   if horizon / sweep_interval == old_horizon / sweep_interval { return }
@@ -332,6 +367,14 @@ fn forget_quotes(edit venues: Map<Code, Book>, horizon: Timestamp, done_before: 
   claim every venue: Code, time: Timestamp {
     if time >= horizon {
       venues.get(venue)?.at(time) == (old venues).get(venue)?.at(time)
+    }
+  }
+
+  claim every execution: Execution, cutoff: Cutoff, venue: Code {
+    if is_kept_in(old venues, execution, cutoff, venue) {
+      is_kept_in(venues, execution, cutoff, venue)
+        and line_in(venues, execution, cutoff, venue)
+          == line_in(old venues, execution, cutoff, venue)
     }
   }
 

@@ -18,12 +18,6 @@ pub spec fn keeps_quotes(before: Monitor, after: Monitor) -> Bool {
   }
 }
 
-spec fn only_cites(before: Monitor, after: Monitor) -> Bool {
-  every symbol: Code, venue: Code, time: Timestamp {
-    after.quote_at(symbol, venue, time) == before.quote_at(symbol, venue, time)
-  }
-}
-
 // The quote now stands until its venue's next for that symbol, and no other answer has changed.
 pub spec fn adds_quote(before: Monitor, after: Monitor, quoted: VenueQuote) -> Bool {
   every symbol: Code, venue: Code, time: Timestamp {
@@ -121,4 +115,105 @@ pub spec fn releases(before: Monitor, after: Monitor, found: [TradeThrough]) -> 
         and before.trades_through(execution, cutoff)
     )
   }
+}
+
+// ## Evidence
+
+spec fn line_in(
+  venues: Map<Code, Book>,
+  execution: Execution,
+  cutoff: Cutoff,
+  venue: Code,
+) -> evidence.Line? {
+  evidence.line_for(execution, cutoff, venue, try venues.get(venue))
+}
+
+spec fn is_kept_in(
+  venues: Map<Code, Book>,
+  execution: Execution,
+  cutoff: Cutoff,
+  venue: Code,
+) -> Bool {
+  if venues.get(venue) is some(book) { evidence.is_kept(execution, cutoff, venue, book) }
+}
+
+// The venue's line, as the books give it now.
+pub spec fn Monitor.line(
+  self,
+  execution: Execution,
+  cutoff: Cutoff,
+  venue: Code,
+) -> evidence.Line? {
+  line_in(try @books.get(execution.symbol), execution, cutoff, venue)
+}
+
+// No quote can still come for the execution's instant, and those that make the line are cited.
+pub spec fn Monitor.holds_line(self, execution: Execution, cutoff: Cutoff, venue: Code) -> Bool {
+  @can_judge(execution)
+    and if @books.get(execution.symbol) is some(venues) {
+      is_kept_in(venues, execution, cutoff, venue)
+    }
+}
+
+// Each line that was held still is, and reads the same. That includes a venue's lack of one.
+pub spec fn keeps_evidence(before: Monitor, after: Monitor) -> Bool {
+  every execution: Execution, cutoff: Cutoff, venue: Code {
+    if before.holds_line(execution, cutoff, venue) {
+      captures_line(before, after, execution, cutoff, venue)
+    }
+  }
+}
+
+spec fn captures_line(
+  before: Monitor,
+  after: Monitor,
+  execution: Execution,
+  cutoff: Cutoff,
+  venue: Code,
+) -> Bool {
+  after.holds_line(execution, cutoff, venue)
+    and after.line(execution, cutoff, venue) == before.line(execution, cutoff, venue)
+}
+
+// `after` holds every line of the trade-through's evidence, as the books gave it `before`.
+pub spec fn captures(before: Monitor, after: Monitor, found: TradeThrough) -> Bool {
+  found.cutoff is some(cutoff)
+    and every venue: Code { captures_line(before, after, found.execution, cutoff, venue) }
+}
+
+// The best venue has a `through` line with that price and time, and no such line has a better
+// price.
+pub spec fn Monitor.lines_agree(self, found: TradeThrough, cutoff: Cutoff) -> Bool {
+  TradeThrough { execution, best, .. } = found
+  @line(execution, cutoff, best.venue) is some(line)
+    and line.state is :through
+    and line.quote.time == best.time
+    and evidence.shown_price(execution, line.quote) == best.price
+    and every venue: Code {
+      if @line(execution, cutoff, venue) is some(other) and other.state is :through {
+        evidence.shown_price(execution, other.quote) is some(price)
+          and if execution.side is :buy { best.price <= price } else { best.price >= price }
+      }
+    }
+}
+
+// Unless an earlier build saved it without any, all of its evidence is held, and agrees with it.
+pub spec fn Monitor.backs(self, found: TradeThrough) -> Bool {
+  if found.cutoff is some(cutoff) {
+    @lines_agree(found, cutoff)
+      and every venue: Code { @holds_line(found.execution, cutoff, venue) }
+  }
+}
+
+// No quote and no line has changed, and no line has stopped being held.
+spec fn only_cites(before: Monitor, after: Monitor) -> Bool {
+  (every symbol: Code, venue: Code, time: Timestamp {
+    after.quote_at(symbol, venue, time) == before.quote_at(symbol, venue, time)
+  })
+    and every execution: Execution, cutoff: Cutoff, venue: Code {
+      after.line(execution, cutoff, venue) == before.line(execution, cutoff, venue)
+        and if before.holds_line(execution, cutoff, venue) {
+          after.holds_line(execution, cutoff, venue)
+        }
+    }
 }
