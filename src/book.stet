@@ -46,7 +46,7 @@ pub spec fn Book.keeps(self, answer: Quote?) -> Bool {
   if answer is some(quote) { @is_cited(quote.time) }
 }
 
-// Only the marks and the runs may differ.
+// Every search has the same answer, and what was cited still is.
 pub spec fn has_same_quotes(before: Book, after: Book) -> Bool {
   (every time: Timestamp { after.at(time) == before.at(time) })
     and (every time: Timestamp {
@@ -135,12 +135,7 @@ fn Book.last_allowing(self, execution: Execution, after: Timestamp, end: Timesta
     after < quote.time <= end and @get(quote.time) == quote and quote.allows(execution)
   }
 
-  range = @quotes.iter().greater_than(after).at_most(end).descending()
-  prove every entry in @quotes.entries() {
-    if after < entry.key <= end { range.entries().has(entry) }
-  }
-
-  for entry in range {
+  for entry in @quotes.iter().greater_than(after).at_most(end).descending() {
     invariant every each in @quotes.entries() {
       if after < each.key <= end and each.value.quoted_at(each.key).allows(execution) {
         _rest.entries().has(each)

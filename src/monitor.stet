@@ -204,6 +204,7 @@ fn Monitor.judge_since(self, start: Timestamp) -> List<TradeThrough> {
     }
   }
 
+  // The keys are distinct, so the loop meets no execution twice.
   prove every execution: Execution { copies(entries, execution) <= 1 }
 
   var found = List<TradeThrough>()
@@ -216,8 +217,6 @@ fn Monitor.judge_since(self, start: Timestamp) -> List<TradeThrough> {
           0
         }
     }
-
-    invariant every each in found { @bears_out(each, @settings.cutoff) }
 
     found.push(@judge(entry.value) else continue)
   }
@@ -263,16 +262,7 @@ fn Monitor.cite_all(edit self, found: [TradeThrough]) {
     }
   }
 
-  for i, each in found {
-    invariant only_cites(old self, self)
-    invariant every done in found[..i] {
-      every venue: Code {
-        @holds_line(done.execution, @settings.cutoff, venue) == @can_judge(done.execution)
-      }
-    }
-
-    @cite(each.execution)
-  }
+  for each in found { @cite(each.execution) }
 }
 
 fn cite_quotes(edit venues: Map<Code, Book>, execution: Execution, cutoff: Cutoff) {
