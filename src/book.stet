@@ -199,6 +199,15 @@ pub fn Book.cite(edit self, time: Timestamp) {
   if edit @quotes.get(time) is some(prices) { prices.is_cited = true }
 }
 
+pub fn Book.has_just_one_cited_quote(self) -> Bool {
+  claim if result {
+    every entry in @quotes.entries() { entry.value.is_cited }
+  }
+
+  proof @quotes.size_counts_entries()
+  @quotes.size == 1 and @quotes.first()?.value.is_cited == true
+}
+
 // Drops the quotes that had been replaced by `horizon`, unless they're cited. That has already been
 // done as far as `done_before`, so the evidence that has built up there needn't be searched again.
 pub fn Book.forget_before(edit self, horizon: Timestamp, done_before: Timestamp) {

@@ -56,6 +56,8 @@ fn find_flicker(execution: Execution, book: Book) -> Flicker? {
 pub fn cite(execution: Execution, cutoff: Cutoff, venue: Code, edit book: Book) {
   claim has_same_quotes(old book, book) and is_kept(execution, cutoff, venue, book)
 
+  // A quiet venue is then cheap for a burst of alerts.
+  if book.has_just_one_cited_quote() { return }
   quote = book.at(execution.time) else return
   book.cite(quote.time)
   if state_of(execution, cutoff, venue, quote) is :through {

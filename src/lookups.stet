@@ -6,7 +6,8 @@ import ./evidence { Line, Summary }
 import ./market { Price }
 import ./replies
 
-const page_size = 1_000
+// Each reader holds a page in memory for as long as they take over it, even when memory is short.
+const page_size = 250
 
 // Returns the reply.
 pub fn show(reader: Person, id: Size) -> Text {

@@ -45,7 +45,7 @@ def executions_first():
 
 def every_quote_is_evidence():
     """No two executions see the same market, and memory is full when they're released."""
-    count = 7_000
+    count = 3_500
     Client("executions", "oms").stream([f"EXECUTION {i} ACME IEX buy 10002 e{i}" for i in range(count)])
     accepted = fill(
         Client("quotes", "sip"),
@@ -59,20 +59,33 @@ def every_quote_is_evidence():
 
 
 def full_of_venues():
-    """Each reply is too large to build at once in the memory that's left, and several people ask."""
+    """The reply is too large to build at once in the memory that's left."""
     assert Client("executions", "oms").ask("EXECUTION 2000 ACME IEX buy 10002 e1") == "OK"
     venues = [f"{i * 7_919 % 1_000_003:032}" for i in range(1_000_000)]  # in no order
     accepted = fill(Client("quotes", "sip"), lambda i: f"QUOTE 1000 ACME {venues[i]} 9999 10001")
     complete_quotes()
-    expected = through(sorted(venues[:accepted]), 1000)
-    with ThreadPoolExecutor(5) as pool:
-        assert all(pool.map(lambda _: Client("supervisor", "sue").evidence(1) == expected, range(5)))
+    return 1, through(sorted(venues[:accepted]), 1000)
+
+
+def many_readers():
+    """Memory is full, and 50 clients ask for more than they read, while 50 others want one reply."""
+    venues = [f"{i:032}" for i in range(10_000)]
+    Client("quotes", "sip").stream([f"QUOTE 1000 ACME {venue} 9999 10001" for venue in venues])
+    assert Client("executions", "oms").ask("EXECUTION 2000 ACME IEX buy 10002 e1") == "OK"
+    complete_quotes()
+    fill(Client("executions", "oms"), lambda i: f"EXECUTION {2_000 + i} BOLT IEX buy 1 {i:064}")
+    expected = through(venues, 1000)
+    stalled = [Client("supervisor", "sue") for _ in range(50)]
+    for client in stalled:
+        client.send(["EVIDENCE 1"] * 10)
+    with ThreadPoolExecutor(50) as pool:
+        assert all(pool.map(lambda _: Client("supervisor", "sue").evidence(1) == expected, range(50)))
     return 1, expected
 
 
 def busy_symbol():
     """There's an alert in every second, and the quotes that aren't its evidence wouldn't all fit."""
-    seconds, step = 40, 20
+    seconds, step = 20, 20
     quotes, executions = Client("quotes", "sip"), Client("executions", "oms")
     for start in range(0, seconds * 1_000_000, 1_000_000):
         end = start + 1_000_000
@@ -92,10 +105,10 @@ def expect(alerts, evidence):
     assert sue.evidence(alerts) == evidence
 
 
-def check(scenario):
+def check(scenario, memory):
     """A scenario returns how many alerts there have to be, and the evidence of the last."""
     shutil.rmtree("data", ignore_errors=True)
-    server = start_server(STET_MEMORY="64M")
+    server = start_server(STET_MEMORY=memory)
     try:
         alerts, evidence = scenario()
         print(scenario.__name__, alerts, evidence[0])
@@ -103,7 +116,7 @@ def check(scenario):
         for stop in [signal.SIGKILL, signal.SIGTERM]:
             server.send_signal(stop)
             server.wait()
-            server = start_server(STET_MEMORY="64M")
+            server = start_server(STET_MEMORY=memory)
             for role, name in [("quotes", "sip"), ("executions", "oms")]:
                 assert Client(role, name).ask("COMPLETE 9000000000") == "OK"
             expect(alerts, evidence)
@@ -112,5 +125,9 @@ def check(scenario):
         server.wait()
 
 
-for scenario in [venues_first, executions_first, every_quote_is_evidence, full_of_venues, busy_symbol]:
-    check(scenario)
+check(venues_first, "64M")
+check(executions_first, "64M")
+check(every_quote_is_evidence, "32M")
+check(full_of_venues, "32M")
+check(many_readers, "64M")
+check(busy_symbol, "32M")
