@@ -1,7 +1,9 @@
 # Notes
 
 ## Open questions
-None.
+- Should the slowest feed get more than 5% of memory to catch up in? Quotes now stay a second longer, so
+  after a quiet spell or a first start, that 5% has to hold two seconds of them and not one. The ticket
+  says to keep today's rules for short memory, so the percentages are as they were.
 
 ## Rules that must always hold
 1. An execution is compared with each venue's latest quote at or before its timestamp, and never
@@ -32,6 +34,8 @@ None.
 - An execution is known by its time, venue and id together, so an id may be used again at another time.
 - An execution's id may itself be `sweep`. Only a word after the id is the mark.
 - A venue whose own bid is above its own offer makes the market `crossed`, unless it's stale.
+- If the disk fails while a reply of 250 lines of evidence or more is being sent, it can end early with
+  `ERR down`.
 - `STATUS` doesn't count the quotes that are kept only as evidence.
 - If an earlier build crashed, the alerts that its log raises again under `DATA_NEW_RULES=1` get evidence.
 - A feed that resends a report after its `COMPLETE` was saved can get `ERR late`. The first copy stands.
