@@ -1,9 +1,10 @@
 # Notes
 
 ## Open questions
-- Should the slowest feed get more than 5% of memory to catch up in? Quotes now stay a second longer, so
-  after a quiet spell or a first start, that 5% has to hold two seconds of them and not one. The ticket
-  says to keep today's rules for short memory, so the percentages are as they were.
+- Should a self-help notice show on the alerts that were raised before it was entered? By the ticket's
+  words it would, but rule 8 says that evidence never changes, and the ticket doesn't lift that. So a late
+  or corrected notice gets `OK` and counts only for alerts that are raised afterwards. An earlier alert can
+  then lack a `self_help` that applied, or keep one that was withdrawn, and its analyst isn't told.
 
 ## Rules that must always hold
 1. An execution is compared with each venue's latest quote at or before its timestamp, and never
@@ -14,15 +15,17 @@
    exactly when its price is below the best fresh bid. No execution is flagged twice.
 4. Each alert goes to one analyst, and is never passed to another.
 5. Each alert receives one disposition, from that analyst or from a supervisor, and it never changes.
-6. Nothing that the server has confirmed is lost in a restart or a crash.
+6. Nothing that the server has confirmed, including a self-help notice, is lost in a restart or a crash.
 7. The record says truly who closed each alert, also after a restart or a crash.
 8. An alert's evidence is the market as it stood at its execution, and in the second before, in whatever
-   order the feeds arrived. It never changes, whatever later quotes, settings, restarts or crashes come.
+   order the feeds arrived. It never changes, whatever later quotes, notices, settings, restarts or
+   crashes come.
 9. The evidence agrees with its alert: the best venue has a `through` line with that price and time,
    and no `through` line has a better price.
 10. No exception keeps an alert from being raised or reviewed.
 11. A `COMPLETE` never brings the server down, however many alerts it releases and however many venues
     they have.
+12. Self-help only advises the analyst. The same executions raise the same alerts, whatever the notices say.
 
 ## Other rules
 - Of two quotes with the same symbol, venue and timestamp, the one that arrives last stands.
@@ -34,6 +37,9 @@
 - An execution is known by its time, venue and id together, so an id may be used again at another time.
 - An execution's id may itself be `sweep`. Only a word after the id is the mark.
 - A venue whose own bid is above its own offer makes the market `crossed`, unless it's stale.
+- A venue is under self-help at an execution if its latest notice at or before that time says `on`, of
+  those that were entered before the alert was raised. Of two for the same time, the last entered stands.
+- Sending an old notice again enters it anew, so it replaces a correction that has the same time.
 - If the disk fails while a reply of 250 lines of evidence or more is being sent, it can end early with
   `ERR down`.
 - `STATUS` doesn't count the quotes that are kept only as evidence.
@@ -52,7 +58,8 @@
 - When memory is short, quotes and executions are refused with `ERR down`. The feed with the earliest
   `COMPLETE` is refused last, so that it can catch up and free memory. That works if what the feeds
   send between two marks fits in 5% of the limit, along with the second of quotes before the first mark.
-- Reviews go on until their notes have used another 5%, and then anyone's `CLOSE` is refused too.
+  A desk that needs more raises the memory limit.
+- Reviews go on until notes and notices have used another 5%, and then `CLOSE` and `SELFHELP` are refused too.
   `NEXT`, `SHOW`, `EVIDENCE`, `OPEN`, `STATUS` and a `COMPLETE` that's sent by itself always go on.
 - A client that has signed in is never dropped for being idle. One that closes its sending side
   while it waits for an alert leaves the line.
@@ -62,3 +69,5 @@
 - The log has a line for each alert and each disposition, without its note, and warns of refused
   reports. A crash, a disk failure or a stalled reader of the log can lose lines, so `SHOW` is the record.
 - The log's line for a disposition names the analyst, and also the supervisor if one recorded it.
+- The log has a line for each accepted notice, even a repeat, and can lose it as it can the others. It's
+  the only place that names the notice's supervisor.
