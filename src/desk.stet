@@ -10,13 +10,18 @@ import ./market { Execution, FeedKind, Report, Timestamp }
 import ./monitor { Monitor }
 import ./progress
 import ./refusal { Refusal }
+import ./self_help { Notice, Notices }
 import ./trade_through { TradeThrough }
 
-// How far a feed's clock may be ahead of the server's. Without a limit, one mark in the wrong unit
-// would make everything after it late, for good.
+// How far a client's time may be ahead of the server's clock. Without a limit, one mark in the
+// wrong unit would make everything after it late, for good.
 const max_clock_lead = 1m
 
-pub type Desk { monitor: Monitor = Monitor.new(), alerts: Alerts = Alerts.new() }
+pub type Desk {
+  monitor: Monitor = Monitor.new(),
+  alerts: Alerts = Alerts.new(),
+  notices: Notices = Notices.new(),
+}
   // No command, including one that's added later, undoes a review or flags an execution again.
   claim every pub method except [restore] { alerts.keeps_alerts(old @alerts, @alerts) }
   claim every pub method except [restore] {
@@ -42,6 +47,7 @@ pub type Command =
   | assign(analyst: Text)
   | close(analyst: Text, id: Size, disposition: Disposition)
   | close_as_supervisor(supervisor: Text, id: Size, disposition: Disposition)
+  | self_help(notice: Notice, now: Moment)
 
 pub Command is Bytes
 
@@ -49,7 +55,7 @@ pub Command is Bytes
 pub fn may_grow(command: Command) -> Bool {
   match command {
     :report(_, reports, _) => reports.any(report => report is :quote(_) | :execution(_))
-    :close(_, _, _) | :close_as_supervisor(_, _, _) => true
+    :close(_, _, _) | :close_as_supervisor(_, _, _) | :self_help(_, _) => true
     :assign(_) => false  // An analyst gets no second alert until the first is closed.
     :configure(_, _) => false
   }
@@ -135,9 +141,17 @@ pub fn Desk.execute(edit self, command: Command) -> Answer fails Refusal {
     :close_as_supervisor(supervisor, id, disposition) => {
       return :closed(@alerts.close(:supervisor(supervisor), id, disposition))
     }
+    :self_help(notice, now) => {
+      refuse_if_future(notice.time, now)
+      @notices.enter(notice, next_alert: @alerts.all.size + 1)
+    }
   }
 
   :done
+}
+
+fn refuse_if_future(time: Timestamp, now: Moment) {
+  if time > (now + max_clock_lead).micros() { fail Refusal.future }
 }
 
 fn Desk.take_report(edit self, feed: Str, report: Report, now: Moment) {
@@ -181,7 +195,7 @@ fn Desk.take_report(edit self, feed: Str, report: Report, now: Moment) {
     identical(@monitor.execution_feeds, old @monitor.execution_feeds)
   }
 
-  if report.time() > (now + max_clock_lead).micros() { fail Refusal.future }
+  refuse_if_future(report.time(), now)
   match report {
     :quote(quoted) => @monitor.add_quote(feed, quoted)
     :quotes_complete(before) => @raise_all(@monitor.complete_quotes(feed, before), now)
@@ -286,7 +300,7 @@ fn Desk.status(self) -> Status {
 
 // ## Snapshots
 
-pub type SavedRow = monitor(monitor.Row) | alert(Alert)
+pub type SavedRow = monitor(monitor.Row) | alert(Alert) | notice(self_help.Row)
 pub SavedRow is Bytes
 
 pub Desk is state_machine.InRows {
@@ -295,12 +309,14 @@ pub Desk is state_machine.InRows {
   fn each_row(self, save: fn(take SavedRow)) {
     @monitor.each_row(row => save(:monitor(row)))
     for alert in @alerts.all { save(:alert(alert)) }
+    @notices.each_row(row => save(:notice(row)))
   }
 
   fn restore(edit self, row: SavedRow) {
     match row {
       :monitor(part) => @monitor.restore(part)
       :alert(alert) => alerts.restore(edit @alerts, alert)
+      :notice(part) => @notices.restore(part)
     }
   }
 }

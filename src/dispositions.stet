@@ -17,7 +17,7 @@ pub fn record(closer: Person, request: Close) -> Text {
     :supervisor(name) => :close_as_supervisor(name, id, disposition)
   }
 
-  memory.check_room(:closer)
+  memory.check_room(:person)
   answer = engine.execute(command) catch Refusal(reason) { return replies.refusal_line(reason) }
   :closed(analyst) = answer else engine.mismatch()
   log_recorded(id, analyst, closer, verdict)

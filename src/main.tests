@@ -149,6 +149,9 @@ test "a client can't make another role's requests" with scenarios {
       ("sip", "EVIDENCE 1"),
       ("sue", "NEXT"),
       ("oms", "CLOSE 1 exempt ISO"),
+      ("sip", "SELFHELP NYSE on 1000"),
+      ("oms", "SELFHELP NYSE on 1000"),
+      ("ann", "SELFHELP NYSE on 1000"),
     )
     expect send(name, "{line}\n") == "ERR syntax\n"
   })
@@ -715,6 +718,28 @@ test "an alert with exceptions is raised and reviewed like any other" with scena
       "ALERT 2 execution=e2 time=4900000 symbol=ACME venue=IEX side=buy price=10003 best_venue=NYSE "
     )
     expect send("bob", "CLOSE 2 violation It wasn't a sweep.\n") == "OK\n"
+  })
+}
+
+// ## Self-help
+
+test "a notice may be up to a minute ahead, and each that's accepted is logged" with scenarios {
+  with_server(() => {
+    sign_in("sam", "supervisor")
+    since = checkpoint()
+    (soon, too_far) = (since.at * 1_000 + 59_000_000, since.at * 1_000 + 61_000_000)
+    expect send("sue", "SELFHELP NYSE on {too_far}\nSELFHELP NYSE on {soon}\n")
+      == "ERR future\nOK\n"
+    report("sam", ["SELFHELP ARCA off 0", "SELFHELP ARCA off 0"])
+    restart(each(Stop.all))
+
+    logged = since.log_lines().filter(line => line.contains("self-help notice entered"))
+    expect logged.size == 3
+    expect logged[0].contains(`"supervisor":"sue","venue":"NYSE","state":"on",`)
+    expect logged[0].contains("\"notice_time\":{soon}")
+    for line in logged[1..] {
+      expect line.contains(`"supervisor":"sam","venue":"ARCA","state":"off","notice_time":0`)
+    }
   })
 }
 

@@ -9,7 +9,7 @@ import ./engine
 pub table Writer | percent_left: Int {
   feed           | 10
   slowest_feed   | 5  // Nothing can be freed until its backlog has been taken.
-  closer         | 0  // an analyst or a supervisor, with a note
+  person         | 0  // an analyst or a supervisor, with a note or a notice
 }
 
 // `reserve` is the room that the Desk needs for the alerts that are still to be raised.

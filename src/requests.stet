@@ -4,6 +4,7 @@ import server/listener
 import ./access { Role }
 import ./alerts { Note, Search, Verdict }
 import ./market { Code, Execution, ExecutionId, Price, Quote, Report, Side, Timestamp, VenueQuote }
+import ./self_help { Notice }
 
 const max_line_size = 4_096
 
@@ -110,6 +111,7 @@ pub type SupervisorRequest =
   | show(id: Size)
   | evidence(id: Size)
   | open(Search)
+  | self_help(Notice)
   | close(Close)
 
 pub fn parse_supervisor(line: Str) -> SupervisorRequest? {
@@ -119,6 +121,15 @@ pub fn parse_supervisor(line: Str) -> SupervisorRequest? {
     ["EVIDENCE", id] => :evidence(try parse_id(id))
     ["OPEN", venue, age] => :open(try parse_search(venue, age, 0))
     ["OPEN", venue, age, after] => :open(try parse_search(venue, age, try parse_id(after)))
+    ["SELFHELP", venue, state, time] => :self_help(Notice {
+      venue: try Code.of(venue),
+      is_on: match state {
+        "on" => true
+        "off" => false
+        else => return none
+      },
+      time: try parse_timestamp(time),
+    })
     else => :close(try parse_close(line))
   }
 }

@@ -49,3 +49,20 @@ test "a disposition needs a verdict and a printable note" {
   line = each("CLOSE 7 exempt", "CLOSE 7 exempt  ", "CLOSE 7 fine why", "CLOSE 7 exempt a\rOK")
   expect parse_analyst(line) is none and parse_supervisor(line) is none
 }
+
+test "a notice turns self-help on or off" {
+  (state, is_on) = each(("on", true), ("off", false))
+  expect parse_supervisor("SELFHELP NYSE {state} 7")
+    == :self_help(Notice { venue: "NYSE", is_on, time: 7 })
+}
+
+test "a malformed notice is refused" {
+  line = each(
+    "SELFHELP nyse on 7",
+    "SELFHELP NYSE ON 7",
+    "SELFHELP NYSE on -7",
+    "SELFHELP NYSE on 99999999999999999999",
+    "SELFHELP NYSE on 7 ACME",
+  )
+  expect parse_supervisor(line) is none
+}

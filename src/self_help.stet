@@ -38,3 +38,18 @@ pub fn Notices.since(self, venue: Code, time: Timestamp, alert_id: Int) -> Times
   notice = try @latest(venue, time, alert_id)
   if notice.is_on { notice.time } else { none }
 }
+
+// ## Snapshots
+
+pub data Row { notice: Notice, first_alert: Int }
+
+pub fn Notices.each_row(self, save: fn(take Row)) {
+  for entry in @is_on.iter() {
+    (venue, time, first_alert) = entry.key
+    save(Row { notice: Notice { venue, is_on: entry.value, time }, first_alert })
+  }
+}
+
+pub fn Notices.restore(edit self, row: Row) {
+  _ = @is_on.put((row.notice.venue, row.notice.time, row.first_alert), row.notice.is_on)
+}
