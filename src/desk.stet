@@ -272,12 +272,11 @@ fn Desk.find(self, query: Query) -> Finding fails Refusal {
     :is_slowest(kind, feed) => :is_slowest(@monitor.is_slowest(kind, feed))
     :alert(reader, id) => :alert(@alerts.show(reader, id))
     :evidence_summary(reader, id) => {
-      found = @alerts.show(reader, id).trade_through
-      :evidence_summary(@monitor.evidence_summary(found) else fail Refusal.no_evidence)
+      :evidence_summary(@evidence_summary(@alerts.show(reader, id)) else fail Refusal.no_evidence)
     }
     :evidence_lines(reader, id, after, limit) => {
-      found = @alerts.show(reader, id).trade_through
-      :evidence_lines(@monitor.evidence_lines(found, after, limit) else fail Refusal.no_evidence)
+      alert = @alerts.show(reader, id)
+      :evidence_lines(@evidence_lines(alert, after, limit) else fail Refusal.no_evidence)
     }
     :open(search, now, limit) => :alerts(@alerts.find_open(search, now, limit))
     :tally => :tally(@alerts.tally())
@@ -286,6 +285,16 @@ fn Desk.find(self, query: Query) -> Finding fails Refusal {
     }
     :held_by(analyst) => :held(@alerts.held_by(analyst), @alerts.tally())
   }
+}
+
+fn Desk.evidence_summary(self, alert: Alert) -> evidence.Summary? {
+  @monitor.evidence_summary(alert.trade_through, @notices, alert.id)
+}
+
+fn Desk.evidence_lines(self, alert: Alert, after: Str, limit: Size) -> List<evidence.Line>? {
+  found = alert.trade_through
+  lines = try @monitor.evidence_lines(found, after, limit)
+  lines.map(line => evidence.with_self_help(line, found.execution, @notices, alert.id))
 }
 
 fn Desk.status(self) -> Status {

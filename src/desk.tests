@@ -216,18 +216,19 @@ fn exceptions_in(execution: Execution, lines: [evidence.Line]) -> List<evidence.
     :crossed =>
       fresh.any(a => fresh.any(b => a.bid is some(bid) and b.offer is some(offer) and bid > offer))
     :flicker => lines.all(line => line.state is not :through or line.flicker is not none)
+    :self_help => lines.all(line => line.state is not :through or line.self_help is not none)
   })
 }
 
 // Returns the lines.
-fn check_evidence(desk: Desk, model: Model, found: TradeThrough) -> List<evidence.Line> {
-  TradeThrough { execution, best, .. } = found
+fn check_evidence(desk: Desk, model: Model, alert: Alert) -> List<evidence.Line> {
+  TradeThrough { execution, best, .. } = alert.trade_through
   (_, cutoff) =
     model.judged.first_where(((judged, _)) => judged == execution) else panic("it was judged")
   venues: List<Code> = ["ARCA", "IEX", "NYSE"]
   lines: List<evidence.Line> = venues.filter_map(venue => model.line(execution, cutoff, venue))
-  expect desk.monitor.evidence_lines(found, "", 9) == lines
-  expect desk.monitor.evidence_summary(found) == evidence.Summary {
+  expect desk.evidence_lines(alert, "", 9) == lines
+  expect desk.evidence_summary(alert) == evidence.Summary {
     line_count: lines.size,
     cutoff,
     exceptions: exceptions_in(execution, lines),
@@ -420,9 +421,7 @@ fn compare_with_model(tick: Tick, steps: [Step]) -> (List<Alert>, List<evidence.
   for step in steps {
     raised_before = desk.alerts.all.size
     take_step(edit desk, edit model, step)
-    for alert in desk.alerts.raised_after(raised_before) {
-      _ = check_evidence(desk, model, alert.trade_through)
-    }
+    for alert in desk.alerts.raised_after(raised_before) { _ = check_evidence(desk, model, alert) }
   }
 
   for i, alert in desk.alerts.all { expect alert.stage == (model.stages.get(i) else :unassigned) }
@@ -436,10 +435,7 @@ fn compare_with_model(tick: Tick, steps: [Step]) -> (List<Alert>, List<evidence.
 
   complete_everything(edit desk, edit model)
   take_step(edit desk, edit model, :restart)
-  (
-    desk.alerts.all,
-    desk.alerts.all.flat_map(alert => check_evidence(desk, model, alert.trade_through)),
-  )
+  (desk.alerts.all, desk.alerts.all.flat_map(alert => check_evidence(desk, model, alert)))
 }
 
 test "the alerts are those that hindsight gives, however the feeds interleave" (

@@ -7,6 +7,7 @@ part evidence_terms
 import sorted
 import ./book { Book, has_same_quotes }
 import ./market { Code, Execution, Price, Quote, Timestamp }
+import ./self_help { Notices }
 import ./trade_through { Cutoff }
 
 pub type State = stale | own | through | clear
@@ -14,8 +15,15 @@ pub type State = stale | own | through | clear
 // The latest price that the execution didn't trade through, in the second before it.
 pub data Flicker { time: Timestamp, price: Price }
 
-// A venue's quote as it stood at the execution. Only a `through` line has a flicker.
-pub data Line { venue: Code, quote: Quote, state: State, flicker: Flicker? }
+// A venue's quote as it stood at the execution. Only a `through` line has a flicker, or the time
+// since which its venue was under self-help.
+pub data Line {
+  venue: Code,
+  quote: Quote,
+  state: State,
+  flicker: Flicker?,
+  self_help: Timestamp? = none,
+}
 
 // Returns none if the venue hadn't quoted the symbol by then.
 pub fn line_for(execution: Execution, cutoff: Cutoff, venue: Code, book: Book) -> Line? {
@@ -49,6 +57,13 @@ fn find_flicker(execution: Execution, book: Book) -> Flicker? {
   quote = try book.look_back(execution)
   if not quote.allows(execution) { return none }
   Flicker { time: quote.time, price: try trade_through.price_for(execution.side, quote) }
+}
+
+// Completes a line from the books with the notices that its alert sees. It's a step of its own so
+// that they aren't searched for the lines that a page leaves out.
+pub fn with_self_help(line: Line, execution: Execution, notices: Notices, alert_id: Int) -> Line {
+  if line.state is not :through { return line }
+  Line { ..line, self_help: notices.since(line.venue, execution.time, alert_id) }
 }
 
 // Has the book keep the quotes that `line_for` stops at, which are at most two. It then gives the
@@ -121,11 +136,17 @@ pub fn lines_after(
   page.values()
 }
 
-pub type Exception = sweep | crossed | flicker
+pub type Exception = sweep | crossed | flicker | self_help
 
 pub data Summary { line_count: Int, cutoff: Cutoff, exceptions: List<Exception> }
 
-pub fn summarize(execution: Execution, cutoff: Cutoff, books: Map<Code, Book>) -> Summary {
+pub fn summarize(
+  execution: Execution,
+  cutoff: Cutoff,
+  books: Map<Code, Book>,
+  notices: Notices,
+  alert_id: Int,
+) -> Summary {
   claim result.cutoff == cutoff
   claim result.line_count == books.values().count(book => book.at(execution.time) is not none)
   claim result.exceptions.has(:sweep) == execution.is_sweep
@@ -143,7 +164,7 @@ pub fn summarize(execution: Execution, cutoff: Cutoff, books: Map<Code, Book>) -
     }
   }
 
-  var line_count = 0, all_flickered = true
+  var line_count = 0, all_flickered = true, all_under_self_help = true
   var highest_bid: Price? = none, lowest_offer: Price? = none
   for venue, book in books {
     invariant all_flickered or any seen, seen_book in books {
@@ -177,6 +198,10 @@ pub fn summarize(execution: Execution, cutoff: Cutoff, books: Map<Code, Book>) -
     line_count += 1
     if line.state is :stale { continue }
     if line.state is :through and line.flicker is none { all_flickered = false }
+    if all_under_self_help and line.state is :through {
+      all_under_self_help = notices.since(venue, execution.time, alert_id) is not none
+    }
+
     if line.quote.bid is some(bid) { highest_bid = max(bid, highest_bid else bid) }
     if line.quote.offer is some(offer) { lowest_offer = min(offer, lowest_offer else offer) }
   }
@@ -186,5 +211,6 @@ pub fn summarize(execution: Execution, cutoff: Cutoff, books: Map<Code, Book>) -
   if execution.is_sweep { exceptions.push(:sweep) }
   if is_crossed { exceptions.push(:crossed) }
   if all_flickered { exceptions.push(:flicker) }
+  if all_under_self_help { exceptions.push(:self_help) }
   Summary { line_count, cutoff, exceptions }
 }

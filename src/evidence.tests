@@ -69,7 +69,13 @@ test "an execution in the first second looks back to time 0" {
 // Returns the exceptions for a buy at 50, where NYSE flickered from 50 to 49.
 fn exceptions_with(others: [Quoted]) -> List<Exception> {
   nyse: List<Quoted> = [("NYSE", 4_800_000, 48, 50), ("NYSE", 4_900_000, 48, 49)]
-  summarize(execution_at(5_000_000, :buy), cutoff, books_of(nyse + others)).exceptions
+  summarize(
+    execution_at(5_000_000, :buy),
+    cutoff,
+    books_of(nyse + others),
+    Notices.new(),
+    1,
+  ).exceptions
 }
 
 test "a market is crossed when a fresh bid is above a fresh offer, whoever shows them" {
@@ -98,5 +104,5 @@ test "pages of any size give each venue once, in byte order" {
   }
 
   expect seen == ["10", "9", "A", "A.", "B", "Z", "_"]
-  expect summarize(execution, cutoff, books).line_count == 7
+  expect summarize(execution, cutoff, books, Notices.new(), 1).line_count == 7
 }

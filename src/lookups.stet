@@ -45,12 +45,13 @@ fn summary_line(summary: Summary) -> Text {
 }
 
 fn market_line(line: Line) -> Text {
-  Line { venue, quote, state, flicker } = line
-  ending = if flicker is some(shown) {
-    " flicker_time={shown.time} flicker_price={shown.price}"
-  } else {
-    ""
+  Line { venue, quote, state, flicker, self_help } = line
+  var ending = ""
+  if flicker is some(shown) {
+    ending.add(" flicker_time={shown.time} flicker_price={shown.price}")
   }
+
+  if self_help is some(since) { ending.add(" self_help={since}") }
 
   "MARKET venue={venue} time={quote.time} bid={price_field(quote.bid)} "
     + "offer={price_field(quote.offer)} state={state.name}{ending}\n"

@@ -8,6 +8,7 @@ import ./evidence
 import ./market { Code, Execution, FeedKind, Price, Quote, Timestamp, VenueQuote }
 import ./progress { Progress }
 import ./refusal { Refusal }
+import ./self_help { Notices }
 import ./trade_through { Cutoff, TradeThrough }
 
 // Forgetting visits every book, so it's done only when the horizon passes a multiple of this many
@@ -302,8 +303,19 @@ pub fn Monitor.evidence_lines(
   )
 }
 
-pub fn Monitor.evidence_summary(self, found: TradeThrough) -> evidence.Summary? {
-  evidence.summarize(found.execution, try found.cutoff, @books[found.execution.symbol])
+pub fn Monitor.evidence_summary(
+  self,
+  found: TradeThrough,
+  notices: Notices,
+  alert_id: Int,
+) -> evidence.Summary? {
+  evidence.summarize(
+    found.execution,
+    try found.cutoff,
+    @books[found.execution.symbol],
+    notices,
+    alert_id,
+  )
 }
 
 // ## Forgetting
