@@ -60,6 +60,7 @@ type Step =
   | close(Analyst, Offset, Verdict)  // The id is this far from the last that they were given.
   | close_for(Supervisor, Analyst, Offset, Verdict)  // The same, by a supervisor.
   | configure(cutoff: Distance?, quote_feeds: Feeds, execution_feeds: Feeds)  // none is no limit
+  | self_help(Venue, is_on: Bool, Distance)  // from the slowest execution feed's mark
   | restart
 
 // The feeds of one kind.
@@ -71,6 +72,9 @@ fn Group.set_feeds(edit self, names: [Text]) {
   @marks = Map.of(names, name => (name, @marks.get(name) else @slowest()))
 }
 
+// What was set and entered when an execution stopped waiting.
+data Judging { cutoff: Int, notice_count: Size }
+
 data Model {
   tick: Int,
   cutoff: Int = 0,
@@ -78,14 +82,17 @@ data Model {
   execution_feeds: Group = Group {},
   quotes: List<VenueQuote> = [],
   waiting: List<Execution> = [],
-  judged: List<(Execution, Int)> = [],  // each with the cutoff that was set when it stopped waiting
-  stages: List<Stage> = [],             // of the alerts that have been assigned, in order
+  judged: List<(Execution, Judging)> = [],
+  stages: List<Stage> = [],    // of the alerts that have been assigned, in order
+  notices: List<Notice> = [],  // as they were entered
 }
 
 fn Model.release(edit self) {
   complete = @quote_feeds.slowest()
   for execution in @waiting {
-    if execution.time < complete { @judged.push((execution, @cutoff)) }
+    if execution.time < complete {
+      @judged.push((execution, Judging { cutoff: @cutoff, notice_count: @notices.size }))
+    }
   }
 
   @waiting.retain(execution => execution.time >= complete)
@@ -153,7 +160,9 @@ fn Model.better_price(self, execution: Execution, cutoff: Int) -> Int? {
 }
 
 fn Model.alerts(self) -> List<(Execution, Int)> {
-  @judged.filter_map(((execution, cutoff)) => (execution, try @better_price(execution, cutoff)))
+  @judged.filter_map(
+    ((execution, judging)) => (execution, try @better_price(execution, judging.cutoff))
+  )
 }
 
 // A venue's quotes up to the execution, in order, without those that another of their time
@@ -171,7 +180,15 @@ fn Model.history(self, execution: Execution, venue: Code) -> List<Quote> {
   by_time.values().sorted_by(quote => quote.time)
 }
 
-fn Model.line(self, execution: Execution, cutoff: Int, venue: Code) -> evidence.Line? {
+fn Model.self_help(self, execution: Execution, judging: Judging, venue: Code) -> Timestamp? {
+  latest = try @notices[..judging.notice_count]
+    .filter(notice => notice.venue == venue and notice.time <= execution.time)
+    .sorted_by(notice => notice.time)
+    .last()
+  if latest.is_on { latest.time } else { none }
+}
+
+fn Model.line(self, execution: Execution, judging: Judging, venue: Code) -> evidence.Line? {
   history = @history(execution, venue)
   quote = try history.last()
   is_through = match execution.side {
@@ -179,7 +196,7 @@ fn Model.line(self, execution: Execution, cutoff: Int, venue: Code) -> evidence.
     :sell => quote.bid is some(bid) and bid > execution.price
   }
 
-  state: evidence.State = if execution.time - quote.time > cutoff {
+  state: evidence.State = if execution.time - quote.time > judging.cutoff {
     :stale
   } else if venue == execution.venue {
     :own
@@ -206,6 +223,7 @@ fn Model.line(self, execution: Execution, cutoff: Int, venue: Code) -> evidence.
     quote,
     state,
     flicker: if state is :through { flickers.last() } else { none },
+    self_help: if state is :through { @self_help(execution, judging, venue) } else { none },
   }
 }
 
@@ -223,14 +241,14 @@ fn exceptions_in(execution: Execution, lines: [evidence.Line]) -> List<evidence.
 // Returns the lines.
 fn check_evidence(desk: Desk, model: Model, alert: Alert) -> List<evidence.Line> {
   TradeThrough { execution, best, .. } = alert.trade_through
-  (_, cutoff) =
+  (_, judging) =
     model.judged.first_where(((judged, _)) => judged == execution) else panic("it was judged")
   venues: List<Code> = ["ARCA", "IEX", "NYSE"]
-  lines: List<evidence.Line> = venues.filter_map(venue => model.line(execution, cutoff, venue))
+  lines: List<evidence.Line> = venues.filter_map(venue => model.line(execution, judging, venue))
   expect desk.evidence_lines(alert, "", 9) == lines
   expect desk.evidence_summary(alert) == evidence.Summary {
     line_count: lines.size,
-    cutoff,
+    cutoff: judging.cutoff,
     exceptions: exceptions_in(execution, lines),
   }
 
@@ -384,6 +402,12 @@ fn take_step(edit desk: Desk, edit model: Model, step: Step) {
       _ = desk.execute(:configure(settings, now))
       model.configure(settings)
     }
+    :self_help(venue, is_on, distance) => {
+      time = model.time_from(model.execution_feeds.slowest(), distance)
+      notice = Notice { venue: venue.code, is_on, time }
+      expect desk.execute(:self_help(notice, now)) is :done
+      model.notices.push(notice)
+    }
     :restart => desk = reloaded(desk)
   }
 
@@ -450,16 +474,17 @@ test "the alerts are those that hindsight gives, however the feeds interleave" (
 test "the same holds for long, busy runs" {
   var rng = random.new(each(0..20))
   (raised, lines) =
-    compare_with_model(each(Tick.all), List.filled_by(1_250, _ => random_step(edit rng)))
+    compare_with_model(each(Tick.all), List.filled_by(1_375, _ => random_step(edit rng)))
   expect raised.size >= 10
   expect raised.count(alert => alert.stage is :closed(_, _)) >= 5
   expect raised.any(alert => alert.stage is :closed_by_supervisor(_, _, _))
   expect lines.any(line => line.flicker is not none)
+  expect lines.any(line => line.self_help is not none)
 }
 
 fn random_step(edit rng: random.Rng) -> Step {
   analyst = Analyst.all[rng.below(3)]
-  match rng.below(53) {
+  match rng.below(58) {
     0 | 1 => :restart
     2 => {
       cutoff = if rng.below(6) == 0 { none } else { some(random_distance(edit rng)) }
@@ -471,6 +496,7 @@ fn random_step(edit rng: random.Rng) -> Step {
       supervisor = Supervisor.all[rng.below(2)]
       :close_for(supervisor, analyst, rng.below(3) - 1, Verdict.all[rng.below(3)])
     }
+    16..=20 => :self_help(Venue.all[rng.below(3)], rng.below(2) == 0, random_distance(edit rng))
     else => {
       size = 1 + rng.below(3)
       :send(Feed.all[rng.below(2)], List.filled_by(size, _ => random_line(edit rng)))
@@ -496,4 +522,12 @@ fn random_line(edit rng: random.Rng) -> Line {
     else =>
       :quote(distance, symbol, venue, SmallPrice.of(rng.below(5)), SmallPrice.of(rng.below(5)))
   }
+}
+
+test "a notice may be exactly a minute ahead, and no more" {
+  var desk = Desk.new()
+  notice = Notice { venue: "NYSE", is_on: true, time: now.micros() + 60_000_001 }
+  expect desk.execute(:self_help(notice, now)) fails :future
+  expect desk == Desk.new()
+  expect desk.execute(:self_help(notice, now + 1us)) is :done
 }

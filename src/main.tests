@@ -1348,6 +1348,29 @@ test "evidence of several pages is read whole, while feeds add venues and move o
   })
 }
 
+test "of notices that race each other and an alert, the alert keeps the one that it first shows"
+    with scenarios {
+  with_one_second_cutoff(() => {
+    sign_in("sam", "supervisor")
+    trade_through_nyse([])
+    requests: List<(Text, Text)> = [
+      ("sue", "SELFHELP NYSE on 4600000"),
+      ("sam", "SELFHELP NYSE on 4700000"),
+      ("oms", "EXECUTION 5000000 ACME IEX buy 10002 e1"),
+    ]
+    shown = simulate(only: [], () => tasks.map(requests, ((name, line)) => {
+      wait(Duration.from_ms(150 * Sim.below(2)))
+      report(name, [line])
+      if name == "oms" { send("ann", "NEXT\n") + send("ann", "EVIDENCE 1\n") } else { "" }
+    }))
+
+    report("oms", ["EXECUTION 5000000 ACME IEX buy 10002 e2"])
+    restart(:kill)
+    expect_self_help(1, field(shown[2], "self_help")?.to_int())
+    expect_self_help(2, 4_700_000)
+  })
+}
+
 // ## Crashes and a failing disk
 
 // Makes one request on a new connection. Returns "" if the server went away.
@@ -1443,12 +1466,28 @@ test "whatever fails, an alert keeps the evidence that it was raised on" with sc
   })
 }
 
+test "whatever fails, a confirmed notice is kept, and an earlier alert doesn't get it"
+    with scenarios {
+  with_one_second_cutoff(() => {
+    report("sue", ["SELFHELP NYSE on 4600000"])
+    trade_through_nyse([5_000_000])
+    reply = simulate(() => request_once("sue", "supervisor", "SELFHELP NYSE on 4700000"))
+
+    restart(:power_loss)
+    report("oms", ["EXECUTION 5000000 ACME IEX buy 10002 e2"])
+    expect_self_help(1, 4_600_000)
+    is_kept = field(send("sue", "EVIDENCE 2\n"), "self_help") == "4700000"
+    expect_self_help(2, if reply == "OK" or is_kept { 4_700_000 } else { 4_600_000 })
+  })
+}
+
 test "on a full disk nothing is confirmed, and supervisors can still look" with scenarios {
   with_server(() => {
     raise_alerts(1)
     set_disk_fault(:full)
     expect request_once("oms", "executions", "EXECUTION 50 ACME IEX buy 102 e2") == "ERR down"
     expect request_once("ann", "analyst", "NEXT") == "ERR down"
+    expect request_once("sue", "supervisor", "SELFHELP NYSE on 10") == "ERR down"
     expect open_ids("* 0") == [1]
     expect send("sue", "EVIDENCE 1\n").starts_with("OK 1 cutoff=100 ")
 
