@@ -1,7 +1,9 @@
 #!/usr/bin/env python3
 """Fills the built server's memory, which a simulation doesn't limit, and checks what goes on."""
 import itertools
+import os
 import shutil
+import time
 
 from harness import Client, fill, start_server
 
@@ -24,7 +26,8 @@ def raise_alerts():
 
 
 def check_while_short():
-    """Reviews go on. A report is refused and leaves no trace, and so does a mark that follows it."""
+    """Reviews and notices go on. A report is refused and leaves no trace, and so does a mark that
+    follows it."""
     # The first refusal comes up to about 0.5 MB early, if the server is writing a snapshot. These
     # notes take 2 MB, so that memory is still short when that's done.
     note = "x" * 4_000
@@ -34,6 +37,7 @@ def check_while_short():
         assert analyst.ask(f"CLOSE {i} exempt {note}") == "OK"
     assert Client("supervisor", "sue").ask(f"SHOW {ALERTS}").endswith(f" note={note}")
     assert analyst.ask(f"SHOW {ALERTS}").endswith(f" note={note}")
+    assert Client("supervisor", "sue").ask("SELFHELP NYSE on 10") == "OK"
     assert analyst.evidence(ALERTS) == EVIDENCE
 
     before = status()
@@ -128,6 +132,45 @@ def fill_with_trade_throughs():
     )
 
 
+def wait_for_snapshot():
+    """One takes up to 3 MB while it's being written, and until it's done both files are in use."""
+    while all(os.path.getsize(f"data/state_machine.{i}") > 64 for i in range(2)):
+        time.sleep(0.05)
+
+
+def fill_with_notices():
+    """Returns how many fit, going on after a refusal that was only due to a snapshot."""
+    count = 0
+    while True:
+        wait_for_snapshot()
+        accepted = fill(Client("supervisor", "sue"), lambda i: f"SELFHELP {count + i:032} on 10", at_least=0)
+        if accepted == 0:
+            return count
+        count += accepted
+
+
+def full_of_notices():
+    """They're refused no sooner than notes, and the executions that wait can still be judged."""
+    fill_with_trade_throughs()
+    assert fill_with_notices() > 20_000
+    assert fill_with_notes() < 100  # 0.4 MB
+
+    before = status()
+    complete_everything()
+    assert status()["alerts"] == before["alerts"] + before["waiting_executions"]
+    assert Client("supervisor", "sue").evidence(1) == EVIDENCE
+
+
+def notices_after_notes():
+    """They're refused no later than notes."""
+    raise_alerts_for_notes()
+    refused, last = fill_with_notes(), None
+    while refused != last:
+        wait_for_snapshot()
+        refused, last = fill_with_notes(), refused
+    assert fill_with_notices() < 4_000  # 0.4 MB
+
+
 def full_of_everything(fills):
     """Each kind of client adds all that it can. Whoever goes first, the server still answers, and
     still has room to judge every execution that it accepted."""
@@ -167,5 +210,7 @@ check(full_of_fair_executions)
 check(full_of_trade_throughs)
 check(full_of_notes, False)
 check(full_of_notes, True)
+check(full_of_notices)
+check(notices_after_notes)
 for order in itertools.permutations([fill_with_quotes, fill_with_trade_throughs, fill_with_notes]):
     check(full_of_everything, order)

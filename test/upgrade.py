@@ -40,6 +40,16 @@ wSd0wV/Jg2YbKqJfyUROWVNFREFDTUWDBAjKmdjGGREnGQ8nGegDwTrvhHcSTU/YXYPbwM5PHp3QmOF6
 RE5ZU0UZEScZ6AOGZhvkSW5O2F0qotjGQ0lFWMC+EhkSJ0JlMURBQ01FGdwFCgoyMTg0MjEzNDk2IDEgCg==
 """
 
+# The same from commit 1698948, which kept evidence but had no notices.
+WITH_EVIDENCE = """
+CgoKCgoKCgoKCgoKCgoKCgoKCgoKCgoKCgoKCgoKCgoKCgoKCgoKCgoKCgoKCjE4ODIwMDExNDcgIzIgMzc3CgoxNDQzODkzNjYz
+IDAgUsEndMEOE4P9A0KaJtNhQ29tcxpAQg9hQ3NpcMEndMEm04KOiV/hGdAHYkNzaXAZ0AfBJ3TB/QOCjolf4QBiQ29tcwDBJ3TB
+pLOHZhvkSW5O2F1Nmiqi2MZDSUVYwL4SGRInQmUxAERBQ01FGdwFwSd0waSzh2Yb5EluTthdTZoqotjGQ0lFWMC+EhkSJ0JlMgBE
+QUNNRRnECcEndMHiw4NmGyqiX8lETllTRURBQ01FgwQIypnYxhkRJxkPJxnoA8E674R3Ek1P2F2D28DOTx7gk2iie2QGAYM4FEKa
+pLODZhtuTtjGRE5ZU0UZEScZ6AMaQEIPh2Yb5EluTthdTZoqotjGQ0lFWMC+EhkSJ0JlMQBEQUNNRRncBQoKMjE4NDIxMzQ5NiAx
+IAo=
+"""
+
 UNUSED_FILE = b"\n" + b"-" * 62 + b"\n"
 
 EVIDENCE = [
@@ -102,6 +112,25 @@ def check_evidence():
         server.wait()
 
 
+def check_self_help():
+    server = start_on([UNUSED_FILE, base64.b64decode(WITH_EVIDENCE)])
+    try:
+        sue = Client("supervisor", "sue")
+        assert sue.evidence(1) == EVIDENCE
+        assert sue.ask("SELFHELP NYSE on 900") == Client("quotes", "sip").ask("COMPLETE 3000") == "OK"
+
+        server.terminate()
+        assert server.wait(60) == 0
+        server = start_server()
+        sue = Client("supervisor", "sue")
+        assert sue.evidence(1) == EVIDENCE
+        assert sue.evidence(2) == ["OK 1 cutoff=1000000 exceptions=self_help", f"{EVIDENCE[1]} self_help=900"]
+    finally:
+        server.kill()
+        server.wait()
+
+
 check([UNUSED_FILE, base64.b64decode(SNAPSHOT)], 1799324746317300, ["ERR no_evidence"])
 check([base64.b64decode(COMMANDS), UNUSED_FILE], 1799324746530963, EVIDENCE, DATA_NEW_RULES="1")
 check_evidence()
+check_self_help()
