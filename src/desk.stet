@@ -6,7 +6,7 @@ import bytes { Bytes }
 import server/state_machine
 import ./alerts { Alert, Alerts, Disposition, Person, Search, Tally }
 import ./evidence
-import ./market { Execution, FeedKind, Report, Timestamp }
+import ./market { Code, Execution, FeedKind, Report, Timestamp }
 import ./monitor { Monitor }
 import ./progress
 import ./refusal { Refusal }
@@ -32,9 +32,17 @@ pub type Desk {
   claim every pub method except [restore] {
     if (old self).backs_alerts() { @backs_alerts() and keeps_evidence(old self, self) }
   }
+  claim every pub method except [restore] { keeps_self_help(old self, self) }
+
+  // A new alert sees every notice so far.
+  claim every pub method except [restore] {
+    if (old self).shows_next_alert_all_notices() { @shows_next_alert_all_notices() }
+  }
 
 pub fn Desk.new() -> Desk {
-  claim result.flags_none_twice() and result.backs_alerts()
+  claim result.flags_none_twice()
+    and result.backs_alerts()
+    and result.shows_next_alert_all_notices()
 
   Desk {}
 }
@@ -121,6 +129,21 @@ pub fn Desk.execute(edit self, command: Command) -> Answer fails Refusal {
     identical(@monitor, old @monitor) and @alerts.all.size == (old @alerts).all.size
   }
 
+  // A notice is refused only if it's from the future. Otherwise it counts for all later alerts.
+  claim if command is :self_help(notice, now) {
+    fails == (notice.time > (now + 60s).micros())
+      and if succeeds and (old self).shows_next_alert_all_notices() {
+        self_help.adds_notice(old @notices, @notices, notice, @alerts.all.size + 1)
+      }
+  }
+
+  claim if fails or command is not :self_help(_, _) { identical(@notices, old @notices) }
+
+  // It only advises: it raises no alert, and affects no judgment and no review.
+  claim if command is :self_help(_, _) {
+    identical(@monitor, old @monitor) and identical(@alerts, old @alerts)
+  }
+
   match command {
     :configure(settings, now) => @raise_all(@monitor.configure(settings), now)
     :report(feed, reports, now) => {
@@ -158,7 +181,7 @@ fn Desk.take_report(edit self, feed: Str, report: Report, now: Moment) {
   claim if (old self).flags_none_twice() { @flags_none_twice() }
   claim if (old self).backs_alerts() { @backs_alerts() }
   claim monitor.keeps_evidence(old @monitor, @monitor)
-  claim @monitor.settings == old @monitor.settings
+  claim @monitor.settings == old @monitor.settings and identical(@notices, old @notices)
 
   // These are the only reasons to refuse a report, and one that's refused changes nothing.
   claim if fails { identical(self, old self) }
@@ -207,7 +230,7 @@ fn Desk.take_report(edit self, feed: Str, report: Report, now: Moment) {
 }
 
 fn Desk.raise_all(edit self, trade_throughs: [TradeThrough], now: Moment) {
-  claim identical(@monitor, old @monitor)
+  claim identical(@monitor, old @monitor) and identical(@notices, old @notices)
   claim (old @alerts).all.is_prefix_of(@alerts.all)
   claim every alert in @alerts.all[(old @alerts).all.size..] {
     alert.stage is :unassigned
@@ -292,6 +315,16 @@ fn Desk.evidence_summary(self, alert: Alert) -> evidence.Summary? {
 }
 
 fn Desk.evidence_lines(self, alert: Alert, after: Str, limit: Size) -> List<evidence.Line>? {
+  // Each line is as the books give it, and only a `through` one has the alert's self-help.
+  claim if result is some(lines) and alert.trade_through.cutoff is some(cutoff) {
+    execution = alert.trade_through.execution
+    every line in lines {
+      @monitor.line(execution, cutoff, line.venue) == evidence.Line { ..line, self_help: none }
+        and line.self_help
+          == if line.state is :through { @self_help_for(alert, line.venue) } else { none }
+    }
+  }
+
   found = alert.trade_through
   lines = try @monitor.evidence_lines(found, after, limit)
   lines.map(line => evidence.with_self_help(line, found.execution, @notices, alert.id))

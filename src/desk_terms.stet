@@ -25,6 +25,22 @@ spec fn keeps_evidence(before: Desk, after: Desk) -> Bool {
   }
 }
 
+spec fn Desk.self_help_for(self, alert: Alert, venue: Code) -> Timestamp? {
+  @notices.since(venue, alert.trade_through.execution.time, alert.id)
+}
+
+pub spec fn keeps_self_help(before: Desk, after: Desk) -> Bool {
+  every alert in before.alerts.all {
+    every venue: Code {
+      after.self_help_for(alert, venue) == before.self_help_for(alert, venue)
+    }
+  }
+}
+
+pub spec fn Desk.shows_next_alert_all_notices(self) -> Bool {
+  @notices.are_seen_by(@alerts.all.size + 1)
+}
+
 // The earlier alerts are as they were, and the new ones are unassigned and dated `now`. Their
 // evidence is what the books showed before any quotes were dropped.
 spec fn only_raises(before: Desk, after: Desk, now: Moment) -> Bool {

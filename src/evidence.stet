@@ -30,6 +30,7 @@ pub fn line_for(execution: Execution, cutoff: Cutoff, venue: Code, book: Book) -
   claim result?.quote == book.at(execution.time)
   claim if result is some(line) {
     line.venue == venue
+      and line.self_help is none
       and line.state == due_state(execution, cutoff, venue, line.quote)
       and if line.state is :through {
         is_latest_flicker(line.flicker, execution, book)
@@ -62,6 +63,14 @@ fn find_flicker(execution: Execution, book: Book) -> Flicker? {
 // Completes a line from the books with the notices that its alert sees. It's a step of its own so
 // that they aren't searched for the lines that a page leaves out.
 pub fn with_self_help(line: Line, execution: Execution, notices: Notices, alert_id: Int) -> Line {
+  claim result == Line { ..line, self_help: result.self_help }
+  claim result.self_help
+    == if line.state is :through {
+      notices.since(line.venue, execution.time, alert_id)
+    } else {
+      line.self_help
+    }
+
   if line.state is not :through { return line }
   Line { ..line, self_help: notices.since(line.venue, execution.time, alert_id) }
 }
@@ -164,6 +173,12 @@ pub fn summarize(
     }
   }
 
+  claim result.exceptions.has(:self_help) == every venue, book in books {
+    if line_for(execution, cutoff, venue, book)?.state is some(:through) {
+      notices.since(venue, execution.time, alert_id) is not none
+    }
+  }
+
   var line_count = 0, all_flickered = true, all_under_self_help = true
   var highest_bid: Price? = none, lowest_offer: Price? = none
   for venue, book in books {
@@ -191,6 +206,13 @@ pub fn summarize(
           and line_for(execution, cutoff, seen, seen_book) is some(shown)
           and shown.state is :through {
         shown.flicker is not none
+      }
+    }
+
+    invariant all_under_self_help == every seen, seen_book in books {
+      if not _rest.has(seen)
+          and line_for(execution, cutoff, seen, seen_book)?.state is some(:through) {
+        notices.since(seen, execution.time, alert_id) is not none
       }
     }
 
