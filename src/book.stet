@@ -204,7 +204,6 @@ pub fn Book.has_just_one_cited_quote(self) -> Bool {
     every entry in @quotes.entries() { entry.value.is_cited }
   }
 
-  proof @quotes.size_counts_entries()
   @quotes.size == 1 and @quotes.first()?.value.is_cited == true
 }
 
