@@ -1233,6 +1233,44 @@ test "no token is logged, even one that's refused" with scenarios {
   })
 }
 
+// Returns what follows "feed" in each warning of refused reports.
+fn refusal_warnings(since: scenarios.Checkpoint) -> List<Text> {
+  since.log_lines()
+    .filter(line => line.contains("reports refused") and line.contains(`"level":"warn"`))
+    .filter_map(line => (try line.cut_text(`"feed":`).1).cut('}').0)
+}
+
+test "the log warns of a feed's malformed line, and doesn't show it" with scenarios {
+  with_server(() => {
+    restart(:sigterm, [
+      listing("QUOTE_FEEDS", ["sip", "qa"]),
+      listing("EXECUTION_FEEDS", ["oms", "xa"]),
+    ])
+    since = checkpoint()
+    lines: List<(Text, Text, Text, Text)> = [
+      ("xa", "executions", "EXECUTION 3000 BACpA IEX buy 10002 z", "syntax"),
+      ("xa", "executions", "EXECUTION 3000 BAC IEX buy 100.5 z", "syntax"),
+      ("xa", "executions", "x".repeat(5_000), "too_long"),
+      ("qa", "quotes", "QUOTE 3000 ACME NYSE 0 10001", "syntax"),
+    ]
+    for (feed, role, line, word) in lines {
+      sign_in(feed, role)
+      reply = write_bytes(feed, "{line}\n", 1s)
+      expect reply.bytes() == "ERR {word}\n" and reply.is_closed()
+      close(feed)
+    }
+
+    expect send("ann", "NEXT soon\n") == "ERR syntax\n"
+    expect refusal_warnings(since) == [
+      `"xa","reason":"syntax","count":1`,
+      `"xa","reason":"syntax","count":1`,
+      `"xa","reason":"too_long","count":1`,
+      `"qa","reason":"syntax","count":1`,
+    ]
+    expect not since.was_logged("BACpA")
+  })
+}
+
 // ## Clients that act at once
 
 type Step = trade(id: Text) | next(analyst: Text) | close(analyst: Text, id: Int)
