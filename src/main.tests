@@ -1271,6 +1271,60 @@ test "the log warns of a feed's malformed line, and doesn't show it" with scenar
   })
 }
 
+type Damage = intact | extra_word | cut(at: u8) | overwritten(at: u8, byte: u8) | padded
+
+data FeedLine { is_mark: Bool, time: u8, is_ahead: Bool, price: u8, damage: Damage }
+
+fn FeedLine.bytes_for(self, role: Str) -> List<u8> {
+  time = Int(@time) + (if @is_ahead { 1 << 58 } else { 0 })
+  line = if @is_mark {
+    "COMPLETE {time}"
+  } else if role == "quotes" {
+    "QUOTE {time} SECRET NYSE 1 {@price}"
+  } else {
+    "EXECUTION {time} SECRET IEX buy {@price} e1"
+  }
+
+  var sent = copy line.bytes
+  match @damage {
+    :intact => {}
+    :extra_word => sent.extend(" SECRET")
+    :cut(at) => sent.truncate(Int(at))
+    :overwritten(at, byte) => sent[Int(at) % sent.size] = byte
+    :padded => sent.grow_by(4_096, ' ')
+  }
+
+  concat([sent, "\n"])
+}
+
+test "the log counts each refusal that a feed gets, and no one else's" (lines: List<FeedLine>)
+    with scenarios {
+  with_server(() => {
+    (name, role) = each(("sip", "quotes"), ("oms", "executions"), ("ann", "analyst"))
+    since = checkpoint()
+    var refusals = Map<Text, Int>(), logged = Map<Text, Int>()
+    for batch in lines.chunks(3) {
+      reply = write_bytes(name, batch.flat_map(line => line.bytes_for(role)), 1s)
+      for line in reply.bytes().utf8_lossy().lines() {
+        if role != "analyst" and line.strip_prefix("ERR ") is some(word) {
+          refusals.increment("\"{name}\",\"reason\":\"{word}\"")
+        }
+      }
+
+      close(name)
+      sign_in(name, role)
+    }
+
+    for warning in refusal_warnings(since) {
+      (subject, count) = warning.cut_text(`,"count":`)
+      logged.get_or_insert(subject, 0) += count?.to_int() else panic("a warning has a count")
+    }
+
+    expect logged == refusals
+    expect not since.was_logged("SECRET")
+  })
+}
+
 // ## Clients that act at once
 
 type Step = trade(id: Text) | next(analyst: Text) | close(analyst: Text, id: Int)
