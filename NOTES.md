@@ -68,6 +68,8 @@
   with, so they can be an alert's `analyst` and its `supervisor`.
 - The log has a line for each alert and each disposition, without its note, and warns of refused
   reports. A crash, a disk failure or a stalled reader of the log can lose lines, so `SHOW` is the record.
+- A feed that has signed in and gets `ERR syntax` or `ERR too_long` is warned of too, with that word as the
+  reason and a count of 1. The log never shows the line, which could hold a token.
 - The log's line for a disposition names the analyst, and also the supervisor if one recorded it.
 - The log has a line for each accepted notice, even a repeat, and can lose it as it can the others. It's
   the only place that names the notice's supervisor.

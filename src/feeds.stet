@@ -7,7 +7,7 @@ import ./market { FeedKind, Report }
 import ./memory
 import ./refusal { Refusal }
 import ./replies
-import ./requests
+import ./requests { BadRequest }
 
 const max_batch_size = 1_000
 
@@ -21,7 +21,7 @@ pub fn serve(
 ) {
   var last_reserve: Size? = none
   loop {
-    var batch: List<Report> = [requests.read(edit connection, parse)]
+    var batch: List<Report> = [read_report(edit connection, feed, parse)]
     while batch.size < max_batch_size {
       batch.push(requests.read_if_ready(edit connection, parse) else break)
     }
@@ -35,6 +35,18 @@ pub fn serve(
   }
 }
 
+fn read_report(
+  edit connection: listener.Connection,
+  feed: Str,
+  parse: fn(Str) -> Report?,
+) -> Report {
+  requests.read(edit connection, parse) catch e {
+    if e is BadRequest(_) { warn(feed, "syntax", count: 1) }
+    if e is listener.EndReason(:too_long) { warn(feed, "too_long", count: 1) }
+    fail e
+  }
+}
+
 // Fails unless there's room for more reports. A query can wait for other feeds' writes, so the
 // reserve in this feed's last answer is used for as long as that fits.
 fn check_memory(kind: FeedKind, feed: Str, last_reserve: Size?) {
@@ -45,16 +57,20 @@ fn check_memory(kind: FeedKind, feed: Str, last_reserve: Size?) {
 
 fn reply_line(refusal: Refusal?) -> Text { replies.refusal_line(refusal else return "OK\n") }
 
-// A refused report may be a gap in the review, so the operator hears of it as well as the feed.
 fn warn_of_refusals(feed: Str, refusals: [Refusal?]) {
   for reason in Refusal.all {
     count = refusals.count(refusal => refusal == reason)
-    if count == 0 { continue }
-    logging.log(
-      :warn,
-      "reports refused",
-      fields: [("feed", "{feed}"), ("reason", "{reason.name}")],
-      numbers: [("count", count)],
-    )
+    if count > 0 { warn(feed, reason.name, count) }
   }
+}
+
+// A refused report may be a gap in the review, so the operator hears of it as well as the feed. The
+// line stays out of the log, since it could hold a token.
+fn warn(feed: Str, reason: Str, count: Int) {
+  logging.log(
+    :warn,
+    "reports refused",
+    fields: [("feed", "{feed}"), ("reason", "{reason}")],
+    numbers: [("count", count)],
+  )
 }
