@@ -1,5 +1,6 @@
 """Starts the built server and talks to it, for the scripts in this folder."""
 import os
+import shutil
 import socket
 import subprocess
 import threading
@@ -9,6 +10,7 @@ PORT = int(os.environ["PORT"])
 ANALYSTS = [f"analyst{i}" for i in range(50)]
 BATCH = 500
 MAX_LINES = 5_000_000
+M = 1_000_000
 
 
 def token(name):
@@ -37,6 +39,32 @@ def start_server(**settings):
     return server
 
 
+class Server:
+    """A server with no data, for the length of a `with`."""
+
+    def __init__(self, memory, **settings):
+        self.settings = settings | {"STET_MEMORY": memory}
+
+    def __enter__(self):
+        shutil.rmtree("data", ignore_errors=True)
+        self.start()
+        return self
+
+    def __exit__(self, *_):
+        self.kill()
+
+    def start(self):
+        self.process = start_server(**self.settings)
+
+    def kill(self):
+        self.process.kill()
+        self.process.wait()
+
+    def stop(self):
+        self.process.terminate()
+        assert self.process.wait(60) == 0
+
+
 class Client:
     def __init__(self, role, name):
         self.socket = socket.create_connection(("127.0.0.1", PORT), timeout=120)
@@ -52,6 +80,12 @@ class Client:
     def ask(self, line):
         self.send([line])
         return self.read()
+
+    def report(self, lines):
+        """Sends a few thousand lines at most, each of which has to get OK."""
+        self.send(lines)
+        for line in lines:
+            assert (reply := self.read()) == "OK", f"{line}: {reply}"
 
     def stream(self, lines):
         """Sends lines without waiting for their replies, each of which has to be OK."""
@@ -74,6 +108,11 @@ class Client:
             ids += [int(self.read().split()[1]) for _ in range(int(count))]
             if not more:
                 return ids
+
+
+def status():
+    _, *fields = Client("supervisor", "sue").ask("STATUS").split()
+    return {name: int(value) for name, value in (field.split("=") for field in fields)}
 
 
 def fill(client, line_for, at_least=10_001):

@@ -5,18 +5,13 @@ import os
 import shutil
 import time
 
-from harness import Client, fill, start_server
+from harness import Client, fill, start_server, status
 
 MEMORY = "64M"
 ALERTS = 500
 QUOTE = "QUOTE 9000000 ACME ARCA 99 101"
 EXECUTION = "EXECUTION 9000000 ACME IEX buy 101 later"
 EVIDENCE = ["OK 1 cutoff=1000000 exceptions=none", "MARKET venue=NYSE time=10 bid=99 offer=101 state=through"]
-
-
-def status():
-    _, *fields = Client("supervisor", "sue").ask("STATUS").split()
-    return {name: int(value) for name, value in (field.split("=") for field in fields)}
 
 
 def raise_alerts():
