@@ -13,15 +13,26 @@ data Run { after: Timestamp, widest: Quote }
 
 const run_size = 128
 
+// A book is repacked once it has dropped more than one quote for this many that it holds.
+const quotes_per_gap = 16
+
 pub type Book {
   pub readonly quotes: sorted.SortedMap<Timestamp, Prices> = sorted.SortedMap.new(),
 
   // Without these, each of a burst of alerts would search a whole second of quotes. They're a
   // cache, and aren't saved.
   runs: List<Run> = [],
+
+  // How many quotes have been dropped, and may still take room. It isn't saved either.
+  gaps: Int = 0,
 }
   claim @quotes.is_valid()
   claim every run in @runs { run.widest.time <= @runs_end() and covers(run, @quotes) }
+
+// A restart brings back the same book, though without its runs or its gaps.
+pub Book is Equal {
+  fn equals(self, other: Book) -> Bool { @quotes == other.quotes }
+}
 
 spec fn covers(run: Run, quotes: sorted.SortedMap<Timestamp, Prices>) -> Bool {
   every entry in quotes.entries() {
@@ -225,6 +236,7 @@ pub fn Book.forget_before(edit self, horizon: Timestamp, done_before: Timestamp)
   @runs.retain(run => run.widest.time >= last_kept)
 
   end = @at(horizon)?.time else return
+  size_before = @quotes.size
   var start: Timestamp = @at(done_before)?.time else 0
   while @first_time(start, end, is_cited: false) is some(first) {
     invariant every time: Timestamp {
@@ -235,6 +247,36 @@ pub fn Book.forget_before(edit self, horizon: Timestamp, done_before: Timestamp)
     start = @first_time(first, end, is_cited: true) else end
     @quotes.remove_range(first, start)
   }
+
+  @gaps += size_before - @quotes.size
+  if @gaps * quotes_per_gap > @quotes.size { @repack() }
+}
+
+// A map or a list keeps the room of what's removed from it, so this gives that back.
+fn Book.repack(edit self) {
+  claim every time: Timestamp { @quotes.get(time) == (old @quotes).get(time) }
+
+  repack_map(edit @quotes)
+  @runs.shrink_to_fit()
+  @gaps = 0
+}
+
+// The entries move one at a time, since there may be no room for a copy.
+fn repack_map<V: Equal + Copy>(edit map: sorted.SortedMap<Timestamp, V>) {
+  proved require map.is_valid()
+  claim map.is_valid()
+  claim every time: Timestamp { map.get(time) == (old map).get(time) }
+
+  var packed = sorted.SortedMap.new<Timestamp, V>()
+  loop {
+    invariant map.is_valid() and packed.is_valid()
+    invariant every time: Timestamp { (old map).get(time) == (map.get(time) else packed.get(time)) }
+
+    entry = map.pop_first() else break
+    _ = packed.put(entry.key, entry.value)
+  }
+
+  map = packed
 }
 
 fn Book.first_time(self, start: Timestamp, end: Timestamp, is_cited: Bool) -> Timestamp? {
