@@ -87,6 +87,19 @@ class Client:
         for line in lines:
             assert (reply := self.read()) == "OK", f"{line}: {reply}"
 
+    def offer(self, lines):
+        """Sends a few thousand lines at most, and returns how many got OK before any ERR down."""
+        self.send(lines)
+        for i, line in enumerate(lines):
+            if (reply := self.read()) != "OK":
+                assert reply == "ERR down", f"{line}: {reply}"
+                return i
+        return len(lines)
+
+    def close(self):
+        self.replies.close()
+        self.socket.close()
+
     def stream(self, lines):
         """Sends lines without waiting for their replies, each of which has to be OK."""
         began = time.monotonic()
@@ -113,6 +126,13 @@ class Client:
 def status():
     _, *fields = Client("supervisor", "sue").ask("STATUS").split()
     return {name: int(value) for name, value in (field.split("=") for field in fields)}
+
+
+def review_one(name):
+    analyst = Client("analyst", name)
+    alert = analyst.ask("NEXT 0")
+    assert alert.startswith("ALERT "), alert
+    assert (reply := analyst.ask(f"CLOSE {alert.split()[1]} exempt Checked.")) == "OK", reply
 
 
 def fill(client, line_for, at_least=10_001):
