@@ -1,9 +1,10 @@
 #!/usr/bin/env python3
 """Fills the built server with waiting executions through many connections, and releases them."""
 import itertools
+import random
 import resource
 
-from harness import Client, Server, review_one, status
+from harness import Client, Server, review_one, status, token
 
 resource.setrlimit(resource.RLIMIT_NOFILE, (4_096, resource.getrlimit(resource.RLIMIT_NOFILE)[1]))
 
@@ -43,5 +44,37 @@ def check_in_turn(connections):
         check_release(server, quotes, accepted)
 
 
+def check_drawn(seed):
+    """Draws how many connections and feeds there are, how many of them send at once, and what they
+    send. Those that aren't refused stay open."""
+    rng = random.Random(seed)
+    feeds = [f"oms{i}" for i in range(rng.choice([1, 40]))]
+    connections = rng.randint(100, 1_000)
+    at_once = [1, 30, connections][seed % 3]
+    batch_size = rng.choice([40, 200, 1_000])
+    id_size = rng.choice([8, 64])
+    print(f"{len(feeds)=} {connections=} {at_once=} {batch_size=} {id_size=}")
+
+    with Server("64M", EXECUTION_FEEDS=",".join(f"{name}:{token(name)}" for name in feeds)) as server:
+        quotes = Client("quotes", "sip")
+        quotes.report(["QUOTE 1000 ACME NYSE 9999 10001"])
+        lines = (f"EXECUTION {2_000 + n} ACME IEX buy 10002 {n:0{id_size}}" for n in itertools.count())
+        clients = connect(rng.choices(feeds, k=connections))
+        accepted = refusals = 0
+        while refusals < connections // 2:
+            senders = rng.sample(clients, min(at_once, len(clients)))
+            for client in senders:
+                client.send(itertools.islice(lines, batch_size))
+            for client in senders:
+                accepted += (count := client.count_accepted(batch_size))
+                if count < batch_size:
+                    refusals += 1
+                    clients.remove(client)
+                    client.close()
+        check_release(server, quotes, accepted)
+
+
 check_in_turn(300)
 check_in_turn(800)
+for seed in range(9):
+    check_drawn(seed)

@@ -90,11 +90,14 @@ class Client:
     def offer(self, lines):
         """Sends a few thousand lines at most, and returns how many got OK before any ERR down."""
         self.send(lines)
-        for i, line in enumerate(lines):
+        return self.count_accepted(len(lines))
+
+    def count_accepted(self, sent):
+        for i in range(sent):
             if (reply := self.read()) != "OK":
-                assert reply == "ERR down", f"{line}: {reply}"
+                assert reply == "ERR down", reply
                 return i
-        return len(lines)
+        return sent
 
     def close(self):
         self.replies.close()
