@@ -7,6 +7,7 @@ import server/state_machine
 import ./alerts { Alert, Alerts, Disposition, Person, Search, Tally }
 import ./evidence
 import ./market { Code, Execution, FeedKind, Report, Timestamp }
+import ./memory
 import ./monitor { Monitor }
 import ./progress
 import ./refusal { Refusal }
@@ -69,15 +70,27 @@ pub fn may_grow(command: Command) -> Bool {
   }
 }
 
+pub fn Desk.has_room_for(self, command: Command, usage: memory.Usage) -> Bool {
+  if not may_grow(command) { return true }
+  :report(feed, reports, _) =
+    command else return memory.has_room(:person, usage, @memory_reserve(0))
+  kind: FeedKind = if reports[0] is :quote(_) | :quotes_complete(_) { :quotes } else { :executions }
+  memory.has_room(
+    if @monitor.is_slowest(kind, feed) { :slowest_feed } else { :feed },
+    usage,
+    @memory_reserve(reports.count(report => report is :execution(_))),
+  )
+}
+
 // A mark can turn every waiting execution into an alert at once, and is never refused for memory.
 // So this many bytes have to be kept free, which allows for the list of alerts doubling.
-fn Desk.memory_reserve(self) -> Size {
-  (@alerts.all.size + 2 * @monitor.waiting_count()) * alerts.max_alert_size
+fn Desk.memory_reserve(self, new_executions: Int) -> Int {
+  (@alerts.all.size + 2 * (@monitor.waiting_count() + new_executions)) * alerts.max_alert_size
 }
 
 pub type Answer =
   | done
-  | reported(refusals: List<Refusal?>, memory_reserve: Size)
+  | reported(refusals: List<Refusal?>)
   | assigned(Alert?, Tally)
   | closed(analyst: Text)
 
@@ -152,7 +165,7 @@ pub fn Desk.execute(edit self, command: Command) -> Answer fails Refusal {
         none
       })
 
-      return :reported(refusals, @memory_reserve())
+      return :reported(refusals)
     }
     :assign(analyst) => {
       alert = @alerts.assign(analyst)
@@ -251,8 +264,6 @@ fn Desk.raise_all(edit self, trade_throughs: [TradeThrough], now: Moment) {
 pub type Query =
   | settings
   | status
-  | memory_reserve
-  | is_slowest(kind: FeedKind, feed: Text)
   | alert(reader: Person, id: Size)
   | evidence_summary(reader: Person, id: Size)
   | evidence_lines(reader: Person, id: Size, after: Text, limit: Size)
@@ -264,8 +275,6 @@ pub type Query =
 pub type Finding =
   | settings(monitor.Settings)
   | status(Status)
-  | memory_reserve(Size)
-  | is_slowest(Bool)
   | alert(Alert)
   | evidence_summary(evidence.Summary)
   | evidence_lines(List<evidence.Line>)
@@ -291,8 +300,6 @@ fn Desk.find(self, query: Query) -> Finding fails Refusal {
   match query {
     :settings => :settings(@monitor.settings)
     :status => :status(@status())
-    :memory_reserve => :memory_reserve(@memory_reserve())
-    :is_slowest(kind, feed) => :is_slowest(@monitor.is_slowest(kind, feed))
     :alert(reader, id) => :alert(@alerts.show(reader, id))
     :evidence_summary(reader, id) => {
       :evidence_summary(@evidence_summary(@alerts.show(reader, id)) else fail Refusal.no_evidence)

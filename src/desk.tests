@@ -373,7 +373,7 @@ fn take_step(edit desk: Desk, edit model: Model, step: Step) {
         reports.push(report)
       }
 
-      expect desk.execute(:report(feed.name, reports, now)) is :reported(given, _)
+      expect desk.execute(:report(feed.name, reports, now)) is :reported(given)
         and given == refusals
     }
     :next(analyst) => {
@@ -418,11 +418,11 @@ fn take_step(edit desk: Desk, edit model: Model, step: Step) {
 
   slowest = min(model.quote_feeds.slowest(), model.execution_feeds.slowest())
   for feed, mark in model.quote_feeds.marks {
-    expect desk.look_up(:is_slowest(:quotes, feed)) == :is_slowest(mark == slowest)
+    expect desk.monitor.is_slowest(:quotes, feed) == (mark == slowest)
   }
 
   for feed, mark in model.execution_feeds.marks {
-    expect desk.look_up(:is_slowest(:executions, feed)) == :is_slowest(mark == slowest)
+    expect desk.monitor.is_slowest(:executions, feed) == (mark == slowest)
   }
 }
 

@@ -3,7 +3,6 @@ import logging
 import ./alerts { Person, Disposition, Verdict }
 import ./desk { Command }
 import ./engine
-import ./memory
 import ./refusal { Refusal }
 import ./replies
 import ./requests { Close }
@@ -17,7 +16,6 @@ pub fn record(closer: Person, request: Close) -> Text {
     :supervisor(name) => :close_as_supervisor(name, id, disposition)
   }
 
-  memory.check_room(:person)
   answer = engine.execute(command) catch Refusal(reason) { return replies.refusal_line(reason) }
   :closed(analyst) = answer else engine.mismatch()
   log_recorded(id, analyst, closer, verdict)

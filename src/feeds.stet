@@ -1,38 +1,59 @@
 // Serves a feed that has signed in.
 import logging
+import semaphore
+import tasks
 import server/listener
-import ./desk { Command }
 import ./engine
-import ./market { FeedKind, Report }
-import ./memory
+import ./market { Report }
 import ./refusal { Refusal }
 import ./replies
 import ./requests { BadRequest }
 
 const max_batch_size = 1_000
 
+// A batch is held in memory while it waits for the disk. Each connection may hold a small one, and
+// takes turns with the others for a larger one.
+const small_batch_size = 10
+pub const max_large_batches = 4
+pub shared port LargeBatches = semaphore.Semaphore
+
 // Lines that have arrived together are saved as one command. So they share a wait for the disk, and
 // a mark is never saved without the reports that came before it.
-pub fn serve(
-  edit connection: listener.Connection,
-  kind: FeedKind,
-  feed: Str,
-  parse: fn(Str) -> Report?,
-) {
-  var last_reserve: Size? = none
+pub fn serve(edit connection: listener.Connection, feed: Str, parse: fn(Str) -> Report?) {
   loop {
     var batch: List<Report> = [read_report(edit connection, feed, parse)]
-    while batch.size < max_batch_size {
-      batch.push(requests.read_if_ready(edit connection, parse) else break)
+    add_ready(edit batch, small_batch_size, edit connection, parse)
+    refusals = if batch.size < small_batch_size {
+      save(feed, batch)
+    } else {
+      semaphore.with_permit(LargeBatches, () => {
+        add_ready(edit batch, max_batch_size, edit connection, parse)
+        save(feed, batch.take())
+      }) catch tasks.CancelReason(_) {
+        fail listener.EndReason.aborted
+      }
     }
 
-    command: Command = :report(feed, batch, Clock.now())
-    if desk.may_grow(command) { check_memory(kind, feed, last_reserve) }
-    :reported(refusals, reserve) = engine.execute_unrefused(command) else engine.mismatch()
-    last_reserve = reserve
     warn_of_refusals(feed, refusals)
     connection.send(refusals.map(reply_line).join(""))
   }
+}
+
+fn add_ready(
+  edit batch: List<Report>,
+  max_size: Size,
+  edit connection: listener.Connection,
+  parse: fn(Str) -> Report?,
+) {
+  while batch.size < max_size {
+    batch.push(requests.read_if_ready(edit connection, parse) else return)
+  }
+}
+
+fn save(feed: Str, take batch: List<Report>) -> List<Refusal?> {
+  :reported(refusals) =
+    engine.execute_unrefused(:report(feed, batch, Clock.now())) else engine.mismatch()
+  refusals
 }
 
 fn read_report(
@@ -45,14 +66,6 @@ fn read_report(
     if e is listener.EndReason(:too_long) { warn(feed, "too_long", count: 1) }
     fail e
   }
-}
-
-// Fails unless there's room for more reports. A query can wait for other feeds' writes, so the
-// reserve in this feed's last answer is used for as long as that fits.
-fn check_memory(kind: FeedKind, feed: Str, last_reserve: Size?) {
-  if last_reserve is some(reserve) and memory.has_room(:feed, reserve) { return }
-  :is_slowest(is_slowest) = engine.look_up(:is_slowest(kind, feed)) else engine.mismatch()
-  memory.check_room(if is_slowest { :slowest_feed } else { :feed })
 }
 
 fn reply_line(refusal: Refusal?) -> Text { replies.refusal_line(refusal else return "OK\n") }

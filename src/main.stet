@@ -5,14 +5,15 @@ import cli
 import error
 import logging
 import net
+import semaphore
 import system
 import server/config
 import server/listener
 import server/state_machine
 import ./access { Access }
 import ./announcer
-import ./desk { Desk }
 import ./engine { Engine }
+import ./feeds { LargeBatches }
 import ./monitor
 import ./talk
 import ./trade_through { Cutoff }
@@ -61,15 +62,10 @@ fn main() {
   options = cli.read<Options>("tradethrough")
   access = Access.from_env()
   folder: Path = options.data?.path() else "data"
-  with Log = logging.JsonLogger.new(), Engine = state_machine.new(), WaitingLine = Line.new() {
-    state_machine.run(
-      Engine,
-      folder,
-      Desk.new,
-      config: state_machine.Config { may_grow: desk.may_grow },
-      execute: Desk.execute,
-      look_up: Desk.look_up,
-      serve: () => serve(options.listen, access, options.cutoff),
-    )
+  with Log = logging.JsonLogger.new(),
+      Engine = state_machine.new(),
+      WaitingLine = Line.new(),
+      LargeBatches = semaphore.Semaphore.new(feeds.max_large_batches) {
+    engine.run(folder, () => serve(options.listen, access, options.cutoff))
   }
 }

@@ -5,7 +5,6 @@ import ./alerts { Search }
 import ./dispositions
 import ./engine
 import ./lookups
-import ./memory
 import ./refusal { Refusal }
 import ./replies
 import ./requests
@@ -47,7 +46,6 @@ fn list_open(search: Search) -> Text {
 }
 
 fn enter_notice(supervisor: Str, notice: Notice) -> Text {
-  memory.check_room(:person)
   _ = engine.execute(:self_help(notice, Clock.now())) catch Refusal(reason) {
     return replies.refusal_line(reason)
   }

@@ -40,8 +40,8 @@ fn sign_in_and_serve(edit connection: listener.Connection, access: Access) {
   connection.idle_timeout = forever
   connection.send("OK {name}\n")
   match login.role {
-    :quotes => feeds.serve(edit connection, :quotes, name, requests.parse_quote_feed)
-    :executions => feeds.serve(edit connection, :executions, name, requests.parse_execution_feed)
+    :quotes => feeds.serve(edit connection, name, requests.parse_quote_feed)
+    :executions => feeds.serve(edit connection, name, requests.parse_execution_feed)
     :supervisor => supervisors.serve(edit connection, name)
     :analyst => analysts.serve(edit connection, name)
   }
