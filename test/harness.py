@@ -30,6 +30,7 @@ def launch(**settings):
         env=os.environ | tokens | settings,
         stdout=subprocess.PIPE,
         stderr=open("log", "a"),
+        restore_signals=False,
     )
 
 
