@@ -132,6 +132,12 @@ def status():
     return {name: int(value) for name, value in (field.split("=") for field in fields)}
 
 
+def wait_for_snapshot():
+    """One takes up to 3 MB while it's being written, and until it's done both files are in use."""
+    while all(os.path.getsize(f"data/state_machine.{i}") > 64 for i in range(2)):
+        time.sleep(0.05)
+
+
 def review_one(name):
     analyst = Client("analyst", name)
     alert = analyst.ask("NEXT 0")

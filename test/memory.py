@@ -1,11 +1,9 @@
 #!/usr/bin/env python3
 """Fills the built server's memory, which a simulation doesn't limit, and checks what goes on."""
 import itertools
-import os
 import shutil
-import time
 
-from harness import Client, fill, start_server, status
+from harness import Client, fill, start_server, status, wait_for_snapshot
 
 MEMORY = "64M"
 ALERTS = 500
@@ -125,12 +123,6 @@ def fill_with_trade_throughs():
         lambda i: f"EXECUTION {1_000 + i} ACME IEX buy 102 {i:064}",
         at_least=0,
     )
-
-
-def wait_for_snapshot():
-    """One takes up to 3 MB while it's being written, and until it's done both files are in use."""
-    while all(os.path.getsize(f"data/state_machine.{i}") > 64 for i in range(2)):
-        time.sleep(0.05)
 
 
 def fill_with_notices():
