@@ -1,11 +1,19 @@
 // The history of one venue's quotes for one symbol.
 import sorted
 import ./market { Execution, Price, Quote, Timestamp }
+import ./slot { Slot }
 
-// A quote, apart from its time. One that's cited is some alert's evidence, and is kept for good.
-pub data Prices { bid: Price?, offer: Price?, is_cited: Bool = false }
+data Prices { bid: Price?, offer: Price? }
 
-pub fn Prices.quoted_at(self, time: Timestamp) -> Quote { Quote { time, bid: @bid, offer: @offer } }
+type Slots = sorted.SortedMap<Timestamp, Slot>
+
+// The prices of the rare quotes that don't fit their slots.
+type LargePrices = sorted.SortedMap<Timestamp, Prices>
+
+fn unpack(time: Timestamp, packed: Slot, large: LargePrices) -> Quote {
+  prices = large.get(time) else return packed.quoted_at(time)
+  Quote { time, bid: prices.bid, offer: prices.offer }
+}
 
 // Sums up the quotes that come after one time, as far as `widest.time`, by their lowest bid and
 // their highest offer.
@@ -17,7 +25,8 @@ const run_size = 128
 const quotes_per_gap = 16
 
 pub type Book {
-  pub readonly quotes: sorted.SortedMap<Timestamp, Prices> = sorted.SortedMap.new(),
+  quotes: Slots = sorted.SortedMap.new(),
+  large: LargePrices = sorted.SortedMap.new(),
 
   // Without these, each of a burst of alerts would search a whole second of quotes. They're a
   // cache, and aren't saved.
@@ -26,31 +35,45 @@ pub type Book {
   // How many quotes have been dropped, and may still take room. It isn't saved either.
   gaps: Int = 0,
 }
-  claim @quotes.is_valid()
-  claim every run in @runs { run.widest.time <= @runs_end() and covers(run, @quotes) }
+  claim @quotes.is_valid() and @large.is_valid()
+  claim every run in @runs {
+    run.widest.time <= @runs_end() and covers(run, @quotes, @large)
+  }
 
 // A restart brings back the same book, though without its runs or its gaps.
 pub Book is Equal {
-  fn equals(self, other: Book) -> Bool { @quotes == other.quotes }
+  fn equals(self, other: Book) -> Bool { @quotes == other.quotes and @large == other.large }
 }
 
-spec fn covers(run: Run, quotes: sorted.SortedMap<Timestamp, Prices>) -> Bool {
+spec fn covers(run: Run, quotes: Slots, large: LargePrices) -> Bool {
   every entry in quotes.entries() {
-    if run.after < entry.key <= run.widest.time { is_within(entry.value, run.widest) }
+    if run.after < entry.key <= run.widest.time {
+      is_within(unpack(entry.key, entry.value, large), run.widest)
+    }
   }
 }
 
-spec fn is_within(prices: Prices, widest: Quote) -> Bool {
-  (if prices.bid is some(bid) { widest.bid is some(lowest) and lowest <= bid })
-    and (if prices.offer is some(offer) { widest.offer is some(highest) and offer <= highest })
+spec fn is_within(quote: Quote, widest: Quote) -> Bool {
+  (if quote.bid is some(bid) { widest.bid is some(lowest) and lowest <= bid })
+    and (if quote.offer is some(offer) { widest.offer is some(highest) and offer <= highest })
 }
 
 pub fn Book.new() -> Book { Book {} }
 
 // The quote that's stamped with exactly this time.
-pub spec fn Book.get(self, time: Timestamp) -> Quote? { @quotes.get(time)?.quoted_at(time) }
+pub spec fn Book.get(self, time: Timestamp) -> Quote? {
+  unpack(time, try @quotes.get(time), @large)
+}
 
-pub spec fn Book.is_cited(self, time: Timestamp) -> Bool { @quotes.get(time)?.is_cited == true }
+fn Book.quote_in(self, entry: sorted.Entry<Timestamp, Slot>) -> Quote {
+  unpack(entry.key, entry.value, @large)
+}
+
+pub spec fn Book.is_cited(self, time: Timestamp) -> Bool { @quotes.get(time)?.is_cited() == true }
+
+spec fn Book.has_same_quote_at(self, time: Timestamp, other: Book) -> Bool {
+  @quotes.get(time) == other.quotes.get(time) and @large.get(time) == other.large.get(time)
+}
 
 // Forgetting can't change this answer, since it's none or a cited quote.
 pub spec fn Book.keeps(self, answer: Quote?) -> Bool {
@@ -75,9 +98,7 @@ pub spec fn supersedes(quote: Quote, standing: Quote?, time: Timestamp) -> Bool 
 // stands.
 pub fn Book.record(edit self, quote: Quote, is_cited: Bool = false) {
   claim @get(quote.time) == quote
-  claim every other: Timestamp {
-    other == quote.time or @quotes.get(other) == (old @quotes).get(other)
-  }
+  claim every other: Timestamp { other == quote.time or @has_same_quote_at(other, old self) }
 
   claim every time: Timestamp {
     @at(time)
@@ -89,7 +110,12 @@ pub fn Book.record(edit self, quote: Quote, is_cited: Bool = false) {
   }
 
   if quote.time <= @runs_end() { @runs.clear() }
-  _ = @quotes.put(quote.time, Prices { bid: quote.bid, offer: quote.offer, is_cited })
+  _ = @quotes.put(quote.time, Slot.new(quote, is_cited))
+  if slot.fits(quote) {
+    _ = @large.remove(quote.time)
+  } else {
+    _ = @large.put(quote.time, Prices { bid: quote.bid, offer: quote.offer })
+  }
 }
 
 // Returns the quote as it stood at `time`, however old it was by then.
@@ -100,7 +126,7 @@ pub fn Book.at(self, time: Timestamp) -> Quote? {
   }
 
   entry = try @quotes.iter().at_most(time).descending().first()
-  entry.value.quoted_at(entry.key)
+  @quote_in(entry)
 }
 
 // Returns the latest quote in the second before the execution that allows its price. If none was
@@ -108,7 +134,7 @@ pub fn Book.at(self, time: Timestamp) -> Quote? {
 pub fn Book.look_back(self, execution: Execution) -> Quote? {
   claim if result is some(quote) { @get(quote.time) == quote and ends_search(execution, quote) }
   claim every entry in @quotes.entries() {
-    if ends_search(execution, entry.value.quoted_at(entry.key)) {
+    if ends_search(execution, @quote_in(entry)) {
       result is some(quote) and entry.key <= quote.time
     }
   }
@@ -136,7 +162,7 @@ spec fn ends_search(execution: Execution, quote: Quote) -> Bool {
 
 spec fn Book.allows_none(self, execution: Execution, after: Timestamp, end: Timestamp) -> Bool {
   every entry in @quotes.entries() {
-    if after < entry.key <= end { not entry.value.quoted_at(entry.key).allows(execution) }
+    if after < entry.key <= end { not @quote_in(entry).allows(execution) }
   }
 }
 
@@ -148,12 +174,10 @@ fn Book.last_allowing(self, execution: Execution, after: Timestamp, end: Timesta
 
   for entry in @quotes.iter().greater_than(after).at_most(end).descending() {
     invariant every each in @quotes.entries() {
-      if after < each.key <= end and each.value.quoted_at(each.key).allows(execution) {
-        _rest.entries().has(each)
-      }
+      if after < each.key <= end and @quote_in(each).allows(execution) { _rest.entries().has(each) }
     }
 
-    quote = entry.value.quoted_at(entry.key)
+    quote = @quote_in(entry)
     if quote.allows(execution) { return quote }
   }
 
@@ -169,18 +193,20 @@ pub fn Book.add_runs(edit self, time: Timestamp) {
 
 // Returns none if there aren't enough quotes for one by `time`.
 fn Book.next_run(self, time: Timestamp) -> Run? {
-  claim if result is some(run) { run.widest.time >= @runs_end() and covers(run, @quotes) }
+  claim if result is some(run) {
+    run.widest.time >= @runs_end() and covers(run, @quotes, @large)
+  }
 
   after = @runs_end()
   var widest = Quote { time: after, bid: none, offer: none }, count = 0
   for entry in @quotes.iter().greater_than(after).at_most(time) {
-    invariant after <= widest.time and covers(Run { after, widest }, @quotes)
+    invariant after <= widest.time and covers(Run { after, widest }, @quotes, @large)
     invariant every each in _rest.entries() { each.key > widest.time }
     invariant every each in @quotes.entries() {
       if widest.time < each.key <= time { _rest.entries().has(each) }
     }
 
-    widest = widened(widest, entry.value.quoted_at(entry.key))
+    widest = widened(widest, @quote_in(entry))
     count += 1
     if count == run_size { return Run { after, widest } }
   }
@@ -207,15 +233,15 @@ pub fn Book.cite(edit self, time: Timestamp) {
   claim has_same_quotes(old self, self)
   claim if (old self).get(time) is not none { @is_cited(time) }
 
-  if edit @quotes.get(time) is some(prices) { prices.is_cited = true }
+  if edit @quotes.get(time) is some(packed) { packed.cite() }
 }
 
 pub fn Book.has_just_one_cited_quote(self) -> Bool {
   claim if result {
-    every entry in @quotes.entries() { entry.value.is_cited }
+    every entry in @quotes.entries() { entry.value.is_cited() }
   }
 
-  @quotes.size == 1 and @quotes.first()?.value.is_cited == true
+  @quotes.size == 1 and @quotes.first()?.value.is_cited() == true
 }
 
 // Drops the quotes that had been replaced by `horizon`, unless they're cited. That has already been
@@ -240,12 +266,13 @@ pub fn Book.forget_before(edit self, horizon: Timestamp, done_before: Timestamp)
   var start: Timestamp = @at(done_before)?.time else 0
   while @first_time(start, end, is_cited: false) is some(first) {
     invariant every time: Timestamp {
-      @quotes.get(time) == (old @quotes).get(time)
+      @has_same_quote_at(time, old self)
         or (@quotes.get(time) is none and time < end and not (old self).is_cited(time))
     }
 
     start = @first_time(first, end, is_cited: true) else end
     @quotes.remove_range(first, start)
+    @large.remove_range(first, start)
   }
 
   @gaps += size_before - @quotes.size
@@ -254,9 +281,10 @@ pub fn Book.forget_before(edit self, horizon: Timestamp, done_before: Timestamp)
 
 // A map or a list keeps the room of what's removed from it, so this gives that back.
 fn Book.repack(edit self) {
-  claim every time: Timestamp { @quotes.get(time) == (old @quotes).get(time) }
+  claim every time: Timestamp { @has_same_quote_at(time, old self) }
 
   repack_map(edit @quotes)
+  repack_map(edit @large)
   @runs.shrink_to_fit()
   @gaps = 0
 }
@@ -282,21 +310,25 @@ fn repack_map<V: Equal + Copy>(edit map: sorted.SortedMap<Timestamp, V>) {
 fn Book.first_time(self, start: Timestamp, end: Timestamp, is_cited: Bool) -> Timestamp? {
   claim if result is some(time) { start <= time < end }
   claim every entry in @quotes.entries() {
-    if start <= entry.key < (result else end) { entry.value.is_cited != is_cited }
+    if start <= entry.key < (result else end) { entry.value.is_cited() != is_cited }
   }
 
   for entry in @quotes.iter().at_least(start).less_than(end) {
-    if entry.value.is_cited == is_cited { return entry.key }
+    if entry.value.is_cited() == is_cited { return entry.key }
   }
 
   none
+}
+
+pub fn Book.each_quote(self, visit: fn(Quote, Bool)) {
+  for entry in @quotes.iter() { visit(@quote_in(entry), entry.value.is_cited()) }
 }
 
 // Counts the quotes, apart from those that `horizon` leaves only as evidence.
 pub fn Book.working_count(self, horizon: Timestamp) -> Int {
   var count: Int = @quotes.size
   for entry in @quotes.iter().less_than(@at(horizon)?.time else 0) {
-    if entry.value.is_cited { count -= 1 }
+    if entry.value.is_cited() { count -= 1 }
   }
 
   count

@@ -66,3 +66,20 @@ test "runs don't change what a search finds, as quotes are added and dropped" {
     }
   }
 }
+
+test "a price of any size is kept, replaced, cited and dropped" {
+  prices: List<Price?> = [none, 1, (1 << 31) - 1, 1 << 31, 1 << 32, Int.max_value()]
+  first = Quote { time: 10, bid: each(prices), offer: each(prices) }
+  second = Quote { time: 10, bid: each(prices), offer: 7 }
+  var book = Book.new()
+  book.record(first)
+  expect book.at(10) == first
+
+  book.record(second)
+  book.cite(10)
+  for time in [20, 30] { book.record(Quote { ..first, time }) }
+
+  book.forget_before(30, done_before: 0)
+  expect book.at(29) == second and book.at(30) == Quote { ..first, time: 30 }
+  expect book.large.keys().all(time => time != 20)
+}

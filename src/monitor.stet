@@ -401,10 +401,10 @@ pub fn Monitor.each_row(self, save: fn(take Row)) {
 
   for symbol, venues in @books {
     for venue, book in venues {
-      for entry in book.quotes.iter() {
-        quoted = VenueQuote { symbol, venue, quote: entry.value.quoted_at(entry.key) }
-        save(if entry.value.is_cited { :cited_quote(quoted) } else { :quote(quoted) })
-      }
+      book.each_quote((quote, is_cited) => {
+        quoted = VenueQuote { symbol, venue, quote }
+        save(if is_cited { :cited_quote(quoted) } else { :quote(quoted) })
+      })
     }
   }
 }
