@@ -5,7 +5,9 @@ part monitor_terms
 import sorted
 import ./book { Book }
 import ./evidence
-import ./market { Code, Execution, FeedKind, Price, Quote, Timestamp, VenueQuote }
+import ./market {
+  Code, Execution, ExecutionId, FeedKind, Price, Quote, Side, Timestamp, VenueQuote,
+}
 import ./progress { Progress }
 import ./refusal { Refusal }
 import ./self_help { Notices }
@@ -24,6 +26,11 @@ pub data Settings {
 // An execution's time, venue and id.
 type ExecutionKey = (Int, Text, Text)
 
+// The rest of an execution, so that nothing is held twice.
+data Details { symbol: Code, side: Side, price: Price, is_sweep: Bool }
+
+type ExecutionEntry = sorted.Entry<ExecutionKey, Details>
+
 pub type Monitor {
   pub readonly settings: Settings = Settings {},
   pub readonly quote_feeds: Progress = Progress.new(),
@@ -32,10 +39,10 @@ pub type Monitor {
 
   // Those before `quote_feeds.complete_before` have been judged, and the rest are waiting. The
   // judged ones stay until the horizon passes them, so that a repeat raises no second alert.
-  executions: sorted.SortedMap<ExecutionKey, Execution> = sorted.SortedMap.new(),
+  executions: sorted.SortedMap<ExecutionKey, Details> = sorted.SortedMap.new(),
 }
   claim @executions.is_valid()
-  claim every entry in @executions.entries() { entry.key == key_of(entry.value) }
+  claim every entry in @executions.entries() { is_well_formed(entry.key) }
 
   // An execution that has been judged is never judged again.
   claim every pub method except [restore] {
@@ -153,11 +160,11 @@ pub fn Monitor.add_execution(edit self, execution: Execution) -> TradeThrough? {
   if execution.time < @horizon() { fail Refusal.late }
   key = key_of(execution)
   if @executions.get(key) is some(known) {
-    if known != execution { fail Refusal.conflict }
+    if known != details_of(execution) { fail Refusal.conflict }
     return none
   }
 
-  _ = @executions.put(key, execution)
+  _ = @executions.put(key, details_of(execution))
   if execution.time >= @quote_feeds.complete_before { return none }
   found = try @judge(execution)
   @cite(execution)
@@ -194,14 +201,14 @@ fn Monitor.judge_since(self, start: Timestamp) -> List<TradeThrough> {
     .less_than(first_key_at(@quote_feeds.complete_before))
   spec entries = due.entries()
   prove sorted.has_distinct_keys(entries)
-  prove every entry in entries { entry.key == key_of(entry.value) }
+  prove every entry in entries { is_well_formed(entry.key) }
   prove every entry in entries {
-    @has(entry.value) and start <= entry.value.time < @quote_feeds.complete_before
+    @has(execution_in(entry)) and start <= entry.key.0 < @quote_feeds.complete_before
   }
 
   prove every execution: Execution {
     if @has(execution) and start <= execution.time < @quote_feeds.complete_before {
-      entries.any(entry => entry.value == execution)
+      entries.any(entry => holds(entry, execution))
     }
   }
 
@@ -219,14 +226,14 @@ fn Monitor.judge_since(self, start: Timestamp) -> List<TradeThrough> {
         }
     }
 
-    found.push(@judge(entry.value) else continue)
+    found.push(@judge(execution_in(entry)) else continue)
   }
 
   found
 }
 
-spec fn copies(entries: [sorted.Entry<ExecutionKey, Execution>], execution: Execution) -> Int {
-  entries.count(entry => entry.value == execution)
+spec fn copies(entries: [ExecutionEntry], execution: Execution) -> Int {
+  entries.count(entry => holds(entry, execution))
 }
 
 fn Monitor.judge(self, execution: Execution) -> TradeThrough? {
@@ -239,6 +246,17 @@ fn Monitor.judge(self, execution: Execution) -> TradeThrough? {
 }
 
 fn key_of(execution: Execution) -> ExecutionKey { (execution.time, execution.venue, execution.id) }
+
+fn details_of(execution: Execution) -> Details {
+  Execution { symbol, side, price, is_sweep, .. } = execution
+  Details { symbol, side, price, is_sweep }
+}
+
+fn execution_in(entry: ExecutionEntry) -> Execution {
+  (time, venue, id) = entry.key
+  Details { symbol, side, price, is_sweep } = entry.value
+  Execution { time, symbol, venue, side, price, id, is_sweep }
+}
 
 fn first_key_at(time: Timestamp) -> ExecutionKey { (time, "", "") }
 
@@ -351,10 +369,7 @@ fn Monitor.forget_since(edit self, old_horizon: Timestamp) {
   }
 }
 
-fn forget_executions(
-  edit executions: sorted.SortedMap<ExecutionKey, Execution>,
-  horizon: Timestamp,
-) {
+fn forget_executions(edit executions: sorted.SortedMap<ExecutionKey, Details>, horizon: Timestamp) {
   proved require executions.is_valid()
   claim executions.is_valid()
   claim every entry in executions.entries() { (old executions).entries().has(entry) }
@@ -397,7 +412,7 @@ pub fn Monitor.each_row(self, save: fn(take Row)) {
   save(:settings(@settings))
   save(:quote_feeds(@quote_feeds))
   save(:execution_feeds(@execution_feeds))
-  for entry in @executions.iter() { save(:execution(entry.value)) }
+  for entry in @executions.iter() { save(:execution(execution_in(entry))) }
 
   for symbol, venues in @books {
     for venue, book in venues {
@@ -416,6 +431,6 @@ pub fn Monitor.restore(edit self, row: Row) {
     :execution_feeds(progress) => @execution_feeds = progress
     :quote(quoted) => @record(quoted)
     :cited_quote(quoted) => @record(quoted, is_cited: true)
-    :execution(execution) => _ = @executions.put(key_of(execution), execution)
+    :execution(execution) => _ = @executions.put(key_of(execution), details_of(execution))
   }
 }

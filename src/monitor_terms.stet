@@ -34,14 +34,24 @@ pub spec fn adds_quote(before: Monitor, after: Monitor, quoted: VenueQuote) -> B
 
 // ## Executions
 
+spec fn is_well_formed(key: ExecutionKey) -> Bool {
+  Timestamp.of(key.0) is not none
+    and Code.of(key.1) is not none
+    and ExecutionId.of(key.2) is not none
+}
+
+spec fn holds(entry: ExecutionEntry, execution: Execution) -> Bool {
+  entry.key == key_of(execution) and entry.value == details_of(execution)
+}
+
 pub spec fn Monitor.has(self, execution: Execution) -> Bool {
-  @executions.get(key_of(execution)) == execution
+  @executions.get(key_of(execution)) == details_of(execution)
 }
 
 // A different execution has the same time, venue and id.
 pub spec fn Monitor.has_rival(self, execution: Execution) -> Bool {
   @executions.get((execution.time, execution.venue, execution.id)) is some(known)
-    and known != execution
+    and known != details_of(execution)
 }
 
 // Every quote for its instant has arrived.
