@@ -1,5 +1,6 @@
 // Every alert that has been raised, and its review. Alerts are assigned in the order that they were
 // raised, and an analyst holds one at a time.
+import ./footprint { Footprint }
 import ./market { Code }
 import ./refusal { Refusal }
 import ./trade_through { TradeThrough }
@@ -40,11 +41,41 @@ pub data Alert {
 // The most memory that an unassigned alert takes, in bytes.
 pub const max_alert_size = 420
 
+// The list of alerts grows by an eighth at most, and is in memory twice while it does.
+const list_size_per_alert = 260
+const growing_size_per_alert = 293
+
+const frozen_disposition_size = 68
+
+// An analyst's name isn't counted until the alert is closed, since `assign` is never refused.
+fn Alert.footprint(self) -> Int {
+  execution = @trade_through.execution
+  names = footprint.of_text(execution.symbol)
+    + footprint.of_text(execution.venue)
+    + footprint.of_text(execution.id)
+    + footprint.of_text(@trade_through.best.venue)
+  list_size_per_alert + growing_size_per_alert + names + @stage.footprint()
+}
+
+fn Stage.footprint(self) -> Int {
+  match self {
+    :unassigned | :assigned(_) => 0
+    :closed(analyst, disposition) =>
+      footprint.of_text(analyst) + footprint.of_text(disposition.note)
+    :closed_by_supervisor(analyst, supervisor, disposition) => footprint.of_text(analyst)
+      + footprint.of_text(supervisor)
+      + footprint.of_text(disposition.note)
+      + frozen_disposition_size
+  }
+}
+
 pub type Alerts {
   pub readonly all: List<Alert> = [],
   assigned_count: Size = 0,
   held: Map<Text, Size> = Map(),  // for each analyst who has an open alert, its position in `all`
+  total_footprint: Int = 0,
 }
+  claim @total_footprint == @all.sum(alert => alert.footprint())
   claim @assigned_count <= @all.size
   claim every i, alert in @all {
     alert.id == i + 1 and (alert.stage is :unassigned) == (i >= @assigned_count)
@@ -129,7 +160,15 @@ pub fn Alerts.raise(edit self, trade_through: TradeThrough, now: Moment) {
   claim @all.size == (old @all).size + 1 and (old @all).is_prefix_of(@all)
   claim @all.last() == Alert { id: @all.size, trade_through, raised_at: now, stage: :unassigned }
 
-  @all.push(Alert { id: @all.size + 1, trade_through, raised_at: now })
+  alert = Alert { id: @all.size + 1, trade_through, raised_at: now }
+  @total_footprint += alert.footprint()
+  step = 1 << max(@all.size.bit_width() - 4, 0)
+  @all.reserve_exact(step - @all.size % step)
+  @all.push(alert)
+}
+
+pub fn Alerts.footprint(self) -> Footprint {
+  Footprint { kept: @total_footprint, unused: @all.size * growing_size_per_alert }
 }
 
 pub fn Alerts.held_by(self, analyst: Str) -> Alert? {
@@ -196,13 +235,23 @@ pub fn Alerts.close(edit self, closer: Person, id: Size, disposition: Dispositio
   if closer is :analyst(name) and name != analyst { fail Refusal.not_yours }
   if not stage.is_open() { fail Refusal.closed }
 
-  @all[id - 1].stage = match closer {
+  @all[id - 1].stage = closed_stage(analyst, closer, disposition)
+  @total_footprint += @all[id - 1].stage.footprint()
+  @held.swap_remove(analyst)
+  analyst
+}
+
+fn closed_stage(analyst: Str, closer: Person, disposition: Disposition) -> Stage {
+  match closer {
     :analyst(_) => :closed(analyst, disposition)
     :supervisor(name) => :closed_by_supervisor(analyst, name, Frozen.of(disposition))
   }
+}
 
-  @held.swap_remove(analyst)
-  analyst
+// The most that `close` can add to the footprint.
+pub fn Alerts.growth(self, closer: Person, id: Size, disposition: Disposition) -> Footprint {
+  analyst = @get(id)?.stage.analyst() else return Footprint {}
+  Footprint { kept: closed_stage(analyst, closer, disposition).footprint() }
 }
 
 // `venue` is where the execution took place, or none for any. Only ids above `after` match.

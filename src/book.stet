@@ -1,18 +1,16 @@
 // The history of one venue's quotes for one symbol.
-import sorted
-import ./market { Execution, Price, Quote, Timestamp }
-import ./slot { Slot }
+part book_memory
 
-data Prices { bid: Price?, offer: Price? }
+import sorted
+import ./large_quotes { LargeQuotes }
+import ./market { Execution, Price, Quote, Timestamp }
+import ./packing
+import ./slot { Slot }
 
 type Slots = sorted.SortedMap<Timestamp, Slot>
 
-// The prices of the rare quotes that don't fit their slots.
-type LargePrices = sorted.SortedMap<Timestamp, Prices>
-
-fn unpack(time: Timestamp, packed: Slot, large: LargePrices) -> Quote {
-  prices = large.get(time) else return packed.quoted_at(time)
-  Quote { time, bid: prices.bid, offer: prices.offer }
+fn unpack(time: Timestamp, packed: Slot, large: LargeQuotes) -> Quote {
+  large.get(time) else packed.quoted_at(time)
 }
 
 // Sums up the quotes that come after one time, as far as `widest.time`, by their lowest bid and
@@ -21,31 +19,22 @@ data Run { after: Timestamp, widest: Quote }
 
 const run_size = 128
 
-// A book is repacked once it has dropped more than one quote for this many that it holds.
-const quotes_per_gap = 16
-
 pub type Book {
   quotes: Slots = sorted.SortedMap.new(),
-  large: LargePrices = sorted.SortedMap.new(),
+  large: LargeQuotes = LargeQuotes.new(),
 
   // Without these, each of a burst of alerts would search a whole second of quotes. They're a
   // cache, and aren't saved.
   runs: List<Run> = [],
 
-  // How many quotes have been dropped, and may still take room. It isn't saved either.
-  gaps: Int = 0,
+  pub readonly waste: Waste = Waste {},
 }
-  claim @quotes.is_valid() and @large.is_valid()
+  claim @quotes.is_valid()
   claim every run in @runs {
     run.widest.time <= @runs_end() and covers(run, @quotes, @large)
   }
 
-// A restart brings back the same book, though without its runs or its gaps.
-pub Book is Equal {
-  fn equals(self, other: Book) -> Bool { @quotes == other.quotes and @large == other.large }
-}
-
-spec fn covers(run: Run, quotes: Slots, large: LargePrices) -> Bool {
+spec fn covers(run: Run, quotes: Slots, large: LargeQuotes) -> Bool {
   every entry in quotes.entries() {
     if run.after < entry.key <= run.widest.time {
       is_within(unpack(entry.key, entry.value, large), run.widest)
@@ -110,12 +99,10 @@ pub fn Book.record(edit self, quote: Quote, is_cited: Bool = false) {
   }
 
   if quote.time <= @runs_end() { @runs.clear() }
-  _ = @quotes.put(quote.time, Slot.new(quote, is_cited))
-  if slot.fits(quote) {
-    _ = @large.remove(quote.time)
-  } else {
-    _ = @large.put(quote.time, Prices { bid: quote.bid, offer: quote.offer })
-  }
+  is_earlier = quote.time < @last_time()
+  is_new = @quotes.put(quote.time, Slot.new(quote, is_cited)) is none
+  if is_earlier and is_new { @waste.is_disordered = true }
+  if slot.fits(quote) { @large.remove(quote.time) } else { @large.put(quote) }
 }
 
 // Returns the quote as it stood at `time`, however old it was by then.
@@ -226,6 +213,8 @@ fn widened(widest: Quote, next: Quote) -> Quote {
   }
 }
 
+fn Book.last_time(self) -> Timestamp { @quotes.last()?.key else 0 }
+
 fn Book.runs_end(self) -> Timestamp { @runs.last()?.widest.time else 0 }
 
 // Keeps the quote that has this timestamp for good.
@@ -275,36 +264,8 @@ pub fn Book.forget_before(edit self, horizon: Timestamp, done_before: Timestamp)
     @large.remove_range(first, start)
   }
 
-  @gaps += size_before - @quotes.size
-  if @gaps * quotes_per_gap > @quotes.size { @repack() }
-}
-
-// A map or a list keeps the room of what's removed from it, so this gives that back.
-fn Book.repack(edit self) {
-  claim every time: Timestamp { @has_same_quote_at(time, old self) }
-
-  repack_map(edit @quotes)
-  repack_map(edit @large)
-  @runs.shrink_to_fit()
-  @gaps = 0
-}
-
-// The entries move one at a time, since there may be no room for a copy.
-fn repack_map<V: Equal + Copy>(edit map: sorted.SortedMap<Timestamp, V>) {
-  proved require map.is_valid()
-  claim map.is_valid()
-  claim every time: Timestamp { map.get(time) == (old map).get(time) }
-
-  var packed = sorted.SortedMap.new<Timestamp, V>()
-  loop {
-    invariant map.is_valid() and packed.is_valid()
-    invariant every time: Timestamp { (old map).get(time) == (map.get(time) else packed.get(time)) }
-
-    entry = map.pop_first() else break
-    _ = packed.put(entry.key, entry.value)
-  }
-
-  map = packed
+  @waste.gaps += size_before - @quotes.size
+  if @waste.gaps * quotes_per_gap > @quotes.size { @repack() }
 }
 
 fn Book.first_time(self, start: Timestamp, end: Timestamp, is_cited: Bool) -> Timestamp? {

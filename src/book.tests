@@ -81,5 +81,5 @@ test "a price of any size is kept, replaced, cited and dropped" {
 
   book.forget_before(30, done_before: 0)
   expect book.at(29) == second and book.at(30) == Quote { ..first, time: 30 }
-  expect book.large.keys().all(time => time != 20)
+  expect book.large.get(20) is none
 }

@@ -6,6 +6,7 @@ import bytes { Bytes }
 import server/state_machine
 import ./alerts { Alert, Alerts, Disposition, Person, Search, Tally }
 import ./evidence
+import ./footprint { Footprint }
 import ./market { Code, Execution, FeedKind, Report, Timestamp }
 import ./memory
 import ./monitor { Monitor }
@@ -71,21 +72,29 @@ pub fn may_grow(command: Command) -> Bool {
 }
 
 pub fn Desk.has_room_for(self, command: Command, usage: memory.Usage) -> Bool {
-  if not may_grow(command) { return true }
-  :report(feed, reports, _) =
-    command else return memory.has_room(:person, usage, @memory_reserve(0))
-  kind: FeedKind = if reports[0] is :quote(_) | :quotes_complete(_) { :quotes } else { :executions }
-  memory.has_room(
-    if @monitor.is_slowest(kind, feed) { :slowest_feed } else { :feed },
-    usage,
-    @memory_reserve(reports.count(report => report is :execution(_))),
-  )
+  not may_grow(command) or memory.has_room(@writer(command), usage, @footprint(), @growth(command))
 }
 
-// A mark can turn every waiting execution into an alert at once, and is never refused for memory.
-// So this many bytes have to be kept free, which allows for the list of alerts doubling.
-fn Desk.memory_reserve(self, new_executions: Int) -> Int {
-  (@alerts.all.size + 2 * (@monitor.waiting_count() + new_executions)) * alerts.max_alert_size
+fn Desk.writer(self, command: Command) -> memory.Writer {
+  :report(feed, reports, _) = command else return :person
+  kind: FeedKind = if reports[0] is :quote(_) | :quotes_complete(_) { :quotes } else { :executions }
+  if @monitor.is_slowest(kind, feed) { :slowest_feed } else { :feed }
+}
+
+fn Desk.footprint(self) -> Footprint {
+  @monitor.footprint().plus(@alerts.footprint()).plus(@notices.footprint())
+}
+
+// The most that the command can add to the footprint.
+fn Desk.growth(self, command: Command) -> Footprint {
+  match command {
+    :report(_, reports, _) => @monitor.growth(reports)
+    :close(name, id, disposition) => @alerts.growth(:analyst(name), id, disposition)
+    :close_as_supervisor(name, id, disposition) =>
+      @alerts.growth(:supervisor(name), id, disposition)
+    :self_help(_, _) => Footprint { kept: self_help.notice_footprint }
+    :assign(_) | :configure(_, _) => Footprint {}
+  }
 }
 
 pub type Answer =

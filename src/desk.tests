@@ -342,8 +342,16 @@ fn reloaded(desk: Desk) -> Desk {
   loaded
 }
 
+// Runs the command, which mustn't add more to the footprint than there was checked to be room for.
+fn Desk.execute_within_growth(edit self, command: Command) -> Answer {
+  most = @footprint().plus(@growth(command)).total()
+  answer = @execute(command)
+  expect @footprint().total() <= most
+  answer
+}
+
 fn assigned_id(edit desk: Desk, analyst: Str) -> Int? {
-  :assigned(alert, _) = desk.execute(:assign(analyst)) else panic("wrong answer")
+  :assigned(alert, _) = desk.execute_within_growth(:assign(analyst)) else panic("wrong answer")
   alert?.id
 }
 
@@ -358,7 +366,7 @@ fn refusal_to_close(
     :supervisor(name) => :close_as_supervisor(name, id, disposition)
   }
 
-  _ = desk.execute(command) catch reason { return reason }
+  _ = desk.execute_within_growth(command) catch reason { return reason }
   none
 }
 
@@ -373,7 +381,7 @@ fn take_step(edit desk: Desk, edit model: Model, step: Step) {
         reports.push(report)
       }
 
-      expect desk.execute(:report(feed.name, reports, now)) is :reported(given)
+      expect desk.execute_within_growth(:report(feed.name, reports, now)) is :reported(given)
         and given == refusals
     }
     :next(analyst) => {
@@ -399,13 +407,13 @@ fn take_step(edit desk: Desk, edit model: Model, step: Step) {
         execution_feeds: execution_feeds.names,
       }
 
-      _ = desk.execute(:configure(settings, now))
+      _ = desk.execute_within_growth(:configure(settings, now))
       model.configure(settings)
     }
     :self_help(venue, is_on, distance) => {
       time = model.time_from(model.execution_feeds.slowest(), distance)
       notice = Notice { venue: venue.code, is_on, time }
-      expect desk.execute(:self_help(notice, now)) is :done
+      expect desk.execute_within_growth(:self_help(notice, now)) is :done
       model.notices.push(notice)
     }
     :restart => desk = reloaded(desk)

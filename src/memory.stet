@@ -1,5 +1,6 @@
 // Decides who may still add to the Desk when memory is short.
 import runtime
+import ./footprint { Footprint }
 
 // How much of the memory limit each may fill, which leaves room for those below it.
 pub table Writer | percent: Int {
@@ -16,7 +17,19 @@ pub fn measure() -> Usage? {
   Usage { limit: try runtime.read(:memory_limit), in_use: try runtime.read(:memory_long_lived) }
 }
 
-// `reserve` is the room that the Desk needs for the alerts that are still to be raised.
-pub fn has_room(writer: Writer, usage: Usage, reserve: Int) -> Bool {
-  usage.in_use + reserve <= usage.limit / 100 * writer.percent
+// A reload can leave this much in pages that are partly used. The 5% between two writers covers it,
+// unless the limit is small.
+const allocator_overhead = 3 << 20
+
+fn Writer.share(self, limit: Int) -> Int { limit / 100 * @percent }
+
+fn Writer.max_footprint(self, limit: Int) -> Int {
+  @share(limit) - max(allocator_overhead - limit / 20, 0)
+}
+
+// Whether `growth` may be added to what's `held`. The sum has to fit by itself, so that it can
+// always be reloaded, and also beside whatever else is in memory now.
+pub fn has_room(writer: Writer, usage: Usage, held: Footprint, growth: Footprint) -> Bool {
+  held.plus(growth).total() <= writer.max_footprint(usage.limit)
+    and usage.in_use + held.unused + growth.total() <= writer.share(usage.limit)
 }

@@ -1,12 +1,14 @@
 // Follows the feeds, and judges each execution once, as soon as the quotes for its instant are
 // complete.
-part monitor_terms
+part monitor_memory, monitor_terms
 
 import sorted
-import ./book { Book }
+import ./alerts
+import ./book { Book, Waste }
 import ./evidence
+import ./footprint { Footprint }
 import ./market {
-  Code, Execution, ExecutionId, FeedKind, Price, Quote, Side, Timestamp, VenueQuote,
+  Code, Execution, ExecutionId, FeedKind, Price, Quote, Report, Side, Timestamp, VenueQuote,
 }
 import ./progress { Progress }
 import ./refusal { Refusal }
@@ -40,6 +42,10 @@ pub type Monitor {
   // Those before `quote_feeds.complete_before` have been judged, and the rest are waiting. The
   // judged ones stay until the horizon passes them, so that a repeat raises no second alert.
   executions: sorted.SortedMap<ExecutionKey, Details> = sorted.SortedMap.new(),
+
+  // The footprints of the books without their quotes, and of the quotes and the executions.
+  books_footprint: Int = 0,
+  reports_footprint: Int = 0,
 }
   claim @executions.is_valid()
   claim every entry in @executions.entries() { is_well_formed(entry.key) }
@@ -100,8 +106,17 @@ fn Monitor.record(edit self, quoted: VenueQuote, is_cited: Bool = false) {
   claim adds_quote(old self, self, quoted)
   claim if quoted.quote.time >= @quote_feeds.complete_before { keeps_evidence(old self, self) }
 
+  symbol_count = @books.size
   edit venues = @books.get_or_insert_by(quoted.symbol, () => Map())
-  venues.get_or_insert_by(quoted.venue, () => Book.new()).record(quoted.quote, is_cited)
+  venue_count = venues.size
+  edit book = venues.get_or_insert_by(quoted.venue, () => Book.new())
+  @reports_footprint -= book.extent().footprint()
+  book.record(quoted.quote, is_cited)
+  @reports_footprint += book.extent().footprint()
+  if venues.size > venue_count {
+    @books_footprint += venues_growth(venue_count, 1)
+    @books_footprint += symbols_growth(symbol_count, @books.size - symbol_count)
+  }
 }
 
 // Returns the trade-throughs among the executions that were waiting for this.
@@ -165,6 +180,7 @@ pub fn Monitor.add_execution(edit self, execution: Execution) -> TradeThrough? {
   }
 
   _ = @executions.put(key, details_of(execution))
+  @reports_footprint += execution_footprint(execution.symbol, execution.venue, execution.id)
   if execution.time >= @quote_feeds.complete_before { return none }
   found = try @judge(execution)
   @cite(execution)
@@ -362,10 +378,18 @@ fn Monitor.forget_since(edit self, old_horizon: Timestamp) {
   horizon = @horizon()
   if horizon / sweep_interval == old_horizon / sweep_interval { return }
 
+  for entry in @executions.iter().less_than(first_key_at(horizon)) {
+    @reports_footprint -= execution_footprint(entry.value.symbol, entry.key.1, entry.key.2)
+  }
+
   forget_executions(edit @executions, horizon)
   last_sweep = old_horizon - old_horizon % sweep_interval  // or somewhat later
   for _, edit venues in @books {
-    forget_quotes(edit venues, market.second_before(horizon), market.second_before(last_sweep))
+    @reports_footprint -= forget_quotes(
+      edit venues,
+      market.second_before(horizon),
+      market.second_before(last_sweep),
+    )
   }
 }
 
@@ -380,7 +404,8 @@ fn forget_executions(edit executions: sorted.SortedMap<ExecutionKey, Details>, h
   executions.remove_range(first_key_at(0), first_key_at(horizon))
 }
 
-fn forget_quotes(edit venues: Map<Code, Book>, horizon: Timestamp, done_before: Timestamp) {
+// Returns how much smaller their footprint is.
+fn forget_quotes(edit venues: Map<Code, Book>, horizon: Timestamp, done_before: Timestamp) -> Int {
   claim every venue: Code, time: Timestamp {
     if time >= horizon {
       venues.get(venue)?.at(time) == (old venues).get(venue)?.at(time)
@@ -395,7 +420,14 @@ fn forget_quotes(edit venues: Map<Code, Book>, horizon: Timestamp, done_before: 
     }
   }
 
-  for _, edit book in venues { book.forget_before(horizon, done_before) }
+  var freed = 0
+  for _, edit book in venues {
+    freed += book.extent().footprint()
+    book.forget_before(horizon, done_before)
+    freed -= book.extent().footprint()
+  }
+
+  freed
 }
 
 // ## Snapshots
@@ -406,6 +438,7 @@ pub type Row =
   | execution_feeds(Progress)
   | quote(VenueQuote)
   | cited_quote(VenueQuote)
+  | waste(symbol: Code, venue: Code, waste: Waste)  // after that book's quotes
   | execution(Execution)
 
 pub fn Monitor.each_row(self, save: fn(take Row)) {
@@ -420,6 +453,8 @@ pub fn Monitor.each_row(self, save: fn(take Row)) {
         quoted = VenueQuote { symbol, venue, quote }
         save(if is_cited { :cited_quote(quoted) } else { :quote(quoted) })
       })
+
+      if book.waste != (Waste {}) { save(:waste(symbol, venue, book.waste)) }
     }
   }
 }
@@ -431,6 +466,15 @@ pub fn Monitor.restore(edit self, row: Row) {
     :execution_feeds(progress) => @execution_feeds = progress
     :quote(quoted) => @record(quoted)
     :cited_quote(quoted) => @record(quoted, is_cited: true)
-    :execution(execution) => _ = @executions.put(key_of(execution), details_of(execution))
+    :waste(symbol, venue, waste) => {
+      edit book = @books[symbol][venue]
+      @reports_footprint -= book.extent().footprint()
+      book.restore_waste(waste)
+      @reports_footprint += book.extent().footprint()
+    }
+    :execution(execution) => {
+      _ = @executions.put(key_of(execution), details_of(execution))
+      @reports_footprint += execution_footprint(execution.symbol, execution.venue, execution.id)
+    }
   }
 }

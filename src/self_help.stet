@@ -3,6 +3,7 @@
 // A notice may be entered long after it took effect, but an alert's evidence never changes. So each
 // is kept with the id of the next alert to be raised, and the earlier alerts don't see it.
 import sorted
+import ./footprint { Footprint }
 import ./market { Code, Timestamp }
 
 // Self-help against the venue was declared or lifted, from `time` on.
@@ -102,6 +103,11 @@ pub fn Notices.since(self, venue: Code, time: Timestamp, alert_id: Int) -> Times
   notice = try @latest(venue, time, alert_id)
   if notice.is_on { notice.time } else { none }
 }
+
+// In bytes. It allows for half-empty blocks, and for the longest name.
+pub const notice_footprint = 150
+
+pub fn Notices.footprint(self) -> Footprint { Footprint { kept: @is_on.size * notice_footprint } }
 
 // ## Snapshots
 

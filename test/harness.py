@@ -134,7 +134,9 @@ def status():
 
 def wait_for_snapshot():
     """One takes up to 3 MB while it's being written, and until it's done both files are in use."""
+    deadline = time.monotonic() + 60
     while all(os.path.getsize(f"data/state_machine.{i}") > 64 for i in range(2)):
+        assert time.monotonic() < deadline, "a snapshot never ended"
         time.sleep(0.05)
 
 

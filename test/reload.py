@@ -48,6 +48,7 @@ FILLERS = {
     "quotes": ("quotes", "sip", lambda t: f"QUOTE {t} S{t % 7} NYSE 1 2"),
     "quotes of one book": ("quotes", "sip", lambda t: f"QUOTE {t} S NYSE 1 2"),
     "quotes of small books": ("quotes", "sip", lambda t: f"QUOTE {t} S{t % 3_001} NYSE 1 2"),
+    "quotes of middling books": ("quotes", "sip", lambda t: f"QUOTE {t} S{t % 1_103} NYSE 1 2"),
     "quotes at large prices": ("quotes", "sip", lambda t: f"QUOTE {t} S{t % 7} NYSE 1 {1 << 62}"),
     "symbols": ("quotes", "sip", lambda t: f"QUOTE {t} S{t:031} NYSE 1 2"),
     "venues": ("quotes", "sip", lambda t: f"QUOTE {t} S {t:032} 1 2"),
@@ -72,7 +73,7 @@ def check_drawn(kind, seed):
     """Draws a memory limit, and how many lines come in order before the rest come at random times."""
     rng = random.Random(f"{kind} {seed}")
     role, name, line_at = FILLERS[kind]
-    megabytes = rng.randint(16, 18) if kind == "notices" else rng.randint(20, 36)  # They're slow.
+    megabytes = rng.randint(16, 18) if kind == "notices" else rng.randint(16, 32)  # They're slow.
     in_order = rng.choice([0, 0, 30_000, 200_000])
 
     def line_for(i):
