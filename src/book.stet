@@ -285,6 +285,8 @@ pub fn Book.each_quote(self, visit: fn(Quote, Bool)) {
   for entry in @quotes.iter() { visit(@quote_in(entry), entry.value.is_cited()) }
 }
 
+pub fn Book.quote_count(self) -> Int { @quotes.size }
+
 // Counts the quotes, apart from those that `horizon` leaves only as evidence.
 pub fn Book.working_count(self, horizon: Timestamp) -> Int {
   var count: Int = @quotes.size

@@ -422,6 +422,7 @@ fn forget_quotes(edit venues: Map<Code, Book>, horizon: Timestamp, done_before: 
 
   var freed = 0
   for _, edit book in venues {
+    if book.quote_count() <= 1 { continue }
     freed += book.extent().footprint()
     book.forget_before(horizon, done_before)
     freed -= book.extent().footprint()

@@ -26,7 +26,7 @@ fn Monitor.quotes_growth(self, reports: [Report]) -> Footprint {
   var growth = Footprint {}, extents = Map<(Str, Str), book.Extent>(), new_venues = Map<Str, Int>()
   for report in reports {
     :quote(VenueQuote { symbol, venue, quote }) = report else continue
-    known = @books.get(symbol)?.get(venue)
+    known = @book(symbol, venue)
     if known is none and not extents.has((symbol, venue)) { new_venues.increment(symbol) }
 
     its_book = known else no_book
@@ -45,6 +45,10 @@ fn Monitor.quotes_growth(self, reports: [Report]) -> Footprint {
     new_venues.count((symbol, _) => not @books.has(symbol)),
   )
   growth
+}
+
+fn Monitor.book(self, symbol: Code, venue: Code) -> read Book? {
+  (try @books.get(symbol)).get(venue)
 }
 
 // It allows for half-empty blocks.
