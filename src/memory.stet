@@ -27,9 +27,23 @@ fn Writer.max_footprint(self, limit: Int) -> Int {
   @share(limit) - max(allocator_overhead - limit / 20, 0)
 }
 
+fn Writer.may_hold(self, footprint: Footprint, limit: Int) -> Bool {
+  footprint.total() <= @max_footprint(limit)
+}
+
+// README.md's rule for catching up. However much a feed that's ahead was allowed, the slowest feed
+// and people may add a quarter of the limit, less two fifths of what's kept and 1 MB.
+pub proof fn leaves_room_to_catch_up(limit: Size, ahead: Footprint, later: Footprint) {
+  require limit >= 16 << 20
+  claim if Writer.feed.may_hold(ahead, limit)
+      and later.total() - ahead.total() + ahead.kept * 2 / 5 + 1_000_000 <= limit / 4 {
+    Writer.slowest_feed.may_hold(later, limit) and Writer.person.may_hold(later, limit)
+  }
+}
+
 // Whether `growth` may be added to what's `held`. The sum has to fit by itself, so that it can
 // always be reloaded, and also beside whatever else is in memory now.
 pub fn has_room(writer: Writer, usage: Usage, held: Footprint, growth: Footprint) -> Bool {
-  held.plus(growth).total() <= writer.max_footprint(usage.limit)
+  writer.may_hold(held.plus(growth), usage.limit)
     and usage.in_use + held.unused + growth.total() <= writer.share(usage.limit)
 }
