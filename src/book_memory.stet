@@ -34,14 +34,16 @@ pub fn Book.plan(self, edit extent: Extent, quote: Quote) {
 }
 
 // In bytes, with the runs. Even a map whose keys came in order may have room for twice as many. If
-// they didn't, it splits its blocks, and a small one does so until they hold 64 entries or fewer.
-// Its first few hundred can then take twice as much again.
+// they didn't, it has split its blocks too.
 pub fn Extent.footprint(self) -> Int {
   (slot_size, large_size) = if @is_disordered { (44, 76) } else { (36, 62) }
-  doubled = if @is_disordered and @count > 64 { 240 } else { 0 }
-  slots = (@count + min(@count, doubled)) * slot_size
-  if @large_count == 0 { return slots }
-  slots + 100 + (@large_count + min(@large_count, doubled)) * large_size
+  slots = @padded(@count) * slot_size
+  if @large_count == 0 { slots } else { slots + 100 + @padded(@large_count) * large_size }
+}
+
+// A small map splits its blocks until they hold 64 entries or fewer, which wastes more.
+fn Extent.padded(self, count: Int) -> Int {
+  if @is_disordered and count > 64 { count + min(count, 420) * 4 / 7 } else { count }
 }
 
 fn Book.repack(edit self) {

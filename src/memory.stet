@@ -27,8 +27,12 @@ fn Writer.max_footprint(self, limit: Int) -> Int {
   @share(limit) - max(allocator_overhead - limit / 20, 0)
 }
 
+// A feed that's ahead can't free what it adds. So it may use only three fifths of the room that the
+// slowest has for quotes and executions, and leaves the rest for alerts, notes and notices.
 fn Writer.may_hold(self, footprint: Footprint, limit: Int) -> Bool {
+  room = Writer.slowest_feed.max_footprint(limit) - footprint.kept
   footprint.total() <= @max_footprint(limit)
+    and (self is not :feed or footprint.passing <= room / 5 * 3)
 }
 
 // README.md's rule for catching up. However much a feed that's ahead was allowed, the slowest feed
