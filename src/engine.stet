@@ -32,7 +32,10 @@ pub fn run(folder: Path, serve: concurrent fn() fails error.Error) {
   )
 }
 
-fn may_grow(order: Order) -> Bool { desk.may_grow(order.command) }
+// The library refuses these once 70% of memory is in use, which is too soon for a note or a notice.
+fn may_grow(order: Order) -> Bool {
+  order.command is :report(_, _, _) and desk.may_grow(order.command)
+}
 
 // No other command runs between this and its own, so two can't be promised the same room.
 fn check_room(state: Desk, order: Order) fails Refusal {

@@ -17,8 +17,12 @@ pub fn measure() -> Usage? {
   Usage { limit: try runtime.read(:memory_limit), in_use: try runtime.read(:memory_long_lived) }
 }
 
-// A reload can leave this much in pages that are partly used. The 5% between two writers covers it,
-// unless the limit is small.
+// What's in use may go this much of the limit beyond a writer's share. No footprint covers the
+// connections, or the pages that the old data leaves partly used in a reload after a failed write.
+const leeway_percent = 5
+
+// Even a new process can leave this much in partly used pages. The 5% between two writers covers
+// it, unless the limit is small.
 const allocator_overhead = 3 << 20
 
 fn Writer.share(self, limit: Int) -> Int { limit / 100 * @percent }
@@ -48,6 +52,7 @@ pub proof fn leaves_room_to_catch_up(limit: Size, ahead: Footprint, later: Footp
 // Whether `growth` may be added to what's `held`. The sum has to fit by itself, so that it can
 // always be reloaded, and also beside whatever else is in memory now.
 pub fn has_room(writer: Writer, usage: Usage, held: Footprint, growth: Footprint) -> Bool {
+  leeway = usage.limit / 100 * leeway_percent
   writer.may_hold(held.plus(growth), usage.limit)
-    and usage.in_use + held.unused + growth.total() <= writer.share(usage.limit)
+    and usage.in_use + held.unused + growth.total() <= writer.share(usage.limit) + leeway
 }

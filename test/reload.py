@@ -48,7 +48,7 @@ FILLERS = {
     "quotes": ("quotes", "sip", lambda t: f"QUOTE {t} S{t % 7} NYSE 1 2"),
     "quotes of one book": ("quotes", "sip", lambda t: f"QUOTE {t} S NYSE 1 2"),
     "quotes of small books": ("quotes", "sip", lambda t: f"QUOTE {t} S{t % 3_001} NYSE 1 2"),
-    "quotes of middling books": ("quotes", "sip", lambda t: f"QUOTE {t} S{t % 1_103} NYSE 1 2"),
+    "quotes of middling books": ("quotes", "sip", lambda t: f"QUOTE {t} S{t % 701} NYSE 1 2"),
     "quotes at large prices": ("quotes", "sip", lambda t: f"QUOTE {t} S{t % 7} NYSE 1 {1 << 62}"),
     "symbols": ("quotes", "sip", lambda t: f"QUOTE {t} S{t:031} NYSE 1 2"),
     "venues": ("quotes", "sip", lambda t: f"QUOTE {t} S {t:032} 1 2"),
@@ -69,11 +69,11 @@ def retry_for(seconds, action):
             time.sleep(0.2)
 
 
-def check_drawn(kind, seed):
+def check_drawn(kind, seed, megabytes=None):
     """Draws a memory limit, and how many lines come in order before the rest come at random times."""
     rng = random.Random(f"{kind} {seed}")
     role, name, line_at = FILLERS[kind]
-    megabytes = rng.randint(16, 18) if kind == "notices" else rng.randint(16, 32)  # They're slow.
+    megabytes = megabytes or rng.randint(16, 18 if kind == "notices" else 32)  # They're slow.
     in_order = rng.choice([0, 0, 30_000, 200_000])
 
     def line_for(i):
@@ -109,3 +109,4 @@ def check_drawn(kind, seed):
 full_of_random_quotes()
 for kind in FILLERS:
     check_drawn(kind, seed=0)
+check_drawn("quotes of middling books", seed=1, megabytes=48)
