@@ -47,18 +47,24 @@ const growing_size_per_alert = 293
 
 const frozen_disposition_size = 68
 
-// An analyst's name isn't counted until the alert is closed, since `assign` is never refused.
-fn Alert.footprint(self) -> Int {
-  execution = @trade_through.execution
-  names = footprint.of_text(execution.symbol)
-    + footprint.of_text(execution.venue)
-    + footprint.of_text(execution.id)
-    + footprint.of_text(@trade_through.best.venue)
-  list_size_per_alert + growing_size_per_alert + names + @stage.footprint()
+pub fn Alert.footprint(self) -> Footprint {
+  raised_footprint(@trade_through).plus(@stage.footprint())
 }
 
-fn Stage.footprint(self) -> Int {
-  match self {
+pub fn raised_footprint(found: TradeThrough) -> Footprint {
+  names = footprint.of_text(found.execution.symbol)
+    + footprint.of_text(found.execution.venue)
+    + footprint.of_text(found.execution.id)
+    + footprint.of_text(found.best.venue)
+  Footprint {
+    kept: list_size_per_alert + growing_size_per_alert + names,
+    unused: growing_size_per_alert,
+  }
+}
+
+// An analyst's name isn't counted until the alert is closed, since `assign` is never refused.
+pub fn Stage.footprint(self) -> Footprint {
+  kept = match self {
     :unassigned | :assigned(_) => 0
     :closed(analyst, disposition) =>
       footprint.of_text(analyst) + footprint.of_text(disposition.note)
@@ -67,15 +73,15 @@ fn Stage.footprint(self) -> Int {
       + footprint.of_text(disposition.note)
       + frozen_disposition_size
   }
+
+  Footprint { kept }
 }
 
 pub type Alerts {
   pub readonly all: List<Alert> = [],
   assigned_count: Size = 0,
   held: Map<Text, Size> = Map(),  // for each analyst who has an open alert, its position in `all`
-  total_footprint: Int = 0,
 }
-  claim @total_footprint == @all.sum(alert => alert.footprint())
   claim @assigned_count <= @all.size
   claim every i, alert in @all {
     alert.id == i + 1 and (alert.stage is :unassigned) == (i >= @assigned_count)
@@ -160,15 +166,9 @@ pub fn Alerts.raise(edit self, trade_through: TradeThrough, now: Moment) {
   claim @all.size == (old @all).size + 1 and (old @all).is_prefix_of(@all)
   claim @all.last() == Alert { id: @all.size, trade_through, raised_at: now, stage: :unassigned }
 
-  alert = Alert { id: @all.size + 1, trade_through, raised_at: now }
-  @total_footprint += alert.footprint()
   step = 1 << max(@all.size.bit_width() - 4, 0)
   @all.reserve_exact(step - @all.size % step)
-  @all.push(alert)
-}
-
-pub fn Alerts.footprint(self) -> Footprint {
-  Footprint { kept: @total_footprint, unused: @all.size * growing_size_per_alert }
+  @all.push(Alert { id: @all.size + 1, trade_through, raised_at: now })
 }
 
 pub fn Alerts.held_by(self, analyst: Str) -> Alert? {
@@ -236,7 +236,6 @@ pub fn Alerts.close(edit self, closer: Person, id: Size, disposition: Dispositio
   if not stage.is_open() { fail Refusal.closed }
 
   @all[id - 1].stage = closed_stage(analyst, closer, disposition)
-  @total_footprint += @all[id - 1].stage.footprint()
   @held.swap_remove(analyst)
   analyst
 }
@@ -251,7 +250,7 @@ fn closed_stage(analyst: Str, closer: Person, disposition: Disposition) -> Stage
 // The most that `close` can add to the footprint.
 pub fn Alerts.growth(self, closer: Person, id: Size, disposition: Disposition) -> Footprint {
   analyst = @get(id)?.stage.analyst() else return Footprint {}
-  Footprint { kept: closed_stage(analyst, closer, disposition).footprint() }
+  closed_stage(analyst, closer, disposition).footprint()
 }
 
 // `venue` is where the execution took place, or none for any. Only ids above `after` match.

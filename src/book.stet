@@ -126,6 +126,12 @@ pub fn Book.look_back(self, execution: Execution) -> Quote? {
     }
   }
 
+  claim every time: Timestamp {
+    if @get(time) is some(stamped) and ends_search(execution, stamped) {
+      result is some(quote) and time <= quote.time
+    }
+  }
+
   start = market.second_before(execution.time)
   var end = execution.time
   for run in reverse @runs[..@runs.partition_point(run => run.widest.time <= execution.time)] {
@@ -266,6 +272,23 @@ pub fn Book.forget_before(edit self, horizon: Timestamp, done_before: Timestamp)
 
   @waste.gaps += size_before - @quotes.size
   if @waste.gaps * quotes_per_gap > @quotes.size { @repack() }
+  prove every execution: Execution {
+    found = (old self).look_back(execution)
+    if (old self).keeps(found) { @look_back(execution) == found }
+  } by {
+    looks_back_alike(old self, self, execution)
+  }
+}
+
+// A search that ends at a quote which is still there ends there again, if no quote has been added.
+proof fn looks_back_alike(before: Book, after: Book, execution: Execution) {
+  require every time: Timestamp {
+    after.get(time) is none or after.get(time) == before.get(time)
+  }
+
+  claim if (if before.look_back(execution) is some(found) { after.get(found.time) == found }) {
+    after.look_back(execution) == before.look_back(execution)
+  }
 }
 
 fn Book.first_time(self, start: Timestamp, end: Timestamp, is_cited: Bool) -> Timestamp? {

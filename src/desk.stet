@@ -23,6 +23,7 @@ pub type Desk {
   monitor: Monitor = Monitor.new(),
   alerts: Alerts = Alerts.new(),
   notices: Notices = Notices.new(),
+  alerts_footprint: Footprint = Footprint {},
 }
   // No command, including one that's added later, undoes a review or flags an execution again.
   claim every pub method except [restore] { alerts.keeps_alerts(old @alerts, @alerts) }
@@ -82,7 +83,7 @@ fn Desk.writer(self, command: Command) -> memory.Writer {
 }
 
 fn Desk.footprint(self) -> Footprint {
-  @monitor.footprint().plus(@alerts.footprint()).plus(@notices.footprint())
+  @monitor.footprint().plus(@alerts_footprint).plus(@notices.footprint())
 }
 
 // The most that the command can add to the footprint.
@@ -181,10 +182,10 @@ pub fn Desk.execute(edit self, command: Command) -> Answer fails Refusal {
       return :assigned(alert, @alerts.tally())
     }
     :close(analyst, id, disposition) => {
-      return :closed(@alerts.close(:analyst(analyst), id, disposition))
+      return :closed(@close(:analyst(analyst), id, disposition))
     }
     :close_as_supervisor(supervisor, id, disposition) => {
-      return :closed(@alerts.close(:supervisor(supervisor), id, disposition))
+      return :closed(@close(:supervisor(supervisor), id, disposition))
     }
     :self_help(notice, now) => {
       refuse_if_future(notice.time, now)
@@ -193,6 +194,12 @@ pub fn Desk.execute(edit self, command: Command) -> Answer fails Refusal {
   }
 
   :done
+}
+
+fn Desk.close(edit self, closer: Person, id: Size, disposition: Disposition) -> Text {
+  analyst = @alerts.close(closer, id, disposition)
+  @alerts_footprint = @alerts_footprint.plus(@alerts.all[id - 1].stage.footprint())
+  analyst
 }
 
 fn refuse_if_future(time: Timestamp, now: Moment) {
@@ -245,10 +252,15 @@ fn Desk.take_report(edit self, feed: Str, report: Report, now: Moment) {
     :quote(quoted) => @monitor.add_quote(feed, quoted)
     :quotes_complete(before) => @raise_all(@monitor.complete_quotes(feed, before), now)
     :execution(execution) => {
-      if @monitor.add_execution(execution) is some(found) { @alerts.raise(found, now) }
+      if @monitor.add_execution(execution) is some(found) { @raise(found, now) }
     }
     :executions_complete(before) => @monitor.complete_executions(feed, before)
   }
+}
+
+fn Desk.raise(edit self, found: TradeThrough, now: Moment) {
+  @alerts.raise(found, now)
+  @alerts_footprint = @alerts_footprint.plus(alerts.raised_footprint(found))
 }
 
 fn Desk.raise_all(edit self, trade_throughs: [TradeThrough], now: Moment) {
@@ -265,7 +277,7 @@ fn Desk.raise_all(edit self, trade_throughs: [TradeThrough], now: Moment) {
       == (old self).alerts_for(execution) + monitor.times_flagged(trade_throughs, execution)
   }
 
-  for found in trade_throughs { @alerts.raise(found, now) }
+  for found in trade_throughs { @raise(found, now) }
 }
 
 // ## Queries
@@ -373,7 +385,10 @@ pub Desk is state_machine.InRows {
   fn restore(edit self, row: SavedRow) {
     match row {
       :monitor(part) => @monitor.restore(part)
-      :alert(alert) => alerts.restore(edit @alerts, alert)
+      :alert(alert) => {
+        alerts.restore(edit @alerts, alert)
+        @alerts_footprint = @alerts_footprint.plus(alert.footprint())
+      }
       :notice(part) => @notices.restore(part)
     }
   }
