@@ -282,6 +282,24 @@ test "feeds that act at once raise one alert, against the best quote" with scena
   })
 }
 
+test "many connections can send large batches at once" with scenarios {
+  with_server(() => {
+    complete_quotes()
+    connections = List.filled_by(feeds.max_large_batches + 2, i => "oms{i}")
+    for name in connections {
+      expect send(name, "LOGIN executions oms-0123456789abcdef\n") == "OK oms\n"
+    }
+
+    simulate(only: [], () => tasks.map(connections, name => {
+      lines = List.filled_by(12, i => trade_through_line("{name}-{i}")).join("")
+      reply = write_bytes_until(name, lines, 10s, so_far => so_far.bytes().size == 12 * 3)
+      expect reply.bytes() == "OK\n".repeat(12)
+    }))
+
+    expect status("alerts") == 12 * connections.size
+  })
+}
+
 test "a new cutoff applies to the executions that are judged after the restart that sets it"
     with scenarios {
   with_server(() => {

@@ -49,9 +49,21 @@ pub proof fn leaves_room_to_catch_up(limit: Size, ahead: Footprint, later: Footp
   }
 }
 
+// Keeping that room doesn't shut out a feed that's ahead.
+pub proof fn lets_feeds_get_ahead(limit: Size, footprint: Footprint) {
+  require limit >= 32 << 20 and footprint.kept >= 0 and footprint.passing >= 0
+  claim if footprint.kept + footprint.passing * 5 / 3 <= limit / 2 {
+    Writer.feed.may_hold(footprint, limit)
+  }
+}
+
 // Whether `growth` may be added to what's `held`. The sum has to fit by itself, so that it can
 // always be reloaded, and also beside whatever else is in memory now.
 pub fn has_room(writer: Writer, usage: Usage, held: Footprint, growth: Footprint) -> Bool {
+  claim if result {
+    held.total() + growth.total() <= max(usage.limit, 0) * 70 / 100
+  }
+
   leeway = usage.limit / 100 * leeway_percent
   writer.may_hold(held.plus(growth), usage.limit)
     and usage.in_use + held.unused + growth.total() <= writer.share(usage.limit) + leeway

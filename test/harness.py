@@ -147,6 +147,13 @@ def review_one(name):
     assert (reply := analyst.ask(f"CLOSE {alert.split()[1]} exempt Checked.")) == "OK", reply
 
 
+def close_alerts(count, note):
+    analyst = Client("analyst", "analyst0")
+    for _ in range(count):
+        alert_id = analyst.ask("NEXT 0").split()[1]
+        assert analyst.ask(f"CLOSE {alert_id} exempt {note}") == "OK"
+
+
 def fill(client, line_for, at_least=10_001):
     """Sends lines until one is refused, and returns how many were accepted."""
     for first in range(0, MAX_LINES, BATCH):
