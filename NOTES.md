@@ -1,10 +1,12 @@
 # Notes
 
 ## Open questions
-- Should a self-help notice show on the alerts that were raised before it was entered? By the ticket's
-  words it would, but rule 8 says that evidence never changes, and the ticket doesn't lift that. So a late
-  or corrected notice gets `OK` and counts only for alerts that are raised afterwards. An earlier alert can
-  then lack a `self_help` that applied, or keep one that was withdrawn, and its analyst isn't told.
+- Must a feed that's ahead get half as far as it used to, even if its prices are over 2,147,483,647 ticks?
+  It gets about a quarter as far. Such quotes take nearly three times the room, and rules 13 and 14 come first.
+  It can also fall short of half when memory is mostly notices, or quotes that are evidence.
+- Should a notice that's entered during an outage show on the backlog's alerts? It does, since they're raised
+  after it. Without the outage, some would have been raised before it and wouldn't show it. That's the one
+  way in which rule 14's evidence can differ.
 
 ## Rules that must always hold
 1. An execution is compared with each venue's latest quote at or before its timestamp, and never
@@ -26,6 +28,10 @@
 11. A `COMPLETE` never brings the server down, however many alerts it releases and however many venues
     they have.
 12. Self-help only advises the analyst. The same executions raise the same alerts, whatever the notices say.
+13. Work that the server has accepted never stops it from serving under the same memory limit, however many
+    connections sent it, and also after a failed write or a restart.
+14. A backlog that meets README.md's rule is judged in full, with no restart, and gives the same alerts and
+    evidence as it would with no outage.
 
 ## Other rules
 - Of two quotes with the same symbol, venue and timestamp, the one that arrives last stands.
@@ -39,6 +45,7 @@
 - A venue whose own bid is above its own offer makes the market `crossed`, unless it's stale.
 - A venue is under self-help at an execution if its latest notice at or before that time says `on`, of
   those that were entered before the alert was raised. Of two for the same time, the last entered stands.
+- So a late or corrected notice gets `OK`, and changes no earlier alert. Its analyst isn't told.
 - Sending an old notice again enters it anew, so it replaces a correction that has the same time.
 - If the disk fails while a reply of 250 lines of evidence or more is being sent, it can end early with
   `ERR down`.
@@ -56,9 +63,9 @@
   feed can't send quotes from before the time that the others had all completed. That's so even if the
   server then fails to listen.
 - When memory is short, quotes and executions are refused with `ERR down`. The feed with the earliest
-  `COMPLETE` is refused last, so that it can catch up and free memory. That works if what the feeds
-  send between two marks fits in 5% of the limit, along with the second of quotes before the first mark.
-  A desk that needs more raises the memory limit.
+  `COMPLETE` is refused last, so that it can catch up and free memory. Lines that arrive together, up to
+  1,000, are refused together if they wouldn't all fit.
+- Quotes that have been dropped give their room back, so a restart makes little more.
 - Reviews go on until notes and notices have used another 5%, and then `CLOSE` and `SELFHELP` are refused too.
   `NEXT`, `SHOW`, `EVIDENCE`, `OPEN`, `STATUS` and a `COMPLETE` that's sent by itself always go on.
 - A client that has signed in is never dropped for being idle. One that closes its sending side

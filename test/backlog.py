@@ -100,11 +100,11 @@ class Outage:
         self.note_size = rng.choice([129, 1_025])
         self.notices = rng.choice([0, 1_000])
 
-        alert_size = 760 + 180 * len(self.venues)
+        alert_size = 760 + 140 * len(self.venues)
         needed = self.old_alerts * alert_size * 2 // 5
         needed += self.notes * (160 + self.note_size * 4 // 3) + self.notices * 160
-        needed += self.symbols * len(self.venues) * 700
-        needed += len(self.venues) * (3 * self.QUOTES + 1_000) * 90 + (3 * 100 + 1_000) * 1_200
+        needed += self.symbols * len(self.venues) * (600 + 70)
+        needed += len(self.venues) * (3 * self.QUOTES + 1_000) * 70 + (3 * 100 + 1_000) * 1_200
         needed += 1_000_000 + 6 * 20_000
         self.new_alerts = ((self.megabytes << 20) // 4 - needed) // alert_size
         print(vars(self))
