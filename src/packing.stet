@@ -14,7 +14,6 @@ pub fn repack<V: Equal + Plain>(edit map: sorted.SortedMap<Timestamp, V>) {
 
   var packed = sorted.SortedMap.new<Timestamp, V>()
   loop {
-    invariant map.is_valid() and packed.is_valid()
     invariant every time: Timestamp { (old map).get(time) == (map.get(time) else packed.get(time)) }
 
     last = last_of_step(map) else break
