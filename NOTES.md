@@ -5,8 +5,8 @@
   It gets about a quarter as far. Such quotes take nearly three times the room, and rules 13 and 14 come first.
   It can also fall short of half when memory is mostly notices, or quotes that are evidence.
 - Should a notice that's entered during an outage show on the backlog's alerts? It does, since they're raised
-  after it. Without the outage, some would have been raised before it and wouldn't show it. That's the one
-  way in which rule 14's evidence can differ.
+  after it. Without the outage, some would have been raised before it and wouldn't show it. Apart from that,
+  only what depends on the order of arrival can differ under rule 14, such as ids and which tied venue is named.
 
 ## Rules that must always hold
 1. An execution is compared with each venue's latest quote at or before its timestamp, and never
@@ -45,7 +45,7 @@
 - A venue whose own bid is above its own offer makes the market `crossed`, unless it's stale.
 - A venue is under self-help at an execution if its latest notice at or before that time says `on`, of
   those that were entered before the alert was raised. Of two for the same time, the last entered stands.
-- So a late or corrected notice gets `OK`, and changes no earlier alert. Its analyst isn't told.
+- A late or corrected notice gets `OK`, and changes no earlier alert, whose analyst isn't told.
 - Sending an old notice again enters it anew, so it replaces a correction that has the same time.
 - If the disk fails while a reply of 250 lines of evidence or more is being sent, it can end early with
   `ERR down`.
