@@ -264,6 +264,9 @@ fn Monitor.judge(self, execution: Execution) -> TradeThrough? {
 fn key_of(execution: Execution) -> ExecutionKey { (execution.time, execution.venue, execution.id) }
 
 fn details_of(execution: Execution) -> Details {
+  // The claims about executions rest on this, so it has to lose nothing.
+  claim execution_in(sorted.Entry { key: key_of(execution), value: result }) == execution
+
   Execution { symbol, side, price, is_sweep, .. } = execution
   Details { symbol, side, price, is_sweep }
 }
