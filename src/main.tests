@@ -1642,3 +1642,130 @@ test "an alert that's saved once the disk recovers is announced, though nobody s
     expect since.log_lines().count(line => line.contains("alert raised")) == 1
   })
 }
+
+// ## Edge cases
+
+test "an execution is known by its time, venue and id together" with scenarios {
+  with_one_second_cutoff(() => {
+    report("sip", ["QUOTE 1000 ACME NYSE 9999 10001", "COMPLETE 2000"])
+    report("oms", [
+      "EXECUTION 1500 ACME IEX buy 10002 e1",
+      "EXECUTION 1501 ACME IEX buy 10002 e1",
+      "EXECUTION 1500 ACME ARCA buy 10002 e1",
+    ])
+    expect send("oms", "EXECUTION 1500 ACME IEX sell 10002 e1\n") == "ERR conflict\n"
+    expect send("oms", "EXECUTION 1500 BOLT IEX buy 10002 e1\n") == "ERR conflict\n"
+    expect status("alerts") == 3
+  })
+}
+
+test "a mark never goes back, and a refused quote leaves the earlier price standing"
+    with scenarios {
+  with_one_second_cutoff(() => {
+    report("sip", ["QUOTE 900000 ACME NYSE 9999 10001", "COMPLETE 1000000", "COMPLETE 5"])
+    expect send("sip", "QUOTE 999999 ACME NYSE 9999 10005\n") == "ERR late\n"
+    report("sip", ["COMPLETE 2000000"])
+    report("oms", ["EXECUTION 1500000 ACME IEX buy 10002 e1"])
+    expect send("sue", "SHOW 1\n").contains(" best_venue=NYSE best_price=10001 best_time=900000 ")
+  })
+}
+
+test "prices of any size are judged, and kept as evidence through restarts" with scenarios {
+  with_one_second_cutoff(() => {
+    report("sip", [
+      "QUOTE 1000 ACME NYSE 2147483647 9223372036854775807",
+      "QUOTE 2000 ACME NYSE 2147483646 2147483647",
+      "QUOTE 3000 ACME NYSE 1 2147483648",
+      "COMPLETE 60000000",
+    ])
+    report("oms", [
+      "EXECUTION 2500 ACME IEX buy 2147483648 e1",
+      "EXECUTION 3000 ACME IEX buy 2147483648 e2",
+      "COMPLETE 60000000",
+    ])
+    expect status("alerts") == 1
+
+    expected = joined([
+      "OK 1 cutoff=1000000 exceptions=flicker",
+      "MARKET venue=NYSE time=2000 bid=2147483646 offer=2147483647 state=through "
+        + "flicker_time=1000 flicker_price=9223372036854775807",
+    ])
+    expect send("sue", "EVIDENCE 1\n") == expected
+    for stop in [Stop.kill, :sigterm] {
+      restart(stop)
+      expect send("sue", "EVIDENCE 1\n") == expected
+    }
+  })
+}
+
+test "the longest symbol, venue, id and note are kept whole, and longer ones are refused"
+    with scenarios {
+  with_one_second_cutoff(() => {
+    (symbol, venue, id) = ("S".repeat(32), "V".repeat(32), "E".repeat(64))
+    report("sip", ["QUOTE 1000 {symbol} {venue} 9999 10001", "COMPLETE 2000"])
+    report("oms", ["EXECUTION 1500 {symbol} IEX buy 10002 {id}"])
+    too_long: List<(Text, Text, Text)> = [
+      ("sip", "quotes", "QUOTE 2000 {symbol}S {venue} 9999 10001"),
+      ("sip", "quotes", "QUOTE 2000 {symbol} {venue}V 9999 10001"),
+      ("oms", "executions", "EXECUTION 1500 {symbol}S IEX buy 10002 {id}"),
+      ("oms", "executions", "EXECUTION 1500 {symbol} {venue}V buy 10002 {id}"),
+      ("oms", "executions", "EXECUTION 1500 {symbol} IEX buy 10002 {id}E"),
+    ]
+    for (name, role, line) in too_long { expect request_once(name, role, line) == "ERR syntax" }
+
+    expect send("ann", "NEXT\n").starts_with(
+      "ALERT 1 execution={id} time=1500 symbol={symbol} venue=IEX side=buy price=10002 "
+        + "best_venue={venue} "
+    )
+    note = "x".repeat(4_081)
+    expect send("ann", "CLOSE 1 exempt {note}x\n") == "ERR too_long\n"
+    expect request_once("ann", "analyst", "CLOSE 1 exempt {note}") == "OK"
+    expect field(send("sue", "SHOW 1\n"), "note") == note
+  })
+}
+
+test "the greatest time is from the future, and a greater one is malformed" with scenarios {
+  with_one_second_cutoff(() => {
+    expect send("sip", "COMPLETE 576460752303423488\n") == "ERR future\n"
+    report("sip", ["COMPLETE 5"])
+    reply = write_bytes("sip", "COMPLETE 576460752303423489\n", 1s)
+    expect reply.bytes() == "ERR syntax\n" and reply.is_closed()
+    expect status("quotes_complete") == 5
+  })
+}
+
+test "a new quote feed starts where the others are, and is then waited for" with scenarios {
+  with_one_second_cutoff(() => {
+    report("sip", ["COMPLETE 2000"])
+    restart(:sigterm, [listing("QUOTE_FEEDS", ["sip", "bats"])])
+    sign_in("bats", "quotes")
+    expect send("bats", "QUOTE 1999 ACME NYSE 9999 10001\n") == "ERR late\n"
+    report("bats", ["QUOTE 2000 ACME NYSE 9999 10001"])
+    report("oms", ["EXECUTION 2500 ACME IEX buy 10002 e1"])
+
+    report("sip", ["COMPLETE 3000"])
+    expect status("waiting_executions") == 1 and status("alerts") == 0
+    report("bats", ["COMPLETE 3000"])
+    expect status("waiting_executions") == 0 and status("alerts") == 1
+  })
+}
+
+test "a client that pauses for 30 seconds within a line is dropped, and a silent one isn't"
+    with scenarios {
+  with_one_second_cutoff(() => {
+    reply = write_bytes("oms", "EXECUTION 1500 ACME IEX buy 10002 e1", 29s)
+    expect reply.bytes().is_empty() and not reply.is_closed()
+    ending = write_bytes("oms", "", 2s)
+    expect ending.bytes().is_empty() and ending.is_closed()
+    expect status("waiting_executions") == 0 and status("alerts") == 0
+    report("sip", ["COMPLETE 5"])
+  })
+}
+
+test "a token with a space is accepted at the start, but can't sign in" with scenarios {
+  with_server(() => {
+    start(["ANALYSTS=ann:ann 0123456789abcdef,bob:bob-0123456789abcdef"])
+    expect send("stranger", "LOGIN analyst ann 0123456789abcdef\n") == "ERR syntax\n"
+    expect request_once("bob", "analyst", "NEXT 0") == "NONE"
+  })
+}
