@@ -3,6 +3,7 @@
 import ./footprint { Footprint }
 import ./market { Code }
 import ./refusal { Refusal }
+import ./sizes
 import ./trade_through { TradeThrough }
 
 pub type Verdict = violation | exempt | bad_data
@@ -38,27 +39,18 @@ pub data Alert {
   stage: Stage = :unassigned,
 }
 
-// The most memory that an unassigned alert takes, in bytes.
-pub const max_alert_size = 420
-
-// The list of alerts grows by an eighth at most, and is in memory twice while it does.
-const list_size_per_alert = 260
-const growing_size_per_alert = 293
-
-const frozen_disposition_size = 68
-
 pub fn Alert.footprint(self) -> Footprint {
   raised_footprint(@trade_through).plus(@stage.footprint())
 }
 
 pub fn raised_footprint(found: TradeThrough) -> Footprint {
-  names = footprint.of_text(found.execution.symbol)
-    + footprint.of_text(found.execution.venue)
-    + footprint.of_text(found.execution.id)
-    + footprint.of_text(found.best.venue)
+  names = sizes.of_text(found.execution.symbol)
+    + sizes.of_text(found.execution.venue)
+    + sizes.of_text(found.execution.id)
+    + sizes.of_text(found.best.venue)
   Footprint {
-    kept: list_size_per_alert + growing_size_per_alert + names,
-    unused: growing_size_per_alert,
+    kept: sizes.alert + sizes.alert_in_grown_list + names,
+    reserved: sizes.alert_in_grown_list,
   }
 }
 
@@ -66,12 +58,11 @@ pub fn raised_footprint(found: TradeThrough) -> Footprint {
 pub fn Stage.footprint(self) -> Footprint {
   kept = match self {
     :unassigned | :assigned(_) => 0
-    :closed(analyst, disposition) =>
-      footprint.of_text(analyst) + footprint.of_text(disposition.note)
-    :closed_by_supervisor(analyst, supervisor, disposition) => footprint.of_text(analyst)
-      + footprint.of_text(supervisor)
-      + footprint.of_text(disposition.note)
-      + frozen_disposition_size
+    :closed(analyst, disposition) => sizes.of_text(analyst) + sizes.of_text(disposition.note)
+    :closed_by_supervisor(analyst, supervisor, disposition) => sizes.of_text(analyst)
+      + sizes.of_text(supervisor)
+      + sizes.of_text(disposition.note)
+      + sizes.frozen_disposition
   }
 
   Footprint { kept }
@@ -166,9 +157,15 @@ pub fn Alerts.raise(edit self, trade_through: TradeThrough, now: Moment) {
   claim @all.size == (old @all).size + 1 and (old @all).is_prefix_of(@all)
   claim @all.last() == Alert { id: @all.size, trade_through, raised_at: now, stage: :unassigned }
 
-  step = 1 << max(@all.size.bit_width() - 4, 0)
-  @all.reserve_exact(step - @all.size % step)
+  make_room(edit @all)
   @all.push(Alert { id: @all.size + 1, trade_through, raised_at: now })
+}
+
+// A list is in memory twice while it grows. So this one grows by an eighth at most, instead of
+// doubling, which `sizes.alert_in_grown_list` relies on.
+fn make_room(edit all: List<Alert>) {
+  step = 1 << max(all.size.bit_width() - 4, 0)
+  all.reserve_exact(step - all.size % step)
 }
 
 pub fn Alerts.held_by(self, analyst: Str) -> Alert? {

@@ -15,6 +15,8 @@ test "an alert with the longest names fits in the memory that's kept for it" {
 
   trade_through = TradeThrough { execution, best: Protected { venue: code, price: 1, time: 1 } }
   alert = Alert { id: 1, trade_through, raised_at: Moment.epoch() }
-  expect bytes.memory_size(alert) is some(size) and size <= max_alert_size
-  expect alert.footprint().total() <= 2 * max_alert_size  // which a waiting execution counts for
+  expect bytes.memory_size(alert) is some(size) and size <= sizes.largest_alert
+
+  // which a waiting execution counts for
+  expect alert.footprint().total() <= 2 * sizes.largest_alert
 }

@@ -5,6 +5,7 @@ import sorted
 import ./large_quotes { LargeQuotes }
 import ./market { Execution, Price, Quote, Timestamp }
 import ./packing
+import ./sizes
 import ./slot { Slot }
 
 type Slots = sorted.SortedMap<Timestamp, Slot>

@@ -33,18 +33,7 @@ pub fn Book.plan(self, edit extent: Extent, quote: Quote) {
   extent.last_time = max(extent.last_time, quote.time)
 }
 
-// In bytes, with the runs. Even a map whose keys came in order may have room for twice as many. If
-// they didn't, it has split its blocks too.
-pub fn Extent.footprint(self) -> Int {
-  (slot_size, large_size) = if @is_disordered { (44, 76) } else { (36, 62) }
-  slots = @padded(@count) * slot_size
-  if @large_count == 0 { slots } else { slots + 100 + @padded(@large_count) * large_size }
-}
-
-// A small map splits its blocks until they hold 64 entries or fewer, which wastes more.
-fn Extent.padded(self, count: Int) -> Int {
-  if @is_disordered and count > 64 { count + min(count, 420) * 4 / 7 } else { count }
-}
+pub fn Extent.footprint(self) -> Int { sizes.of_quotes(@count, @large_count, @is_disordered) }
 
 fn Book.repack(edit self) {
   claim every time: Timestamp { @has_same_quote_at(time, old self) }

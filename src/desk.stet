@@ -13,6 +13,7 @@ import ./monitor { Monitor }
 import ./progress
 import ./refusal { Refusal }
 import ./self_help { Notice, Notices }
+import ./sizes
 import ./trade_through { TradeThrough }
 
 // How far a client's time may be ahead of the server's clock. Without a limit, one mark in the
@@ -93,7 +94,7 @@ fn Desk.growth(self, command: Command) -> Footprint {
     :close(name, id, disposition) => @alerts.growth(:analyst(name), id, disposition)
     :close_as_supervisor(name, id, disposition) =>
       @alerts.growth(:supervisor(name), id, disposition)
-    :self_help(_, _) => Footprint { kept: self_help.notice_footprint }
+    :self_help(_, _) => Footprint { kept: sizes.notice }
     :assign(_) | :configure(_, _) => Footprint {}
   }
 }

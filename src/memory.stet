@@ -1,6 +1,7 @@
 // Decides who may still add to the Desk when memory is short.
 import runtime
 import ./footprint { Footprint }
+import ./sizes
 
 // How much of the memory limit each may fill, which leaves room for those below it.
 pub table Writer | percent: Int {
@@ -21,14 +22,11 @@ pub fn measure() -> Usage? {
 // connections, or the pages that the old data leaves partly used in a reload after a failed write.
 const leeway_percent = 5
 
-// Even a new process can leave this much in partly used pages. The 5% between two writers covers
-// it, unless the limit is small.
-const allocator_overhead = 3 << 20
-
 fn Writer.share(self, limit: Int) -> Int { limit / 100 * @percent }
 
+// The 5% between two writers covers the partly used pages, unless the limit is small.
 fn Writer.max_footprint(self, limit: Int) -> Int {
-  @share(limit) - max(allocator_overhead - limit / 20, 0)
+  @share(limit) - max(sizes.partly_used_pages - limit / 20, 0)
 }
 
 // A feed that's ahead can't free what it adds. So it may use only three fifths of the room that the
@@ -66,5 +64,5 @@ pub fn has_room(writer: Writer, usage: Usage, held: Footprint, growth: Footprint
 
   leeway = usage.limit / 100 * leeway_percent
   writer.may_hold(held.plus(growth), usage.limit)
-    and usage.in_use + held.unused + growth.total() <= writer.share(usage.limit) + leeway
+    and usage.in_use + held.reserved + growth.total() <= writer.share(usage.limit) + leeway
 }

@@ -3,7 +3,6 @@
 part monitor_memory, monitor_terms
 
 import sorted
-import ./alerts
 import ./book { Book, Waste }
 import ./evidence
 import ./footprint { Footprint }
@@ -13,6 +12,7 @@ import ./market {
 import ./progress { Progress }
 import ./refusal { Refusal }
 import ./self_help { Notices }
+import ./sizes
 import ./trade_through { Cutoff, TradeThrough }
 
 // Forgetting visits every book, so it's done only when the horizon passes a multiple of this many
@@ -114,8 +114,8 @@ fn Monitor.record(edit self, quoted: VenueQuote, is_cited: Bool = false) {
   book.record(quoted.quote, is_cited)
   @reports_footprint += book.extent().footprint()
   if venues.size > venue_count {
-    @books_footprint += venues_growth(venue_count, 1)
-    @books_footprint += symbols_growth(symbol_count, @books.size - symbol_count)
+    @books_footprint += sizes.venues.growth(venue_count, 1)
+    @books_footprint += sizes.symbols.growth(symbol_count, @books.size - symbol_count)
   }
 }
 

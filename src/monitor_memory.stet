@@ -3,11 +3,11 @@ part of monitor
 
 // A mark can turn every waiting execution into an alert at once, and is never refused for memory.
 // So each counts for this much more, which allows for the copies that are made meanwhile.
-const waiting_footprint = 2 * alerts.max_alert_size
+const waiting_footprint = 2 * sizes.largest_alert
 
 pub fn Monitor.footprint(self) -> Footprint {
-  unused = @waiting_count() * waiting_footprint
-  Footprint { kept: @books_footprint, passing: @reports_footprint + unused, unused }
+  reserved = @waiting_count() * waiting_footprint
+  Footprint { kept: @books_footprint, passing: @reports_footprint + reserved, reserved }
 }
 
 // The most that these reports can add. It counts each as new, and as if no mark came between them.
@@ -37,10 +37,10 @@ fn Monitor.quotes_growth(self, reports: [Report]) -> Footprint {
   }
 
   for symbol, count in new_venues {
-    growth.kept += venues_growth(@books.get(symbol)?.size else 0, count)
+    growth.kept += sizes.venues.growth(@books.get(symbol)?.size else 0, count)
   }
 
-  growth.kept += symbols_growth(
+  growth.kept += sizes.symbols.growth(
     @books.size,
     new_venues.count((symbol, _) => not @books.has(symbol)),
   )
@@ -51,15 +51,6 @@ fn Monitor.book(self, symbol: Code, venue: Code) -> read Book? {
   (try @books.get(symbol)).get(venue)
 }
 
-// It allows for half-empty blocks.
 fn execution_footprint(symbol: Str, venue: Str, id: Str) -> Int {
-  220 + footprint.of_text(symbol) + footprint.of_text(venue) + footprint.of_text(id)
-}
-
-fn symbols_growth(count: Int, more: Int) -> Int {
-  footprint.of_map_growth(count, more, slot_size: 100, entry_size: 34)
-}
-
-fn venues_growth(count: Int, more: Int) -> Int {
-  footprint.of_map_growth(count, more, slot_size: 135, entry_size: 90)
+  sizes.execution + sizes.of_text(symbol) + sizes.of_text(venue) + sizes.of_text(id)
 }

@@ -5,6 +5,7 @@
 import sorted
 import ./footprint { Footprint }
 import ./market { Code, Timestamp }
+import ./sizes
 
 // Self-help against the venue was declared or lifted, from `time` on.
 pub data Notice { venue: Code, is_on: Bool, time: Timestamp }
@@ -104,10 +105,7 @@ pub fn Notices.since(self, venue: Code, time: Timestamp, alert_id: Int) -> Times
   if notice.is_on { notice.time } else { none }
 }
 
-// In bytes. It allows for half-empty blocks, and for the longest name.
-pub const notice_footprint = 150
-
-pub fn Notices.footprint(self) -> Footprint { Footprint { kept: @is_on.size * notice_footprint } }
+pub fn Notices.footprint(self) -> Footprint { Footprint { kept: @is_on.size * sizes.notice } }
 
 // ## Snapshots
 
