@@ -39,24 +39,19 @@ pub data Alert {
   stage: Stage = :unassigned,
 }
 
-pub fn Alert.footprint(self) -> Footprint {
-  raised_footprint(@trade_through).plus(@stage.footprint())
-}
+// What it holds outside the list of alerts, in bytes.
+spec fn Alert.heap_size(self) -> Int { names_size(@trade_through) + @stage.heap_size() }
 
-pub fn raised_footprint(found: TradeThrough) -> Footprint {
-  names = sizes.of_text(found.execution.symbol)
+fn names_size(found: TradeThrough) -> Int {
+  sizes.of_text(found.execution.symbol)
     + sizes.of_text(found.execution.venue)
     + sizes.of_text(found.execution.id)
     + sizes.of_text(found.best.venue)
-  Footprint {
-    kept: sizes.alert + sizes.alert_in_grown_list + names,
-    reserved: sizes.alert_in_grown_list,
-  }
 }
 
 // An analyst's name isn't counted until the alert is closed, since `assign` is never refused.
-pub fn Stage.footprint(self) -> Footprint {
-  kept = match self {
+fn Stage.heap_size(self) -> Int {
+  match self {
     :unassigned | :assigned(_) => 0
     :closed(analyst, disposition) => sizes.of_text(analyst) + sizes.of_text(disposition.note)
     :closed_by_supervisor(analyst, supervisor, disposition) => sizes.of_text(analyst)
@@ -64,15 +59,15 @@ pub fn Stage.footprint(self) -> Footprint {
       + sizes.of_text(disposition.note)
       + sizes.frozen_disposition
   }
-
-  Footprint { kept }
 }
 
 pub type Alerts {
   pub readonly all: List<Alert> = [],
   assigned_count: Size = 0,
   held: Map<Text, Size> = Map(),  // for each analyst who has an open alert, its position in `all`
+  heap_size: i128 = 0,            // It's this wide so that restoring is proved never to overflow.
 }
+  claim @heap_size == @all.sum(alert => alert.heap_size())
   claim @assigned_count <= @all.size
   claim every i, alert in @all {
     alert.id == i + 1 and (alert.stage is :unassigned) == (i >= @assigned_count)
@@ -157,8 +152,10 @@ pub fn Alerts.raise(edit self, trade_through: TradeThrough, now: Moment) {
   claim @all.size == (old @all).size + 1 and (old @all).is_prefix_of(@all)
   claim @all.last() == Alert { id: @all.size, trade_through, raised_at: now, stage: :unassigned }
 
+  proof sum_bounds(@all, alert => alert.heap_size(), 0, Int.max_value())
   make_room(edit @all)
   @all.push(Alert { id: @all.size + 1, trade_through, raised_at: now })
+  @heap_size += names_size(trade_through)
 }
 
 // A list is in memory twice while it grows. So this one grows by an eighth at most, instead of
@@ -232,7 +229,9 @@ pub fn Alerts.close(edit self, closer: Person, id: Size, disposition: Dispositio
   if closer is :analyst(name) and name != analyst { fail Refusal.not_yours }
   if not stage.is_open() { fail Refusal.closed }
 
+  proof sum_bounds(@all, alert => alert.heap_size(), 0, Int.max_value())
   @all[id - 1].stage = closed_stage(analyst, closer, disposition)
+  @heap_size += @all[id - 1].stage.heap_size()
   @held.swap_remove(analyst)
   analyst
 }
@@ -244,10 +243,20 @@ fn closed_stage(analyst: Str, closer: Person, disposition: Disposition) -> Stage
   }
 }
 
-// The most that `close` can add to the footprint.
-pub fn Alerts.growth(self, closer: Person, id: Size, disposition: Disposition) -> Footprint {
+pub fn Alerts.footprint(self) -> Footprint {
+  reserved = @all.size * sizes.alert_in_grown_list
+  Footprint { kept: @all.size * sizes.alert + Int(@heap_size) + reserved, reserved }
+}
+
+// The most that `close` can add. Room for raising an alert is counted with its execution.
+pub fn Alerts.closing_growth(
+  self,
+  closer: Person,
+  id: Size,
+  disposition: Disposition,
+) -> Footprint {
   analyst = @get(id)?.stage.analyst() else return Footprint {}
-  closed_stage(analyst, closer, disposition).footprint()
+  Footprint { kept: closed_stage(analyst, closer, disposition).heap_size() }
 }
 
 // `venue` is where the execution took place, or none for any. Only ids above `after` match.

@@ -14,9 +14,10 @@ test "an alert with the longest names fits in the memory that's kept for it" {
   }
 
   trade_through = TradeThrough { execution, best: Protected { venue: code, price: 1, time: 1 } }
-  alert = Alert { id: 1, trade_through, raised_at: Moment.epoch() }
-  expect bytes.memory_size(alert) is some(size) and size <= sizes.largest_alert
+  var alerts = Alerts.new()
+  alerts.raise(trade_through, Moment.epoch())
+  expect bytes.memory_size(alerts.all[0]) is some(size) and size <= sizes.largest_alert
 
-  // which a waiting execution counts for
-  expect alert.footprint().total() <= 2 * sizes.largest_alert
+  // A waiting execution counts for this much.
+  expect alerts.footprint().total() <= 2 * sizes.largest_alert
 }

@@ -13,7 +13,6 @@ import ./monitor { Monitor }
 import ./progress
 import ./refusal { Refusal }
 import ./self_help { Notice, Notices }
-import ./sizes
 import ./trade_through { TradeThrough }
 
 // How far a client's time may be ahead of the server's clock. Without a limit, one mark in the
@@ -24,7 +23,6 @@ pub type Desk {
   monitor: Monitor = Monitor.new(),
   alerts: Alerts = Alerts.new(),
   notices: Notices = Notices.new(),
-  alerts_footprint: Footprint = Footprint {},
 }
   // No command, including one that's added later, undoes a review or flags an execution again.
   claim every pub method except [restore] { alerts.keeps_alerts(old @alerts, @alerts) }
@@ -84,17 +82,17 @@ fn Desk.writer(self, command: Command) -> memory.Writer {
 }
 
 fn Desk.footprint(self) -> Footprint {
-  @monitor.footprint().plus(@alerts_footprint).plus(@notices.footprint())
+  @monitor.footprint().plus(@alerts.footprint()).plus(@notices.footprint())
 }
 
 // The most that the command can add to the footprint.
 fn Desk.growth(self, command: Command) -> Footprint {
   match command {
     :report(_, reports, _) => @monitor.growth(reports)
-    :close(name, id, disposition) => @alerts.growth(:analyst(name), id, disposition)
+    :close(name, id, disposition) => @alerts.closing_growth(:analyst(name), id, disposition)
     :close_as_supervisor(name, id, disposition) =>
-      @alerts.growth(:supervisor(name), id, disposition)
-    :self_help(_, _) => Footprint { kept: sizes.notice }
+      @alerts.closing_growth(:supervisor(name), id, disposition)
+    :self_help(_, _) => self_help.notice_growth
     :assign(_) | :configure(_, _) => Footprint {}
   }
 }
@@ -183,10 +181,10 @@ pub fn Desk.execute(edit self, command: Command) -> Answer fails Refusal {
       return :assigned(alert, @alerts.tally())
     }
     :close(analyst, id, disposition) => {
-      return :closed(@close(:analyst(analyst), id, disposition))
+      return :closed(@alerts.close(:analyst(analyst), id, disposition))
     }
     :close_as_supervisor(supervisor, id, disposition) => {
-      return :closed(@close(:supervisor(supervisor), id, disposition))
+      return :closed(@alerts.close(:supervisor(supervisor), id, disposition))
     }
     :self_help(notice, now) => {
       refuse_if_future(notice.time, now)
@@ -195,12 +193,6 @@ pub fn Desk.execute(edit self, command: Command) -> Answer fails Refusal {
   }
 
   :done
-}
-
-fn Desk.close(edit self, closer: Person, id: Size, disposition: Disposition) -> Text {
-  analyst = @alerts.close(closer, id, disposition)
-  @alerts_footprint = @alerts_footprint.plus(@alerts.all[id - 1].stage.footprint())
-  analyst
 }
 
 fn refuse_if_future(time: Timestamp, now: Moment) {
@@ -253,15 +245,10 @@ fn Desk.take_report(edit self, feed: Str, report: Report, now: Moment) {
     :quote(quoted) => @monitor.add_quote(feed, quoted)
     :quotes_complete(before) => @raise_all(@monitor.complete_quotes(feed, before), now)
     :execution(execution) => {
-      if @monitor.add_execution(execution) is some(found) { @raise(found, now) }
+      if @monitor.add_execution(execution) is some(found) { @alerts.raise(found, now) }
     }
     :executions_complete(before) => @monitor.complete_executions(feed, before)
   }
-}
-
-fn Desk.raise(edit self, found: TradeThrough, now: Moment) {
-  @alerts.raise(found, now)
-  @alerts_footprint = @alerts_footprint.plus(alerts.raised_footprint(found))
 }
 
 fn Desk.raise_all(edit self, trade_throughs: [TradeThrough], now: Moment) {
@@ -278,7 +265,7 @@ fn Desk.raise_all(edit self, trade_throughs: [TradeThrough], now: Moment) {
       == (old self).alerts_for(execution) + monitor.times_flagged(trade_throughs, execution)
   }
 
-  for found in trade_throughs { @raise(found, now) }
+  for found in trade_throughs { @alerts.raise(found, now) }
 }
 
 // ## Queries
@@ -386,10 +373,7 @@ pub Desk is state_machine.InRows {
   fn restore(edit self, row: SavedRow) {
     match row {
       :monitor(part) => @monitor.restore(part)
-      :alert(alert) => {
-        alerts.restore(edit @alerts, alert)
-        @alerts_footprint = @alerts_footprint.plus(alert.footprint())
-      }
+      :alert(alert) => alerts.restore(edit @alerts, alert)
       :notice(part) => @notices.restore(part)
     }
   }

@@ -4,6 +4,10 @@
 // order, and as little as half full if they didn't, so a reload can need twice what the running
 // server did. A footprint is the same after a reload, and covers the worst. The sizes that go into
 // it are in sizes.stet.
+//
+// Each part of the Desk counts for itself. It has a `footprint`, and a `growth` for each change
+// that can be refused for memory. What would take a search to add up is kept as a running total, by
+// the part's own methods.
 
 pub data Footprint {
   kept: Int = 0,      // for good

@@ -107,6 +107,9 @@ pub fn Notices.since(self, venue: Code, time: Timestamp, alert_id: Int) -> Times
 
 pub fn Notices.footprint(self) -> Footprint { Footprint { kept: @is_on.size * sizes.notice } }
 
+// The most that `enter` can add.
+pub const notice_growth = Footprint { kept: sizes.notice }
+
 // ## Snapshots
 
 pub data Row { notice: Notice, first_alert: Int }

@@ -18,6 +18,9 @@ const steps_per_doubling = 4
 const bytes_per_overhead_byte = 16
 
 pub fn of_text(text: Str) -> Int {
+  claim text.size <= result <= 2 * text.size + 17
+  claim never panics
+
   step = if text.size <= max_small_allocation {
     small_step
   } else {
