@@ -13,11 +13,23 @@ const quotes_per_gap = 16
 
 pub fn Book.restore_waste(edit self, waste: Waste) { @waste = waste }
 
-// All that a book's footprint depends on.
-pub type Extent { count: Int, large_count: Int, last_time: Timestamp, is_disordered: Bool }
+// The footprint of its quotes, in bytes.
+pub fn Book.footprint(self) -> Int {
+  sizes.of_quotes(@quotes.size, @large.count(), @waste.is_disordered)
+}
 
-pub fn Book.extent(self) -> Extent {
-  Extent {
+// The most that a book could hold if some quotes were recorded in it.
+pub type Forecast {
+  footprint_now: Int,
+  count: Int,
+  large_count: Int,
+  last_time: Timestamp,
+  is_disordered: Bool,
+}
+
+pub fn Book.start_forecast(self) -> Forecast {
+  Forecast {
+    footprint_now: @footprint(),
     count: @quotes.size,
     large_count: @large.count(),
     last_time: @last_time(),
@@ -25,15 +37,17 @@ pub fn Book.extent(self) -> Extent {
   }
 }
 
-// What recording the quote would do at most to `extent`, which is this book's or follows from it.
-pub fn Book.plan(self, edit extent: Extent, quote: Quote) {
-  extent.count += 1
-  extent.large_count += Int(not slot.fits(quote))
-  if quote.time < extent.last_time and not @quotes.has(quote.time) { extent.is_disordered = true }
-  extent.last_time = max(extent.last_time, quote.time)
+// Counts the quote as new, even if it would replace another. `book` is the one that's forecast.
+pub fn Forecast.add(edit self, quote: Quote, book: Book) {
+  @count += 1
+  @large_count += Int(not slot.fits(quote))
+  if quote.time < @last_time and not book.quotes.has(quote.time) { @is_disordered = true }
+  @last_time = max(@last_time, quote.time)
 }
 
-pub fn Extent.footprint(self) -> Int { sizes.of_quotes(@count, @large_count, @is_disordered) }
+pub fn Forecast.growth(self) -> Int {
+  sizes.of_quotes(@count, @large_count, @is_disordered) - @footprint_now
+}
 
 fn Book.repack(edit self) {
   claim every time: Timestamp { @has_same_quote_at(time, old self) }

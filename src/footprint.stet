@@ -5,9 +5,9 @@
 // server did. A footprint is the same after a reload, and covers the worst. The sizes that go into
 // it are in sizes.stet.
 //
-// Each part of the Desk counts for itself. It has a `footprint`, and a `growth` for each change
-// that can be refused for memory. What would take a search to add up is kept as a running total, by
-// the part's own methods.
+// Each part of the Desk counts for itself. It has a `footprint`, and says the most growth for each
+// change that can be refused for memory. What would take a search to add up is kept as a running
+// total, by the part's own methods.
 
 pub data Footprint {
   kept: Int = 0,      // for good

@@ -43,9 +43,7 @@ pub type Monitor {
   // judged ones stay until the horizon passes them, so that a repeat raises no second alert.
   executions: sorted.SortedMap<ExecutionKey, Details> = sorted.SortedMap.new(),
 
-  // The footprints of the books without their quotes, and of the quotes and the executions.
-  books_footprint: Int = 0,
-  reports_footprint: Int = 0,
+  counted: Footprint = Footprint {},  // a running total for the books and the executions
 }
   claim @executions.is_valid()
   claim every entry in @executions.entries() { is_well_formed(entry.key) }
@@ -110,12 +108,10 @@ fn Monitor.record(edit self, quoted: VenueQuote, is_cited: Bool = false) {
   edit venues = @books.get_or_insert_by(quoted.symbol, () => Map())
   venue_count = venues.size
   edit book = venues.get_or_insert_by(quoted.venue, () => Book.new())
-  @reports_footprint -= book.extent().footprint()
-  book.record(quoted.quote, is_cited)
-  @reports_footprint += book.extent().footprint()
+  change_book(edit book, edit @counted, (edit changed) => changed.record(quoted.quote, is_cited))
   if venues.size > venue_count {
-    @books_footprint += sizes.venues.growth(venue_count, 1)
-    @books_footprint += sizes.symbols.growth(symbol_count, @books.size - symbol_count)
+    @counted.kept += sizes.venues.growth(venue_count, 1)
+      + sizes.symbols.growth(symbol_count, @books.size - symbol_count)
   }
 }
 
@@ -173,18 +169,21 @@ pub fn Monitor.add_execution(edit self, execution: Execution) -> TradeThrough? {
   claim if succeeds and result is some(found) { captures(old self, self, found) and @backs(found) }
 
   if execution.time < @horizon() { fail Refusal.late }
-  key = key_of(execution)
-  if @executions.get(key) is some(known) {
+  if @executions.get(key_of(execution)) is some(known) {
     if known != details_of(execution) { fail Refusal.conflict }
     return none
   }
 
-  _ = @executions.put(key, details_of(execution))
-  @reports_footprint += execution_footprint(execution.symbol, execution.venue, execution.id)
+  @remember(execution)
   if execution.time >= @quote_feeds.complete_before { return none }
   found = try @judge(execution)
   @cite(execution)
   found
+}
+
+fn Monitor.remember(edit self, execution: Execution) {
+  _ = @executions.put(key_of(execution), details_of(execution))
+  @counted.passing += execution_footprint(execution.symbol, execution.venue, execution.id)
 }
 
 pub fn Monitor.complete_executions(edit self, feed: Str, before: Timestamp) {
@@ -382,14 +381,15 @@ fn Monitor.forget_since(edit self, old_horizon: Timestamp) {
   if horizon / sweep_interval == old_horizon / sweep_interval { return }
 
   for entry in @executions.iter().less_than(first_key_at(horizon)) {
-    @reports_footprint -= execution_footprint(entry.value.symbol, entry.key.1, entry.key.2)
+    @counted.passing -= execution_footprint(entry.value.symbol, entry.key.1, entry.key.2)
   }
 
   forget_executions(edit @executions, horizon)
   last_sweep = old_horizon - old_horizon % sweep_interval  // or somewhat later
   for _, edit venues in @books {
-    @reports_footprint -= forget_quotes(
+    forget_quotes(
       edit venues,
+      edit @counted,
       market.second_before(horizon),
       market.second_before(last_sweep),
     )
@@ -407,8 +407,12 @@ fn forget_executions(edit executions: sorted.SortedMap<ExecutionKey, Details>, h
   executions.remove_range(first_key_at(0), first_key_at(horizon))
 }
 
-// Returns how much smaller their footprint is.
-fn forget_quotes(edit venues: Map<Code, Book>, horizon: Timestamp, done_before: Timestamp) -> Int {
+fn forget_quotes(
+  edit venues: Map<Code, Book>,
+  edit counted: Footprint,
+  horizon: Timestamp,
+  done_before: Timestamp,
+) {
   claim every venue: Code, time: Timestamp {
     if time >= horizon {
       venues.get(venue)?.at(time) == (old venues).get(venue)?.at(time)
@@ -423,15 +427,14 @@ fn forget_quotes(edit venues: Map<Code, Book>, horizon: Timestamp, done_before: 
     }
   }
 
-  var freed = 0
   for _, edit book in venues {
     if book.quote_count() <= 1 { continue }
-    freed += book.extent().footprint()
-    book.forget_before(horizon, done_before)
-    freed -= book.extent().footprint()
+    change_book(
+      edit book,
+      edit counted,
+      (edit changed) => changed.forget_before(horizon, done_before),
+    )
   }
-
-  freed
 }
 
 // ## Snapshots
@@ -471,14 +474,12 @@ pub fn Monitor.restore(edit self, row: Row) {
     :quote(quoted) => @record(quoted)
     :cited_quote(quoted) => @record(quoted, is_cited: true)
     :waste(symbol, venue, waste) => {
-      edit book = @books[symbol][venue]
-      @reports_footprint -= book.extent().footprint()
-      book.restore_waste(waste)
-      @reports_footprint += book.extent().footprint()
+      change_book(
+        edit @books[symbol][venue],
+        edit @counted,
+        (edit changed) => changed.restore_waste(waste),
+      )
     }
-    :execution(execution) => {
-      _ = @executions.put(key_of(execution), details_of(execution))
-      @reports_footprint += execution_footprint(execution.symbol, execution.venue, execution.id)
-    }
+    :execution(execution) => @remember(execution)
   }
 }

@@ -7,7 +7,14 @@ const waiting_footprint = 2 * sizes.largest_alert
 
 pub fn Monitor.footprint(self) -> Footprint {
   reserved = @waiting_count() * waiting_footprint
-  Footprint { kept: @books_footprint, passing: @reports_footprint + reserved, reserved }
+  @counted.plus(Footprint { passing: reserved, reserved })
+}
+
+// Whatever can change a book's footprint goes through here, so that the total follows it.
+fn change_book(edit book: Book, edit counted: Footprint, change: fn(edit Book)) {
+  before = book.footprint()
+  change(edit book)
+  counted.passing += book.footprint() - before
 }
 
 // The most that these reports can add. It counts each as new, and as if no mark came between them.
@@ -23,27 +30,26 @@ pub fn Monitor.growth(self, reports: [Report]) -> Footprint {
 
 fn Monitor.quotes_growth(self, reports: [Report]) -> Footprint {
   no_book = Book.new()
-  var growth = Footprint {}, extents = Map<(Str, Str), book.Extent>(), new_venues = Map<Str, Int>()
+  var forecasts = Map<(Str, Str), book.Forecast>(), new_venues = Map<Str, Int>()
   for report in reports {
     :quote(VenueQuote { symbol, venue, quote }) = report else continue
     known = @book(symbol, venue)
-    if known is none and not extents.has((symbol, venue)) { new_venues.increment(symbol) }
+    if known is none and not forecasts.has((symbol, venue)) { new_venues.increment(symbol) }
 
     its_book = known else no_book
-    edit extent = extents.get_or_insert_by((symbol, venue), () => its_book.extent())
-    growth.passing -= extent.footprint()
-    its_book.plan(edit extent, quote)
-    growth.passing += extent.footprint()
+    forecasts
+      .get_or_insert_by((symbol, venue), () => its_book.start_forecast())
+      .add(quote, its_book)
   }
 
+  new_symbols = new_venues.count((symbol, _) => not @books.has(symbol))
+  var growth = Footprint { kept: sizes.symbols.growth(@books.size, new_symbols) }
   for symbol, count in new_venues {
     growth.kept += sizes.venues.growth(@books.get(symbol)?.size else 0, count)
   }
 
-  growth.kept += sizes.symbols.growth(
-    @books.size,
-    new_venues.count((symbol, _) => not @books.has(symbol)),
-  )
+  for _, forecast in forecasts { growth.passing += forecast.growth() }
+
   growth
 }
 
