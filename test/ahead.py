@@ -2,12 +2,12 @@
 """Checks that the room which is kept for catching up doesn't cost a feed that's ahead too much."""
 import random
 
-from harness import M, Client, Server, close_alerts, fill, token
+from harness import M, Client, Server, close_alerts, fill, listing
 
 
 def how_far_ahead(role, line_for, with_notes):
     """Returns how many lines a feed can send while the other execution feed is away."""
-    with Server("32M", EXECUTION_FEEDS=f"oms:{token('oms')},away:{token('away')}"):
+    with Server("32M", EXECUTION_FEEDS=listing(["oms", "away"])):
         quotes, executions = Client("quotes", "sip"), Client("executions", "oms")
         quotes.report(["QUOTE 1 ACME NYSE 9999 10001", f"COMPLETE {M}"])
         executions.report([f"COMPLETE {M}"])

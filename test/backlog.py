@@ -3,7 +3,7 @@
 import random
 import time
 
-from harness import M, Client, Server, close_alerts, status, token
+from harness import M, Client, Server, close_alerts, listing, status
 
 
 class Feed:
@@ -128,8 +128,7 @@ class Outage:
 
     def run(self, has_outage):
         """Returns each alert's execution and best price, with its evidence."""
-        quote_feeds = ",".join(f"{name}:{token(name)}" for name in self.venues)
-        with Server(f"{self.megabytes}M", QUOTE_FEEDS=quote_feeds):
+        with Server(f"{self.megabytes}M", QUOTE_FEEDS=listing(self.venues)):
             feeds = [Feed("executions", "oms", seconds(self.executions))]
             for name in self.venues:
                 feeds.append(Feed("quotes", name, seconds(lambda k, name=name: self.quotes(name, k))))

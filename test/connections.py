@@ -4,7 +4,7 @@ import itertools
 import random
 import resource
 
-from harness import Client, Server, review_one, status, token
+from harness import Client, Server, listing, review_one, status
 
 resource.setrlimit(resource.RLIMIT_NOFILE, (4_096, resource.getrlimit(resource.RLIMIT_NOFILE)[1]))
 
@@ -55,7 +55,7 @@ def check_drawn(seed):
     id_size = rng.choice([8, 64])
     print(f"{len(feeds)=} {connections=} {at_once=} {batch_size=} {id_size=}")
 
-    with Server("64M", EXECUTION_FEEDS=",".join(f"{name}:{token(name)}" for name in feeds)) as server:
+    with Server("64M", EXECUTION_FEEDS=listing(feeds)) as server:
         quotes = Client("quotes", "sip")
         quotes.report(["QUOTE 1000 ACME NYSE 9999 10001"])
         lines = (f"EXECUTION {2_000 + n} ACME IEX buy 10002 {n:0{id_size}}" for n in itertools.count())

@@ -1,10 +1,8 @@
 #!/usr/bin/env python3
 """Gives the built server more evidence than it could hold if each alert had its own copy."""
-import shutil
-import signal
 from concurrent.futures import ThreadPoolExecutor
 
-from harness import Client, fill, start_server
+from harness import Client, Server, fill
 
 HEADER = "OK {} cutoff=1000000 exceptions={}"
 VENUES = [f"V{i:03}" for i in range(200)]
@@ -107,22 +105,16 @@ def expect(alerts, evidence):
 
 def check(scenario, memory):
     """A scenario returns how many alerts there have to be, and the evidence of the last."""
-    shutil.rmtree("data", ignore_errors=True)
-    server = start_server(STET_MEMORY=memory)
-    try:
+    with Server(memory) as server:
         alerts, evidence = scenario()
         print(scenario.__name__, alerts, evidence[0])
         expect(alerts, evidence)
-        for stop in [signal.SIGKILL, signal.SIGTERM]:
-            server.send_signal(stop)
-            server.wait()
-            server = start_server(STET_MEMORY=memory)
+        for stop in [server.kill, server.stop]:
+            stop()
+            server.start()
             for role, name in [("quotes", "sip"), ("executions", "oms")]:
                 assert Client(role, name).ask("COMPLETE 9000000000") == "OK"
             expect(alerts, evidence)
-    finally:
-        server.kill()
-        server.wait()
 
 
 check(venues_first, "64M")

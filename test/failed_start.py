@@ -2,25 +2,20 @@
 """Starts the built server on a port that's taken, which a simulation can't do."""
 import socket
 
-from harness import PORT, Client, launch, start_server, token
+from harness import PORT, Client, Server, listing
 
-server = start_server(QUOTE_FEEDS=f"sip:{token('sip')},bats:{token('bats')}")
-try:
-    Client("quotes", "sip").stream(["QUOTE 10 ACME NYSE 99 101", "COMPLETE 100"])
-    Client("executions", "oms").stream(["EXECUTION 50 ACME IEX buy 102 e1"])
-    server.terminate()
-    assert server.wait(60) == 0
+with Server(QUOTE_FEEDS=listing(["sip", "bats"])) as server:
+    Client("quotes", "sip").report(["QUOTE 10 ACME NYSE 99 101", "COMPLETE 100"])
+    Client("executions", "oms").report(["EXECUTION 50 ACME IEX buy 102 e1"])
+    server.stop()
 
     # Leaving out the silent feed releases the execution.
+    server.settings["QUOTE_FEEDS"] = listing(["sip"])
     with socket.create_server(("127.0.0.1", PORT)):
-        server = launch()
-        assert server.wait(60) == 1
+        server.launch()
+        assert server.process.wait(60) == 1
 
-    server = start_server()
+    server.start()
     assert Client("supervisor", "sue").open_ids("*") == [1]
-    server.terminate()
-    assert server.wait(60) == 0
+    server.stop()
     assert open("log").read().count("alert raised") == 1
-finally:
-    server.kill()
-    server.wait()

@@ -1,5 +1,6 @@
 """Starts the built server and talks to it, for the scripts in this folder."""
 import os
+import pathlib
 import shutil
 import socket
 import subprocess
@@ -17,45 +18,51 @@ def token(name):
     return f"{name}-0123456789abcdef"
 
 
-def launch(**settings):
-    names = {
-        "QUOTE_FEEDS": ["sip"],
-        "EXECUTION_FEEDS": ["oms"],
-        "ANALYSTS": ANALYSTS,
-        "SUPERVISORS": ["sue"],
-    }
-    tokens = {key: ",".join(f"{name}:{token(name)}" for name in names[key]) for key in names}
-    return subprocess.Popen(
-        [os.environ["PROGRAM"], "--listen", f"127.0.0.1:{PORT}", "--cutoff", "1000000"],
-        env=os.environ | tokens | settings,
-        stdout=subprocess.PIPE,
-        stderr=open("log", "a"),
-        restore_signals=False,
-    )
+def listing(names):
+    """Returns the value of a variable that lists these names, each with its token."""
+    return ",".join(f"{name}:{token(name)}" for name in names)
 
 
-def start_server(**settings):
-    server = launch(**settings)
-    assert server.stdout.readline().startswith(b"listening"), "the server didn't start"
-    return server
+USUAL_SETTINGS = {
+    "QUOTE_FEEDS": listing(["sip"]),
+    "EXECUTION_FEEDS": listing(["oms"]),
+    "ANALYSTS": listing(ANALYSTS),
+    "SUPERVISORS": listing(["sue"]),
+}
 
 
 class Server:
-    """A server with no data, for the length of a `with`."""
+    """A server, for the length of a `with`. It has no data, unless `files` gives the contents of its
+    two files. Each start uses `settings`, which a script may change."""
 
-    def __init__(self, memory, **settings):
-        self.settings = settings | {"STET_MEMORY": memory}
+    def __init__(self, memory=None, files=(), **settings):
+        self.files = files
+        self.settings = settings | ({"STET_MEMORY": memory} if memory else {})
 
     def __enter__(self):
         shutil.rmtree("data", ignore_errors=True)
+        for i, contents in enumerate(self.files):
+            pathlib.Path("data").mkdir(mode=0o700, exist_ok=True)
+            pathlib.Path(f"data/state_machine.{i}").write_bytes(contents)
         self.start()
         return self
 
     def __exit__(self, *_):
         self.kill()
 
+    def launch(self):
+        """Doesn't wait for it to listen."""
+        self.process = subprocess.Popen(
+            [os.environ["PROGRAM"], "--listen", f"127.0.0.1:{PORT}", "--cutoff", "1000000"],
+            env=os.environ | USUAL_SETTINGS | self.settings,
+            stdout=subprocess.PIPE,
+            stderr=open("log", "a"),
+            restore_signals=False,
+        )
+
     def start(self):
-        self.process = start_server(**self.settings)
+        self.launch()
+        assert self.process.stdout.readline().startswith(b"listening"), "the server didn't start"
 
     def kill(self):
         self.process.kill()

@@ -1,9 +1,8 @@
 #!/usr/bin/env python3
 """Fills the built server's memory, which a simulation doesn't limit, and checks what goes on."""
 import itertools
-import shutil
 
-from harness import Client, fill, start_server, status, wait_for_snapshot
+from harness import Client, Server, fill, status, wait_for_snapshot
 
 MEMORY = "64M"
 ALERTS = 500
@@ -175,21 +174,15 @@ def full_of_everything(fills):
 
 def check(scenario, *arguments):
     """Runs it on a new server, and then checks that a crash loses nothing."""
-    shutil.rmtree("data", ignore_errors=True)
-    server = start_server(STET_MEMORY=MEMORY)
-    try:
+    with Server(MEMORY) as server:
         raise_alerts()
         scenario(*arguments)
         before = status()
         print(scenario.__name__, before)
 
         server.kill()
-        server.wait()
-        server = start_server(STET_MEMORY=MEMORY)
+        server.start()
         assert status() == before
-    finally:
-        server.kill()
-        server.wait()
 
 
 check(full_of_quotes)

@@ -2,10 +2,9 @@
 """Keeps feeds away until the others have filled the built server's memory, and brings them back.
 Whichever were away, every execution has to be judged in the end."""
 import itertools
-import shutil
 import time
 
-from harness import Client, start_server, token
+from harness import Client, Server, listing
 
 START = 1_700_000_000_000_000
 MAX_SECONDS = 500
@@ -68,13 +67,7 @@ def send_until_stuck(feeds, retries):
 
 
 def check(quote_feeds, execution_feeds, away, seconds_before=0):
-    shutil.rmtree("data", ignore_errors=True)
-    server = start_server(
-        STET_MEMORY="32M",
-        QUOTE_FEEDS=",".join(f"{name}:{token(name)}" for name in quote_feeds),
-        EXECUTION_FEEDS=",".join(f"{name}:{token(name)}" for name in execution_feeds),
-    )
-    try:
+    with Server("32M", QUOTE_FEEDS=listing(quote_feeds), EXECUTION_FEEDS=listing(execution_feeds)):
         feeds = [Feed("quotes", name) for name in quote_feeds]
         feeds += [Feed("executions", name) for name in execution_feeds]
         for _ in range(seconds_before):
@@ -94,9 +87,6 @@ def check(quote_feeds, execution_feeds, away, seconds_before=0):
             f" quotes_complete={end} executions_complete={end}"
             f" waiting_executions=0 alerts={seconds * len(execution_feeds)}"
         )
-    finally:
-        server.kill()
-        server.wait()
 
 
 check(["sip"], ["oms"], away=["sip"])

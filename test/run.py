@@ -2,7 +2,7 @@
 """Checks the built server, for what a simulation can't show: real sockets, files and speed."""
 from concurrent.futures import ThreadPoolExecutor
 
-from harness import ANALYSTS, Client, start_server
+from harness import ANALYSTS, Client, Server
 
 VENUES = [f"V{i}" for i in range(16)]
 SYMBOLS = 5_000
@@ -43,29 +43,23 @@ def review_everything():
 
 def main():
     every_id = list(range(1, ALERTS + 1))
-    server = start_server()
-    try:
+    with Server() as server:
         send_feeds()
         status = Client("supervisor", "sue").ask("STATUS")
         assert f"quotes={QUOTES} " in status and status.endswith(f" alerts={ALERTS}"), status
 
         server.kill()
-        server.wait()
-        server = start_server()
+        server.start()
         assert Client("supervisor", "sue").open_ids("IEX") == every_id
         assert review_everything() == every_id
 
-        server.terminate()
-        assert server.wait(60) == 0
-        server = start_server()
+        server.stop()
+        server.start()
         supervisor = Client("supervisor", "sue")
         assert supervisor.ask("STATUS") == status
         assert supervisor.open_ids("*") == []
         by_supervisor = [i for i in every_id if " supervisor=sue " in supervisor.ask(f"SHOW {i}")]
         assert by_supervisor == every_id[1::2]
-    finally:
-        server.kill()
-        server.wait()
 
 
 main()

@@ -1,10 +1,8 @@
 #!/usr/bin/env python3
 """Starts the built server on data that earlier builds saved."""
 import base64
-import pathlib
-import shutil
 
-from harness import Client, start_server
+from harness import Client, Server
 
 # Commit 08aa36d saved these two. There are three alerts: "Ann Lee" holds the first, and bob has closed
 # the second. This is what a shutdown left.
@@ -58,18 +56,8 @@ EVIDENCE = [
 ]
 
 
-def start_on(files, **settings):
-    shutil.rmtree("data", ignore_errors=True)
-    pathlib.Path("data").mkdir(mode=0o700)
-    for i, contents in enumerate(files):
-        pathlib.Path(f"data/state_machine.{i}").write_bytes(contents)
-
-    return start_server(**settings)
-
-
 def check(files, closed_at, evidence, **settings):
-    server = start_on(files, **settings)
-    try:
+    with Server(files=files, **settings) as server:
         sue = Client("supervisor", "sue")
         assert sue.evidence(2) == evidence
         assert sue.ask("SHOW 1").endswith(" stage=assigned analyst=Ann Lee")
@@ -81,18 +69,14 @@ def check(files, closed_at, evidence, **settings):
         shown = sue.ask("SHOW 1")
         assert " stage=closed analyst=Ann Lee supervisor=sue closed=" in shown
 
-        server.terminate()
-        assert server.wait(60) == 0
-        server = start_server()
+        server.stop()
+        server.settings.clear()
+        server.start()
         assert Client("supervisor", "sue").ask("SHOW 1") == shown
-    finally:
-        server.kill()
-        server.wait()
 
 
 def check_evidence():
-    server = start_on([UNUSED_FILE, base64.b64decode(WITH_WAITING_EXECUTION)])
-    try:
+    with Server(files=[UNUSED_FILE, base64.b64decode(WITH_WAITING_EXECUTION)]) as server:
         sue, analyst = Client("supervisor", "sue"), Client("analyst", "analyst0")
         assert sue.evidence(1) == ["ERR no_evidence"]
         assert analyst.evidence(1) == ["ERR not_yours"]
@@ -102,32 +86,23 @@ def check_evidence():
         assert Client("quotes", "sip").ask("COMPLETE 3000") == "OK"
         assert sue.evidence(2) == EVIDENCE
 
-        server.terminate()
-        assert server.wait(60) == 0
-        server = start_server()
+        server.stop()
+        server.start()
         sue = Client("supervisor", "sue")
         assert sue.evidence(1) == ["ERR no_evidence"] and sue.evidence(2) == EVIDENCE
-    finally:
-        server.kill()
-        server.wait()
 
 
 def check_self_help():
-    server = start_on([UNUSED_FILE, base64.b64decode(WITH_EVIDENCE)])
-    try:
+    with Server(files=[UNUSED_FILE, base64.b64decode(WITH_EVIDENCE)]) as server:
         sue = Client("supervisor", "sue")
         assert sue.evidence(1) == EVIDENCE
         assert sue.ask("SELFHELP NYSE on 900") == Client("quotes", "sip").ask("COMPLETE 3000") == "OK"
 
-        server.terminate()
-        assert server.wait(60) == 0
-        server = start_server()
+        server.stop()
+        server.start()
         sue = Client("supervisor", "sue")
         assert sue.evidence(1) == EVIDENCE
         assert sue.evidence(2) == ["OK 1 cutoff=1000000 exceptions=self_help", f"{EVIDENCE[1]} self_help=900"]
-    finally:
-        server.kill()
-        server.wait()
 
 
 check([UNUSED_FILE, base64.b64decode(SNAPSHOT)], 1799324746317300, ["ERR no_evidence"])
