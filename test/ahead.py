@@ -18,7 +18,10 @@ def how_far_ahead(role, line_for, with_notes):
 
 
 def half_as_far():
-    """The numbers are how far each got when a feed that was ahead could fill 60% of the limit."""
+    """Each pair of numbers is how far that feed got on the build of commit 6700264, without notes and
+    with them. That build kept no room for catching up, and let a feed that's ahead fill 60% of the
+    limit. To measure again, run this script on it: it prints each count beside the one here. A count
+    can be lower in one run than in another, since a snapshot can bring the first refusal forward."""
     rng = random.Random(1)
     for role, line_for, earlier_counts in [
         ("quotes", lambda i: f"QUOTE {M + i} S{i % 10} NYSE 1 2", [559_472, 80_972]),

@@ -1,70 +1,31 @@
 #!/usr/bin/env python3
 """Has the built server catch up after an outage in which alerts and notes take memory too."""
 import random
-import time
+from functools import partial
 
+from feed import Feed, send_all
 from harness import M, Client, Server, close_alerts, listing, status
 
-
-class Feed:
-    """Sends one list of lines after another. After ERR down, it connects again, and resends what
-    wasn't confirmed."""
-
-    def __init__(self, role, name, batches):
-        self.role, self.name, self.batches = role, name, iter(batches)
-        self.client = None
-        self.unconfirmed = next(self.batches)
-        self.confirmed = 0  # lists
-
-    def send(self):
-        """Returns whether any line was accepted."""
-        self.client = self.client or Client(self.role, self.name)
-        accepted = self.client.offer(self.unconfirmed)
-        self.unconfirmed = self.unconfirmed[accepted:]
-        if self.unconfirmed:
-            self.client.close()
-            self.client = None
-        else:
-            self.confirmed += 1
-            self.unconfirmed = next(self.batches, [])
-        return accepted > 0
-
-    def send_until_refused(self):
-        while self.send() and self.client:
-            assert self.unconfirmed, "memory didn't fill"
-
-
-def finish(feeds, until=2_000):
-    """A snapshot holds some memory while it's written, so a refusal may pass by itself."""
-    last_progress = time.monotonic()
-    while unfinished := [feed for feed in feeds if feed.confirmed < until]:
-        if any([feed.send() for feed in unfinished]):
-            last_progress = time.monotonic()
-        else:
-            assert time.monotonic() - last_progress < 20, f"stuck at {status()}"
-            time.sleep(0.05)
-
-
-def seconds(reports_in):
-    return (reports_in(k) + [f"COMPLETE {(k + 1) * M}"] for k in range(1, 2_001))
+SECONDS = 2_000
 
 
 def steady_quotes():
-    return Feed("quotes", "sip", seconds(lambda k: [
+    return Feed("quotes", "sip", lambda k: [
         f"QUOTE {k * M + j * 1_000} S{j % 10} NYSE 99 101" for j in range(1_000)
-    ]))
+    ])
 
 
 def burst_of_trade_throughs():
     with Server("64M"):
         quotes = steady_quotes()
-        quotes.send_until_refused()
-        print("refused in second", quotes.confirmed + 1)
-        assert quotes.confirmed + 1 >= 572
-        finish([quotes, Feed("executions", "oms", seconds(lambda k: [
+        quotes.send_until_refused(SECONDS)
+        print("refused in second", quotes.seconds_confirmed + 1)
+        assert quotes.seconds_confirmed + 1 >= 572
+        executions = Feed("executions", "oms", lambda k: [
             f"EXECUTION {k * M + 500_000 + j} S{j % 10} IEX buy {102 if k <= 60 else 101} e{k}-{j}"
             for j in range(200)
-        ]))])
+        ])
+        send_all([quotes, executions], SECONDS)
         assert (status()["waiting_executions"], status()["alerts"]) == (0, 12_000)
 
 
@@ -74,11 +35,11 @@ def reviews_meanwhile():
         lines = [f"EXECUTION {2 + n} ACME IEX buy 10002 e{n}" for n in range(20_000)]
         Client("executions", "oms").stream(lines + [f"COMPLETE {M}"])
         quotes = steady_quotes()
-        quotes.send_until_refused()
-        print("refused in second", quotes.confirmed + 1)
+        quotes.send_until_refused(SECONDS)
+        print("refused in second", quotes.seconds_confirmed + 1)
         close_alerts(4_000, "x" * 1_000)
-        executions = seconds(lambda k: [f"EXECUTION {k * M + 5} S0 IEX buy 101 z"])
-        finish([quotes, Feed("executions", "oms", executions)])
+        executions = Feed("executions", "oms", lambda k: [f"EXECUTION {k * M + 5} S0 IEX buy 101 z"])
+        send_all([quotes, executions], SECONDS)
         assert (status()["waiting_executions"], status()["alerts"]) == (0, 20_000)
 
 
@@ -129,18 +90,18 @@ class Outage:
     def run(self, has_outage):
         """Returns each alert's execution and best price, with its evidence."""
         with Server(f"{self.megabytes}M", QUOTE_FEEDS=listing(self.venues)):
-            feeds = [Feed("executions", "oms", seconds(self.executions))]
+            feeds = [Feed("executions", "oms", self.executions)]
             for name in self.venues:
-                feeds.append(Feed("quotes", name, seconds(lambda k, name=name: self.quotes(name, k))))
-            finish(feeds, until=30)
+                feeds.append(Feed("quotes", name, partial(self.quotes, name)))
+            send_all(feeds, seconds=30)
             if has_outage:
                 for feed in feeds:
                     if feed.name != self.away:
-                        feed.send_until_refused()
+                        feed.send_until_refused(SECONDS)
                 close_alerts(self.notes, "x" * self.note_size)
                 Client("supervisor", "sue").report([f"SELFHELP {i:032} on 1" for i in range(self.notices)])
             last_alert = 31 + self.new_alerts // 100
-            finish(feeds, until=max(last_alert, *(feed.confirmed + 5 for feed in feeds)))
+            send_all(feeds, seconds=max(last_alert, *(feed.seconds_confirmed + 5 for feed in feeds)))
 
             assert status()["waiting_executions"] == 0
             assert status()["alerts"] == self.old_alerts + self.new_alerts

@@ -87,12 +87,10 @@ def busy_symbol():
     quotes, executions = Client("quotes", "sip"), Client("executions", "oms")
     for start in range(0, seconds * 1_000_000, 1_000_000):
         end = start + 1_000_000
-        assert executions.ask(f"EXECUTION {end - 1} ACME IEX buy 10002 e1") == "OK"
-        assert executions.ask(f"COMPLETE {end}") == "OK"
+        executions.report([f"EXECUTION {end - 1} ACME IEX buy 10002 e1", f"COMPLETE {end}"])
         lines = [f"QUOTE {start} ACME NYSE 9999 10002"]
         lines += [f"QUOTE {time} ACME NYSE 9999 10001" for time in range(start + step, end, step)]
-        quotes.send(lines + [f"COMPLETE {end}"])
-        assert all(quotes.read() == "OK" for _ in range(len(lines) + 1))
+        quotes.stream(lines + [f"COMPLETE {end}"])
     line = f"{through(['NYSE'], end - step)[1]} flicker_time={start} flicker_price=10002"
     return seconds, [HEADER.format(1, "flicker"), line]
 

@@ -92,6 +92,9 @@ class Client:
     def report(self, lines):
         """Sends a few thousand lines at most, each of which has to get OK."""
         self.send(lines)
+        self.expect_accepted(lines)
+
+    def expect_accepted(self, lines):
         for line in lines:
             assert (reply := self.read()) == "OK", f"{line}: {reply}"
 
@@ -115,8 +118,7 @@ class Client:
         """Sends lines without waiting for their replies, each of which has to be OK."""
         began = time.monotonic()
         threading.Thread(target=self.send, args=[lines], daemon=True).start()
-        for line in lines:
-            assert self.read() == "OK", line
+        self.expect_accepted(lines)
         print(f"{len(lines)} lines in {time.monotonic() - began:.2f} s, from: {lines[0]}")
 
     def evidence(self, alert_id):
@@ -164,10 +166,8 @@ def close_alerts(count, note):
 def fill(client, line_for, at_least=10_001):
     """Sends lines until one is refused, and returns how many were accepted."""
     for first in range(0, MAX_LINES, BATCH):
-        client.send([line_for(i) for i in range(first, first + BATCH)])
-        for i in range(first, first + BATCH):
-            if (reply := client.read()) != "OK":
-                assert reply == "ERR down", reply
-                assert i >= at_least, f"only {i} lines fit"
-                return i
+        accepted = first + client.offer([line_for(i) for i in range(first, first + BATCH)])
+        if accepted < first + BATCH:
+            assert accepted >= at_least, f"only {accepted} lines fit"
+            return accepted
     raise AssertionError("nothing was refused")
