@@ -10,16 +10,16 @@ import server/scenarios {
   start, wait, write_bytes, write_bytes_until,
 }
 
-const server_settings: List<Str> = [
-  "--listen",
-  "127.0.0.1:8090",
-  "--cutoff",
-  "100",
-  "QUOTE_FEEDS=sip:sip-0123456789abcdef",
-  "EXECUTION_FEEDS=oms:oms-0123456789abcdef",
-  "ANALYSTS=ann:ann-0123456789abcdef,bob:bob-0123456789abcdef,cy:cy-0123456789abcdef",
-  "SUPERVISORS=sue:sue-0123456789abcdef,sam:sam-0123456789abcdef",
-]
+const token_ending = "0123456789abcdef"
+
+fn token(name: Str) -> Text { "{name}-{token_ending}" }
+
+// Returns the setting that lists these names, each with its token.
+fn listing(variable: Str, names: [Text]) -> Text {
+  "{variable}={names.map(name => "{name}:{token(name)}").join(",")}"
+}
+
+fn arguments(cutoff: Int) -> List<Text> { ["--listen", "127.0.0.1:8090", "--cutoff", "{cutoff}"] }
 
 // Each of these has a connection of the same name.
 const clients: List<(Str, Str)> = [
@@ -31,15 +31,32 @@ const clients: List<(Str, Str)> = [
   ("sue", "supervisor"),
 ]
 
+// Nobody has signed in yet.
+fn with_bare_server(scenario: fn()) {
+  settings = arguments(cutoff: 100) + [
+    listing("QUOTE_FEEDS", ["sip"]),
+    listing("EXECUTION_FEEDS", ["oms"]),
+    listing("ANALYSTS", ["ann", "bob", "cy"]),
+    listing("SUPERVISORS", ["sue", "sam"]),
+  ]
+  scenarios.run(main, settings: settings.map(setting => setting[..]), scenario)
+}
+
 fn with_server(scenario: fn()) {
-  scenarios.run(main, settings: server_settings, () => {
+  with_bare_server(() => {
     sign_in_everyone()
     scenario()
   })
 }
 
-fn sign_in(name: Str, role: Str) {
-  expect send(name, "LOGIN {role} {name}-0123456789abcdef\n") == "OK {name}\n"
+// A connection is named for its client, as in "ann" or "ann-2".
+fn client_of(connection: Str) -> Text { connection.cut('-').0 }
+
+fn login_line(name: Str, role: Str) -> Text { "LOGIN {role} {token(name)}\n" }
+
+fn sign_in(connection: Str, role: Str) {
+  name = client_of(connection)
+  expect send(connection, login_line(name, role)) == "OK {name}\n"
 }
 
 fn sign_in_everyone(absent: [Text] = []) {
@@ -78,10 +95,7 @@ fn restart(stop: Stop, changed_settings: [Text] = [], absent: [Text] = []) {
   sign_in_everyone(absent)
 }
 
-// Returns the setting that lists these names, each with its usual token.
-fn listing(variable: Str, names: [Text]) -> Text {
-  "{variable}={names.map(name => "{name}:{name}-0123456789abcdef").join(",")}"
-}
+fn restart_with_cutoff(stop: Stop, cutoff: Int) { restart(stop, arguments(cutoff)) }
 
 test "quotes and marks survive a restart" with scenarios {
   with_server(() => {
@@ -129,8 +143,8 @@ test "a client needs a token for its role" with scenarios {
     (line, refusal) = each(
       ("STATUS", "ERR syntax\n"),
       ("LOGIN supervisor guess", "ERR denied\n"),
-      ("LOGIN supervisor ann-0123456789abcdef", "ERR denied\n"),
-      ("LOGIN quotes oms-0123456789abcdef", "ERR denied\n"),
+      ("LOGIN supervisor {token("ann")}", "ERR denied\n"),
+      ("LOGIN quotes {token("oms")}", "ERR denied\n"),
     )
     reply = write_bytes("stranger", "{line}\nSTATUS\n", 1s)
     expect reply.bytes() == refusal and reply.is_closed()
@@ -225,12 +239,12 @@ test "a copy that differs in its sweep mark is a conflict, even after a restart"
 
 test "an execution waits for every quote feed, until a silent one is removed" with scenarios {
   with_server(() => {
-    restart(:sigterm, ["QUOTE_FEEDS=sip:sip-0123456789abcdef,bats:bats-0123456789abcdef"])
+    restart(:sigterm, [listing("QUOTE_FEEDS", ["sip", "bats"])])
     _ = send("sip", "QUOTE 10 ACME NYSE 99 101\nCOMPLETE 60\n")
     _ = send("oms", "EXECUTION 50 ACME IEX sell 98 e1\n")
     expect status("alerts") == 0
 
-    restart(:kill, ["QUOTE_FEEDS=sip:sip-0123456789abcdef"])
+    restart(:kill, [listing("QUOTE_FEEDS", ["sip"])])
     expect status("alerts") == 1
   })
 }
@@ -238,8 +252,8 @@ test "an execution waits for every quote feed, until a silent one is removed" wi
 // Restarts the server with a second feed of each kind.
 fn add_feeds() {
   restart(:sigterm, [
-    "QUOTE_FEEDS=sip:sip-0123456789abcdef,bats:bats-0123456789abcdef",
-    "EXECUTION_FEEDS=oms:oms-0123456789abcdef,algo:algo-0123456789abcdef",
+    listing("QUOTE_FEEDS", ["sip", "bats"]),
+    listing("EXECUTION_FEEDS", ["oms", "algo"]),
   ])
   sign_in("bats", "quotes")
   sign_in("algo", "executions")
@@ -285,10 +299,8 @@ test "feeds that act at once raise one alert, against the best quote" with scena
 test "many connections can send large batches at once" with scenarios {
   with_server(() => {
     complete_quotes()
-    connections = List.filled_by(feeds.max_large_batches + 2, i => "oms{i}")
-    for name in connections {
-      expect send(name, "LOGIN executions oms-0123456789abcdef\n") == "OK oms\n"
-    }
+    connections = List.filled_by(feeds.max_large_batches + 2, i => "oms-{i}")
+    for name in connections { sign_in(name, "executions") }
 
     simulate(only: [], () => tasks.map(connections, name => {
       lines = List.filled_by(12, i => trade_through_line("{name}-{i}")).join("")
@@ -313,13 +325,13 @@ test "a new cutoff applies to the executions that are judged after the restart t
 
     // The one that was cleared stays so, even if it's sent again. Those that were waiting get the
     // new cutoff.
-    restart(stop, ["--listen", "127.0.0.1:8090", "--cutoff", "200"])
+    restart_with_cutoff(stop, 200)
     expect send("oms", "EXECUTION 1101 ACME IEX buy 102 e1101\n") == "OK\n"
     _ = send("sip", "COMPLETE 2000\n")
     expect flagged_executions() == ["e1100", "e1200"]
 
     // A shorter one withdraws no alert.
-    restart(stop, ["--listen", "127.0.0.1:8090", "--cutoff", "0"])
+    restart_with_cutoff(stop, 0)
     _ = send(
       "oms",
       "EXECUTION 1000 ACME IEX buy 102 e1000\nEXECUTION 1001 ACME IEX buy 102 e1001\n",
@@ -457,8 +469,7 @@ test "an analyst is shown the alerts that were given to them, and no others" wit
 
 // There are three alerts, and ann holds the first. A second supervisor, sam, has signed in.
 fn with_held_alert(scenario: fn()) {
-  with_server(() => {
-    restart(:sigterm, ["--listen", "127.0.0.1:8090", "--cutoff", "1000000"])
+  with_one_second_cutoff(() => {
     sign_in("sam", "supervisor")
     expect send("sip", "QUOTE 1000 ACME NYSE 9999 10001\nCOMPLETE 2000\n") == "OK\nOK\n"
     for i, time in [1_500, 1_600, 1_700] {
@@ -600,7 +611,7 @@ test "whoever has gone, those at work can close every alert, each in their own n
 
 fn with_one_second_cutoff(scenario: fn()) {
   with_server(() => {
-    restart(:sigterm, ["--listen", "127.0.0.1:8090", "--cutoff", "1000000"])
+    restart_with_cutoff(:sigterm, 1_000_000)
     scenario()
   })
 }
@@ -608,14 +619,14 @@ fn with_one_second_cutoff(scenario: fn()) {
 fn joined(lines: [Text]) -> Text { "{lines.join("\n")}\n" }
 
 // Sends lines that all have to be accepted.
-fn report(feed: Str, lines: [Text]) {
-  expect send(feed, joined(lines)) == "OK\n".repeat(lines.size)
+fn expect_ok(connection: Str, lines: [Text]) {
+  expect send(connection, joined(lines)) == "OK\n".repeat(lines.size)
 }
 
 // Raises alert 1, which has a line in each state. Returns its evidence.
 fn raise_with_every_state() -> Text {
-  report("oms", ["EXECUTION 5000000 ACME IEX buy 10002 e1"])
-  report("sip", [
+  expect_ok("oms", ["EXECUTION 5000000 ACME IEX buy 10002 e1"])
+  expect_ok("sip", [
     "QUOTE 5000001 ACME NYSE 9999 10005",
     "QUOTE 5000001 ACME EDGX 9999 10000",
     "QUOTE 4500000 ACME NYSE 9999 10001",
@@ -656,11 +667,11 @@ test "a supervisor sees any alert's evidence, and an analyst that of their own" 
 test "evidence outlasts later quotes, a crash and a new cutoff" with scenarios {
   with_one_second_cutoff(() => {
     expected = raise_with_every_state()
-    report("sip", ["QUOTE 7000000 ACME BATS 9000 9001", "COMPLETE 60000000"])
-    report("oms", ["COMPLETE 60000000"])
+    expect_ok("sip", ["QUOTE 7000000 ACME BATS 9000 9001", "COMPLETE 60000000"])
+    expect_ok("oms", ["COMPLETE 60000000"])
     expect status("quotes") == 6
 
-    restart(each(Stop.all), ["--listen", "127.0.0.1:8090", "--cutoff", "5"])
+    restart_with_cutoff(each(Stop.all), 5)
     expect send("sue", "EVIDENCE 1\n") == expected
     restart(:sigterm)
     expect send("sue", "EVIDENCE 1\n") == expected
@@ -669,21 +680,21 @@ test "evidence outlasts later quotes, a crash and a new cutoff" with scenarios {
 
 test "a quote that stood a second before the execution is kept for its flicker" with scenarios {
   with_one_second_cutoff(() => {
-    report("sip", [
+    expect_ok("sip", [
       "QUOTE 1000000 ACME NYSE 9999 10002",
       "QUOTE 4500000 ACME NYSE 9999 10001",
       "COMPLETE 5400000",
     ])
-    report("oms", ["COMPLETE 5400000"])
+    expect_ok("oms", ["COMPLETE 5400000"])
     restart(each(Stop.all))
-    report("oms", [
+    expect_ok("oms", [
       "EXECUTION 5499999 ACME IEX buy 10002 e1",
       "EXECUTION 5500000 ACME IEX buy 10002 e2",
     ])
 
     // The second mark leaves only the evidence.
     for mark in [6_000_000, 60_000_000] {
-      for feed in ["sip", "oms"] { report(feed, ["COMPLETE {mark}"]) }
+      for feed in ["sip", "oms"] { expect_ok(feed, ["COMPLETE {mark}"]) }
       line = "MARKET venue=NYSE time=4500000 bid=9999 offer=10001 state=through"
       expect send("sue", "EVIDENCE 1\n") == joined([
         "OK 1 cutoff=1000000 exceptions=flicker",
@@ -696,7 +707,7 @@ test "a quote that stood a second before the execution is kept for its flicker" 
 
 test "a sell's flicker is the latest low bid that wasn't replaced" with scenarios {
   with_one_second_cutoff(() => {
-    report("sip", [
+    expect_ok("sip", [
       "QUOTE 4100000 ACME NYSE 9997 10005",
       "QUOTE 4200000 ACME NYSE 9998 10005",
       "QUOTE 4300000 ACME NYSE 10000 10005",
@@ -705,7 +716,7 @@ test "a sell's flicker is the latest low bid that wasn't replaced" with scenario
       "QUOTE 4400000 ACME ARCA 9999 10005",
       "COMPLETE 6000000",
     ])
-    report("oms", ["EXECUTION 5000000 ACME IEX sell 9998 e1"])
+    expect_ok("oms", ["EXECUTION 5000000 ACME IEX sell 9998 e1"])
     expect send("sue", "EVIDENCE 1\n") == joined([
       "OK 2 cutoff=1000000 exceptions=none",
       "MARKET venue=ARCA time=4400000 bid=9999 offer=10005 state=through",
@@ -716,19 +727,19 @@ test "a sell's flicker is the latest low bid that wasn't replaced" with scenario
 
 test "an alert with exceptions is raised and reviewed like any other" with scenarios {
   with_one_second_cutoff(() => {
-    report("sip", [
+    expect_ok("sip", [
       "QUOTE 4500000 ACME NYSE 9999 10001",
       "QUOTE 4600000 ACME IEX 10001 10003",
       "QUOTE 4800000 ACME IEX 10002 10003",
       "COMPLETE 6000000",
     ])
     e2 = "EXECUTION 4900000 ACME IEX buy 10003 e2"
-    report("oms", ["EXECUTION 4700000 ACME IEX buy 10003 e1", "{e2} sweep"])
+    expect_ok("oms", ["EXECUTION 4700000 ACME IEX buy 10003 e1", "{e2} sweep"])
     expect field(send("sue", "EVIDENCE 1\n"), "exceptions") == "none"
     expect field(send("sue", "EVIDENCE 2\n"), "exceptions") == "sweep,crossed"
 
     expect send("oms", "{e2} sweep\n{e2}\n") == "OK\nERR conflict\n"
-    report("oms", ["EXECUTION 4900000 ACME IEX buy 10001 e3 sweep"])
+    expect_ok("oms", ["EXECUTION 4900000 ACME IEX buy 10001 e3 sweep"])
     expect send("oms", "EXECUTION 4900000 ACME IEX buy 10001 e4 iso\n") == "ERR syntax\n"
     expect status("alerts") == 2
     expect alert_id(send("ann", "NEXT\n")) == 1
@@ -745,9 +756,9 @@ const nyse_through = "MARKET venue=NYSE time=4500000 bid=9999 offer=10001 state=
 
 // Raises an alert at each of the times, whose only line is `nyse_through`.
 fn trade_through_nyse(times: [Int]) {
-  report("sip", ["QUOTE 4500000 ACME NYSE 9999 10001", "COMPLETE 6000000"])
+  expect_ok("sip", ["QUOTE 4500000 ACME NYSE 9999 10001", "COMPLETE 6000000"])
   for i, time in times {
-    report("oms", ["EXECUTION {time} ACME IEX buy 10002 e{i + 1}"])
+    expect_ok("oms", ["EXECUTION {time} ACME IEX buy 10002 e{i + 1}"])
   }
 }
 
@@ -760,7 +771,7 @@ fn expect_self_help(id: Int, since: Int?) {
 
 test "self-help begins at its notice's time" with scenarios {
   with_one_second_cutoff(() => {
-    report("sue", ["SELFHELP NYSE on 4600000"])
+    expect_ok("sue", ["SELFHELP NYSE on 4600000"])
     trade_through_nyse([4_599_999, 4_600_000])
     expect_self_help(1, none)
     expect_self_help(2, 4_600_000)
@@ -769,7 +780,7 @@ test "self-help begins at its notice's time" with scenarios {
 
 test "self-help ends when it's lifted, even if that notice is entered first" with scenarios {
   with_one_second_cutoff(() => {
-    report("sue", [
+    expect_ok("sue", [
       "SELFHELP NYSE off 4800000",
       "SELFHELP NYSE on 4600000",
       "SELFHELP NYSE on 4600000",
@@ -782,20 +793,20 @@ test "self-help ends when it's lifted, even if that notice is entered first" wit
 
 test "only a through line shows self-help, and the exception needs all of them to" with scenarios {
   with_one_second_cutoff(() => {
-    report("sue", [
+    expect_ok("sue", [
       "SELFHELP NYSE on 4600000",
       "SELFHELP NYSE off 4600000",
       "SELFHELP ARCA on 2000",
       "SELFHELP ARCA on 1000",
       "SELFHELP BATS on 1000",
     ])
-    report("sip", [
+    expect_ok("sip", [
       "QUOTE 4500000 ACME NYSE 9999 10001",
       "QUOTE 4500000 ACME ARCA 9999 10000",
       "QUOTE 4500000 ACME BATS 9999 10002",
       "COMPLETE 6000000",
     ])
-    report("oms", ["EXECUTION 5000000 ACME IEX buy 10002 e1"])
+    expect_ok("oms", ["EXECUTION 5000000 ACME IEX buy 10002 e1"])
     expect field(send("sue", "SHOW 1\n"), "best_venue") == "ARCA"
     expect send("sue", "EVIDENCE 1\n") == joined([
       "OK 3 cutoff=1000000 exceptions=none",
@@ -808,32 +819,32 @@ test "only a through line shows self-help, and the exception needs all of them t
 
 test "self-help comes last in a line and in the exceptions, and the review goes on" with scenarios {
   with_one_second_cutoff(() => {
-    report("sue", ["SELFHELP NYSE on 1000"])
-    report("sip", [
+    expect_ok("sue", ["SELFHELP NYSE on 1000"])
+    expect_ok("sip", [
       "QUOTE 4100000 ACME NYSE 9999 10003",
       "QUOTE 4500000 ACME NYSE 9999 10001",
       "QUOTE 4800000 ACME IEX 10002 10003",
       "COMPLETE 6000000",
     ])
-    report("oms", ["EXECUTION 4900000 ACME IEX buy 10003 e1 sweep"])
+    expect_ok("oms", ["EXECUTION 4900000 ACME IEX buy 10003 e1 sweep"])
     expect alert_id(send("ann", "NEXT\n")) == 1
     expect send("ann", "EVIDENCE 1\n") == joined([
       "OK 2 cutoff=1000000 exceptions=sweep,crossed,flicker,self_help",
       "MARKET venue=IEX time=4800000 bid=10002 offer=10003 state=own",
       "{nyse_through} flicker_time=4100000 flicker_price=10003 self_help=1000",
     ])
-    report("ann", ["CLOSE 1 violation The notice was a mistake."])
+    expect_ok("ann", ["CLOSE 1 violation The notice was a mistake."])
   })
 }
 
 test "a notice from before the feeds' marks is taken, and outlasts restarts" with scenarios {
   with_one_second_cutoff(() => {
-    for feed in ["sip", "oms"] { report(feed, ["COMPLETE 4000000"]) }
-    report("sue", ["SELFHELP NYSE on 1000000"])
+    for feed in ["sip", "oms"] { expect_ok(feed, ["COMPLETE 4000000"]) }
+    expect_ok("sue", ["SELFHELP NYSE on 1000000"])
     restart(each(:kill, :power_loss))
     restart(:sigterm)
-    report("sip", ["QUOTE 4500000 BETA NYSE 501 503", "COMPLETE 6000000"])
-    report("oms", ["EXECUTION 5000000 BETA IEX sell 500 e1"])
+    expect_ok("sip", ["QUOTE 4500000 BETA NYSE 501 503", "COMPLETE 6000000"])
+    expect_ok("oms", ["EXECUTION 5000000 BETA IEX sell 500 e1"])
     expect send("sue", "EVIDENCE 1\n") == joined([
       "OK 1 cutoff=1000000 exceptions=self_help",
       "MARKET venue=NYSE time=4500000 bid=501 offer=503 state=through self_help=1000000",
@@ -857,8 +868,8 @@ test "a refused notice records nothing" with scenarios {
     // It has no effect when its time comes, either.
     wait(2h, jumps: 10)
     restart(each(Stop.all))
-    report("sip", ["QUOTE {in_an_hour} ACME NYSE 9999 10001", "COMPLETE {in_an_hour + 1}"])
-    report("oms", ["EXECUTION {in_an_hour} ACME IEX buy 10002 e3"])
+    expect_ok("sip", ["QUOTE {in_an_hour} ACME NYSE 9999 10001", "COMPLETE {in_an_hour + 1}"])
+    expect_ok("oms", ["EXECUTION {in_an_hour} ACME IEX buy 10002 e3"])
     expect field(send("sue", "EVIDENCE 3\n"), "exceptions") == "none"
   })
 }
@@ -867,11 +878,11 @@ test "a late or corrected notice counts for later alerts, and changes no evidenc
   with_one_second_cutoff(() => {
     trade_through_nyse([5_000_000])
     for i, notice in ["on 4600000", "on 4700000", "off 4700000"] {
-      report("sue", ["SELFHELP NYSE {notice}"])
-      report("oms", ["EXECUTION 5000000 ACME IEX buy 10002 e{i + 2}"])
+      expect_ok("sue", ["SELFHELP NYSE {notice}"])
+      expect_ok("oms", ["EXECUTION 5000000 ACME IEX buy 10002 e{i + 2}"])
     }
 
-    report("sue", ["SELFHELP NYSE on 4700000"])
+    expect_ok("sue", ["SELFHELP NYSE on 4700000"])
     shown: List<Int?> = [none, 4_600_000, 4_700_000, none]
     for i, since in shown { expect_self_help(i + 1, since) }
     restart(each(Stop.all))
@@ -881,8 +892,8 @@ test "a late or corrected notice counts for later alerts, and changes no evidenc
 
 test "a notice counts for an execution that was already waiting" with scenarios {
   with_one_second_cutoff(() => {
-    report("oms", ["EXECUTION 5000000 ACME IEX buy 10002 e1"])
-    report("sue", ["SELFHELP NYSE on 4600000"])
+    expect_ok("oms", ["EXECUTION 5000000 ACME IEX buy 10002 e1"])
+    expect_ok("sue", ["SELFHELP NYSE on 4600000"])
     trade_through_nyse([])
     expect_self_help(1, 4_600_000)
   })
@@ -895,7 +906,7 @@ test "a notice may be up to a minute ahead, and each that's accepted is logged" 
     (soon, too_far) = (since.at * 1_000 + 59_000_000, since.at * 1_000 + 61_000_000)
     expect send("sue", "SELFHELP NYSE on {too_far}\nSELFHELP NYSE on {soon}\n")
       == "ERR future\nOK\n"
-    report("sam", ["SELFHELP ARCA off 0", "SELFHELP ARCA off 0"])
+    expect_ok("sam", ["SELFHELP ARCA off 0", "SELFHELP ARCA off 0"])
     restart(each(Stop.all))
 
     logged = since.log_lines().filter(line => line.contains("self-help notice entered"))
@@ -920,7 +931,7 @@ test "a name with a space stops the start, and nothing that's saved changes" wit
     since = checkpoint()
     start([listing(variable, [name]), listing("QUOTE_FEEDS", ["bats"])])
     expect since.exit_codes() == [2] and since.was_logged("{variable}: ")
-    expect not since.was_logged("0123456789abcdef")
+    expect not since.was_logged(token_ending)
     expect saved_files() == files
 
     start([
@@ -940,7 +951,7 @@ fn saved_files() -> List<List<u8>> {
 
 // Returns a setting in the JSON form, which can hold any name.
 fn json_listing(variable: Str, owner_of_token: Str, name: Str) -> Text {
-  "{variable}=\{\"{owner_of_token}-0123456789abcdef\":{json.encode(name).replace("}", `\u007d`)}}"
+  "{variable}=\{\"{token(owner_of_token)}\":{json.encode(name).replace("}", `\u007d`)}}"
 }
 
 // Whatever might split a line or a field, or make it read differently, by Unicode's own tables.
@@ -964,7 +975,7 @@ test "no person's name can have a character that would disrupt an alert's line" 
         since = checkpoint()
         start([json_listing(variable, "ann", name)])
         expect since.exit_codes() == [2] and since.was_logged("{variable}: ")
-        expect not since.was_logged("0123456789abcdef")
+        expect not since.was_logged(token_ending)
       }
     }
   })
@@ -1038,7 +1049,7 @@ test "an analyst who timed out or hung up isn't given an alert" with scenarios {
 test "an analyst who waits on two connections doesn't keep an alert from the others"
     with scenarios {
   with_server(() => {
-    _ = send("ann-2", "LOGIN analyst ann-0123456789abcdef\n")
+    sign_in("ann-2", "analyst")
     for name in ["ann", "ann-2", "bob"] { expect send(name, "NEXT\n") == "" }
     raise_alerts(2)
     expect ["ann", "ann-2", "bob"].map(name => alert_id(receive(name)) else 0) == [1, 1, 2]
@@ -1048,7 +1059,7 @@ test "an analyst who waits on two connections doesn't keep an alert from the oth
 test "an analyst who has reconnected gets the alert that went to their old connection"
     with scenarios {
   with_server(() => {
-    _ = send("ann-2", "LOGIN analyst ann-0123456789abcdef\n")
+    sign_in("ann-2", "analyst")
     for name in ["ann", "bob", "ann-2"] { expect send(name, "NEXT\n") == "" }
     raise_alerts(1)
     expect alert_id(receive("ann-2")) == 1
@@ -1056,17 +1067,9 @@ test "an analyst who has reconnected gets the alert that went to their old conne
   })
 }
 
-// Each connection is named for its analyst.
 const seats: List<Text> = ["ann-1", "ann-2", "ann-3", "bob-1", "bob-2", "cy-1"]
 
-fn analyst_at(seat: Str) -> Text { seat.cut('-').0 }
-
 fn receive_at_once(seat: Str) -> Text { write_bytes(seat, "", 10ms).bytes().utf8_lossy() }
-
-fn take_seat(seat: Str) {
-  name = analyst_at(seat)
-  expect send(seat, "LOGIN analyst {name}-0123456789abcdef\n") == "OK {name}\n"
-}
 
 // A line in which nobody waits for an alert that they could have.
 data PlainLine {
@@ -1080,12 +1083,12 @@ data PlainLine {
 fn PlainLine.serve(edit self) -> Map<Text, Int> {
   var sent = Map<Text, Int>()
   for seat in @waiting {
-    if not @held.has(analyst_at(seat)) and @assigned < @raised {
+    if not @held.has(client_of(seat)) and @assigned < @raised {
       @assigned += 1
-      @held[analyst_at(seat)] = @assigned
+      @held[client_of(seat)] = @assigned
     }
 
-    if @held.get(analyst_at(seat)) is some(id) { sent[seat] = id }
+    if @held.get(client_of(seat)) is some(id) { sent[seat] = id }
   }
 
   @waiting.retain(seat => not sent.has(seat))
@@ -1097,7 +1100,7 @@ test "no connection waits while its analyst holds an alert, or while one is free
     by_supervisor = each(false, true)
     var rng = random.new(each(0..6)), line = PlainLine {}
     complete_quotes()
-    for seat in seats { take_seat(seat) }
+    for seat in seats { sign_in(seat, "analyst") }
 
     for _ in 0..60 {
       seat = seats[rng.below(seats.size)]
@@ -1110,10 +1113,10 @@ test "no connection waits while its analyst holds an alert, or while one is free
         1 => {
           close(seat)
           line.waiting.retain(other => other != seat)
-          take_seat(seat)
+          sign_in(seat, "analyst")
         }
         2..=4 => {
-          name = analyst_at(seat)
+          name = client_of(seat)
           id = line.held.swap_remove(name) else continue
           closer = if by_supervisor { "sue" } else { name }
           expect send(closer, "CLOSE {id} exempt ISO\n") == "OK\n"
@@ -1232,7 +1235,7 @@ test "a burst of alerts is logged in full, even if it's a restart that releases 
 
     since = checkpoint()
     if by_restart {
-      restart(:kill, ["QUOTE_FEEDS=sip:sip-0123456789abcdef"])
+      restart(:kill, [listing("QUOTE_FEEDS", ["sip"])])
     } else {
       expect send("bats", "COMPLETE 100\n") == "OK\n"
     }
@@ -1245,9 +1248,9 @@ test "no token is logged, even one that's refused" with scenarios {
   with_server(() => {
     since = checkpoint()
     restart(:sigterm)
-    expect send("a", "LOGIN supervisor ann-0123456789abcdef\n") == "ERR denied\n"
-    expect send("b", "LOGIN boss sue-0123456789abcdef\n") == "ERR syntax\n"
-    expect not since.was_logged("0123456789abcdef")
+    expect send("a", "LOGIN supervisor {token("ann")}\n") == "ERR denied\n"
+    expect send("b", "LOGIN boss {token("sue")}\n") == "ERR syntax\n"
+    expect not since.was_logged(token_ending)
   })
 }
 
@@ -1436,15 +1439,16 @@ test "evidence of several pages is read whole, while feeds add venues and move o
       10s,
       so_far => so_far.bytes().size == "OK\n".size * (venues.size + 1),
     )
-    report("oms", ["EXECUTION 50 ACME IEX buy 102 e1"])
+    expect_ok("oms", ["EXECUTION 50 ACME IEX buy 102 e1"])
     _ = send("ann", "NEXT\n")
 
     lines =
       venues.sorted().map(venue => "MARKET venue={venue} time=10 bid=99 offer=101 state=through")
     expected = "OK {venues.size} cutoff=100 exceptions=none\n{joined(lines)}ERR unknown\n"
     _ = tasks.map(["sue", "ann", "sip", "oms"], name => match name {
-      "sip" => report(name, ["QUOTE 100 ACME V999 1 2", "QUOTE 100 ACME Z 1 2", "COMPLETE 9000000"])
-      "oms" => report(name, ["COMPLETE 9000000"])
+      "sip" =>
+        expect_ok(name, ["QUOTE 100 ACME V999 1 2", "QUOTE 100 ACME Z 1 2", "COMPLETE 9000000"])
+      "oms" => expect_ok(name, ["COMPLETE 9000000"])
       else => {
         reply = write_bytes_until(
           name,
@@ -1470,11 +1474,11 @@ test "of notices that race each other and an alert, the alert keeps the one that
     ]
     shown = simulate(only: [], () => tasks.map(requests, ((name, line)) => {
       wait(Duration.from_ms(150 * Sim.below(2)))
-      report(name, [line])
+      expect_ok(name, [line])
       if name == "oms" { send("ann", "NEXT\n") + send("ann", "EVIDENCE 1\n") } else { "" }
     }))
 
-    report("oms", ["EXECUTION 5000000 ACME IEX buy 10002 e2"])
+    expect_ok("oms", ["EXECUTION 5000000 ACME IEX buy 10002 e2"])
     restart(:kill)
     expect_self_help(1, field(shown[2], "self_help")?.to_int())
     expect_self_help(2, 4_700_000)
@@ -1488,7 +1492,7 @@ fn request_once(name: Str, role: Str, line: Str) -> Text {
   connection = "{name}-once"
   reply = write_bytes_until(
     connection,
-    "LOGIN {role} {name}-0123456789abcdef\n{line}\n",
+    "{login_line(name, role)}{line}\n",
     10s,
     so_far => so_far.bytes().count(byte => byte == '\n') == 2,
   )
@@ -1497,7 +1501,7 @@ fn request_once(name: Str, role: Str, line: Str) -> Text {
 }
 
 test "whatever fails, confirmed work is kept and nothing is done twice" with scenarios {
-  scenarios.run(main, settings: server_settings, () => {
+  with_bare_server(() => {
     execution = "EXECUTION 50 ACME IEX buy 102 e1"
     expect request_once("sip", "quotes", "QUOTE 10 ACME NYSE 99 101") == "OK"
     (executed, completed, assigned, closed) = simulate(
@@ -1550,7 +1554,7 @@ test "whatever fails, the record says who closed an alert" with scenarios {
 }
 
 test "whatever fails, an alert keeps the evidence that it was raised on" with scenarios {
-  scenarios.run(main, settings: server_settings, () => {
+  with_bare_server(() => {
     for quoted in [
       "10 ACME NYSE 99 102",
       "20 ACME NYSE 99 101",
@@ -1579,12 +1583,12 @@ test "whatever fails, an alert keeps the evidence that it was raised on" with sc
 test "whatever fails, a confirmed notice is kept, and an earlier alert doesn't get it"
     with scenarios {
   with_one_second_cutoff(() => {
-    report("sue", ["SELFHELP NYSE on 4600000"])
+    expect_ok("sue", ["SELFHELP NYSE on 4600000"])
     trade_through_nyse([5_000_000])
     reply = simulate(() => request_once("sue", "supervisor", "SELFHELP NYSE on 4700000"))
 
     restart(:power_loss)
-    report("oms", ["EXECUTION 5000000 ACME IEX buy 10002 e2"])
+    expect_ok("oms", ["EXECUTION 5000000 ACME IEX buy 10002 e2"])
     expect_self_help(1, 4_600_000)
     is_kept = field(send("sue", "EVIDENCE 2\n"), "self_help") == "4700000"
     expect_self_help(2, if reply == "OK" or is_kept { 4_700_000 } else { 4_600_000 })
@@ -1647,8 +1651,8 @@ test "an alert that's saved once the disk recovers is announced, though nobody s
 
 test "an execution is known by its time, venue and id together" with scenarios {
   with_one_second_cutoff(() => {
-    report("sip", ["QUOTE 1000 ACME NYSE 9999 10001", "COMPLETE 2000"])
-    report("oms", [
+    expect_ok("sip", ["QUOTE 1000 ACME NYSE 9999 10001", "COMPLETE 2000"])
+    expect_ok("oms", [
       "EXECUTION 1500 ACME IEX buy 10002 e1",
       "EXECUTION 1501 ACME IEX buy 10002 e1",
       "EXECUTION 1500 ACME ARCA buy 10002 e1",
@@ -1662,23 +1666,23 @@ test "an execution is known by its time, venue and id together" with scenarios {
 test "a mark never goes back, and a refused quote leaves the earlier price standing"
     with scenarios {
   with_one_second_cutoff(() => {
-    report("sip", ["QUOTE 900000 ACME NYSE 9999 10001", "COMPLETE 1000000", "COMPLETE 5"])
+    expect_ok("sip", ["QUOTE 900000 ACME NYSE 9999 10001", "COMPLETE 1000000", "COMPLETE 5"])
     expect send("sip", "QUOTE 999999 ACME NYSE 9999 10005\n") == "ERR late\n"
-    report("sip", ["COMPLETE 2000000"])
-    report("oms", ["EXECUTION 1500000 ACME IEX buy 10002 e1"])
+    expect_ok("sip", ["COMPLETE 2000000"])
+    expect_ok("oms", ["EXECUTION 1500000 ACME IEX buy 10002 e1"])
     expect send("sue", "SHOW 1\n").contains(" best_venue=NYSE best_price=10001 best_time=900000 ")
   })
 }
 
 test "prices of any size are judged, and kept as evidence through restarts" with scenarios {
   with_one_second_cutoff(() => {
-    report("sip", [
+    expect_ok("sip", [
       "QUOTE 1000 ACME NYSE 2147483647 9223372036854775807",
       "QUOTE 2000 ACME NYSE 2147483646 2147483647",
       "QUOTE 3000 ACME NYSE 1 2147483648",
       "COMPLETE 60000000",
     ])
-    report("oms", [
+    expect_ok("oms", [
       "EXECUTION 2500 ACME IEX buy 2147483648 e1",
       "EXECUTION 3000 ACME IEX buy 2147483648 e2",
       "COMPLETE 60000000",
@@ -1702,8 +1706,8 @@ test "the longest symbol, venue, id and note are kept whole, and longer ones are
     with scenarios {
   with_one_second_cutoff(() => {
     (symbol, venue, id) = ("S".repeat(32), "V".repeat(32), "E".repeat(64))
-    report("sip", ["QUOTE 1000 {symbol} {venue} 9999 10001", "COMPLETE 2000"])
-    report("oms", ["EXECUTION 1500 {symbol} IEX buy 10002 {id}"])
+    expect_ok("sip", ["QUOTE 1000 {symbol} {venue} 9999 10001", "COMPLETE 2000"])
+    expect_ok("oms", ["EXECUTION 1500 {symbol} IEX buy 10002 {id}"])
     too_long: List<(Text, Text, Text)> = [
       ("sip", "quotes", "QUOTE 2000 {symbol}S {venue} 9999 10001"),
       ("sip", "quotes", "QUOTE 2000 {symbol} {venue}V 9999 10001"),
@@ -1727,7 +1731,7 @@ test "the longest symbol, venue, id and note are kept whole, and longer ones are
 test "the greatest time is from the future, and a greater one is malformed" with scenarios {
   with_one_second_cutoff(() => {
     expect send("sip", "COMPLETE 576460752303423488\n") == "ERR future\n"
-    report("sip", ["COMPLETE 5"])
+    expect_ok("sip", ["COMPLETE 5"])
     reply = write_bytes("sip", "COMPLETE 576460752303423489\n", 1s)
     expect reply.bytes() == "ERR syntax\n" and reply.is_closed()
     expect status("quotes_complete") == 5
@@ -1736,16 +1740,16 @@ test "the greatest time is from the future, and a greater one is malformed" with
 
 test "a new quote feed starts where the others are, and is then waited for" with scenarios {
   with_one_second_cutoff(() => {
-    report("sip", ["COMPLETE 2000"])
+    expect_ok("sip", ["COMPLETE 2000"])
     restart(:sigterm, [listing("QUOTE_FEEDS", ["sip", "bats"])])
     sign_in("bats", "quotes")
     expect send("bats", "QUOTE 1999 ACME NYSE 9999 10001\n") == "ERR late\n"
-    report("bats", ["QUOTE 2000 ACME NYSE 9999 10001"])
-    report("oms", ["EXECUTION 2500 ACME IEX buy 10002 e1"])
+    expect_ok("bats", ["QUOTE 2000 ACME NYSE 9999 10001"])
+    expect_ok("oms", ["EXECUTION 2500 ACME IEX buy 10002 e1"])
 
-    report("sip", ["COMPLETE 3000"])
+    expect_ok("sip", ["COMPLETE 3000"])
     expect status("waiting_executions") == 1 and status("alerts") == 0
-    report("bats", ["COMPLETE 3000"])
+    expect_ok("bats", ["COMPLETE 3000"])
     expect status("waiting_executions") == 0 and status("alerts") == 1
   })
 }
@@ -1758,14 +1762,14 @@ test "a client that pauses for 30 seconds within a line is dropped, and a silent
     ending = write_bytes("oms", "", 2s)
     expect ending.bytes().is_empty() and ending.is_closed()
     expect status("waiting_executions") == 0 and status("alerts") == 0
-    report("sip", ["COMPLETE 5"])
+    expect_ok("sip", ["COMPLETE 5"])
   })
 }
 
 test "a token with a space is accepted at the start, but can't sign in" with scenarios {
   with_server(() => {
-    start(["ANALYSTS=ann:ann 0123456789abcdef,bob:bob-0123456789abcdef"])
-    expect send("stranger", "LOGIN analyst ann 0123456789abcdef\n") == "ERR syntax\n"
+    start(["{listing("ANALYSTS", ["bob"])},ann:ann {token_ending}"])
+    expect send("stranger", "LOGIN analyst ann {token_ending}\n") == "ERR syntax\n"
     expect request_once("bob", "analyst", "NEXT 0") == "NONE"
   })
 }
