@@ -62,7 +62,7 @@ pub type Command =
 pub Command is Bytes
 
 // When memory is full, these commands are refused. Marks go on, since they free it.
-pub fn may_grow(command: Command) -> Bool {
+pub fn needs_room(command: Command) -> Bool {
   match command {
     :report(_, reports, _) => reports.any(report => report is :quote(_) | :execution(_))
     :close(_, _, _) | :close_as_supervisor(_, _, _) | :self_help(_, _) => true
@@ -72,7 +72,8 @@ pub fn may_grow(command: Command) -> Bool {
 }
 
 pub fn Desk.has_room_for(self, command: Command, usage: memory.Usage) -> Bool {
-  not may_grow(command) or memory.has_room(@writer(command), usage, @footprint(), @growth(command))
+  not needs_room(command)
+    or memory.has_room(@writer(command), usage, @footprint(), @growth(command))
 }
 
 fn Desk.writer(self, command: Command) -> memory.Writer {

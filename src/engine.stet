@@ -7,7 +7,19 @@ import ./desk { Answer, Command, Desk, Finding, Query }
 import ./memory
 import ./refusal { Refusal }
 
-pub shared port Engine = state_machine.Machine<Desk, Order, Query, Answer, Refusal, Finding>
+pub shared port Engine = state_machine.Machine<Desk, Order, Query, Answer, Rejection, Finding>
+
+// The library has one type for both reasons not to run a command. `execute` tells them apart again.
+pub type Rejection = refused(Refusal) | no_room
+
+// There's no memory for the command, so it wasn't run.
+pub data NoRoom {}
+
+pub NoRoom is Shown {
+  fn text(self) -> LogLine {
+    "memory is full, apart from the room that's kept for other work"
+  }
+}
 
 // A command, and how full memory was when it was sent. Only the command is saved.
 pub data Order { command: Command, usage: memory.Usage? = none }
@@ -24,38 +36,44 @@ pub fn run(folder: Path, serve: concurrent fn() fails error.Error) {
     Engine,
     folder,
     Desk.new,
-    config: state_machine.Config { may_grow },
-    execute: (edit state, order) => state.execute(order.command),
+    config: state_machine.Config { may_grow: adds_reports },
+    execute: carry_out,
     look_up: Desk.look_up,
     serve,
     precheck: check_room,
   )
 }
 
-// The library refuses these once 70% of memory is in use, which is too soon for a note or a notice.
-fn may_grow(order: Order) -> Bool {
-  order.command is :report(_, _, _) and desk.may_grow(order.command)
+// The library refuses the orders that this picks once 70% of memory is in use. That's too soon for
+// a note or a notice, so those are left to `check_room`.
+fn adds_reports(order: Order) -> Bool {
+  order.command is :report(_, _, _) and desk.needs_room(order.command)
 }
 
 // No other command runs between this and its own, so two can't be promised the same room.
-fn check_room(state: Desk, order: Order) fails Refusal {
+fn check_room(state: Desk, order: Order) fails Rejection {
   if order.usage is some(usage) and not state.has_room_for(order.command, usage) {
-    fail Refusal.no_room
+    fail Rejection.no_room
   }
 }
 
-pub fn execute(take command: Command) -> Answer {
-  state_machine.execute(Engine, Order {
-    command,
-    usage: memory.measure(),
-  }) catch Refusal(:no_room) {
-    fail error.new(507, "memory is full, apart from the room that's kept for other work")
+fn carry_out(edit state: Desk, order: Order) -> Answer fails Rejection {
+  state.execute(order.command) catch reason { fail Rejection.refused(reason) }
+}
+
+pub fn execute(take command: Command) -> Answer fails Refusal | NoRoom | error.Error {
+  order = Order { command, usage: memory.measure() }
+  state_machine.execute(Engine, order) catch Rejection(rejection) {
+    match rejection {
+      :refused(reason) => fail reason
+      :no_room => fail NoRoom {}
+    }
   }
 }
 
-// For a command that the Desk has no reason to refuse.
+// For a command that needs no room, and that the Desk has no reason to refuse.
 pub fn execute_unrefused(take command: Command) -> Answer {
-  execute(command) catch Refusal(_) { panic("this command is never refused") }
+  execute(command) catch Refusal(_) | NoRoom(_) { panic("this command is never refused") }
 }
 
 pub fn look_up(query: Query) -> Finding { state_machine.look_up(Engine, query) }

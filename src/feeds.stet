@@ -50,9 +50,13 @@ fn add_ready(
   }
 }
 
+// Fails if there's no room for the whole batch. Otherwise it returns each line's refusal, if any.
 fn save(feed: Str, take batch: List<Report>) -> List<Refusal?> {
-  :reported(refusals) =
-    engine.execute_unrefused(:report(feed, batch, Clock.now())) else engine.mismatch()
+  answer = engine.execute(:report(feed, batch, Clock.now())) catch Refusal(_) {
+    panic("the Desk refuses a feed's lines one by one, in its answer")
+  }
+
+  :reported(refusals) = answer else engine.mismatch()
   refusals
 }
 

@@ -7,4 +7,3 @@ pub type Refusal =
   | not_yours    // The alert is unassigned, or an analyst asked about another's.
   | closed       // The alert already has its disposition.
   | no_evidence  // The alert was saved by a build that kept none.
-  | no_room      // Memory is full. The engine turns this one into `ERR down`.

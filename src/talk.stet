@@ -5,6 +5,7 @@ import net
 import server/listener
 import ./access { Access }
 import ./analysts
+import ./engine { NoRoom }
 import ./feeds
 import ./requests { BadRequest }
 import ./supervisors
@@ -19,13 +20,16 @@ pub fn handle_connection(edit connection: listener.Connection, access: Access) {
   sign_in_and_serve(edit connection, access) catch e {
     match e {
       BadRequest(_) => connection.send("ERR syntax\n")
-      error.Error(failure) => {
-        logging.error("can't serve a request", [("cause", "{failure}")])
-        connection.send("ERR down\n")
-      }
+      NoRoom(failure) => send_down(edit connection, "{failure}")
+      error.Error(failure) => send_down(edit connection, "{failure}")
       listener.EndReason(reason) => fail reason
     }
   }
+}
+
+fn send_down(edit connection: listener.Connection, cause: LogLine) {
+  logging.error("can't serve a request", [("cause", cause)])
+  connection.send("ERR down\n")
 }
 
 fn sign_in_and_serve(edit connection: listener.Connection, access: Access) {
