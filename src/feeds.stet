@@ -65,10 +65,9 @@ fn read_report(
   feed: Str,
   parse: fn(Str) -> Report?,
 ) -> Report {
-  requests.read(edit connection, parse) catch e {
-    if e is BadRequest(_) { warn(feed, "syntax", count: 1) }
-    if e is listener.EndReason(:too_long) { warn(feed, "too_long", count: 1) }
-    fail e
+  requests.read(edit connection, parse) catch BadRequest(reason) {
+    warn(feed, reason.name, count: 1)
+    fail reason
   }
 }
 

@@ -8,14 +8,17 @@ import ./self_help { Notice }
 
 const max_line_size = 4_096
 
-// The line isn't a request that this client can make.
-pub data BadRequest {}
+// Why a line can't be taken as a request. The client gets `ERR` and the case's name, and its
+// connection ends.
+pub type BadRequest =
+  | syntax  // It isn't a request that this client can make.
+  | too_long
 
 // Waits for the next line, and parses it.
 pub fn read<T: Owned>(edit connection: listener.Connection, parse: fn(Str) -> T?) -> T {
   connection.mark_idle()  // A shutdown doesn't wait for a connection that is between requests.
-  line = connection.read_line(max_line_size)
-  parse(line.utf8() else fail BadRequest {}) else fail BadRequest {}
+  line = connection.read_line(max_line_size) catch :too_long { fail BadRequest.too_long }
+  parse(line.utf8() else fail BadRequest.syntax) else fail BadRequest.syntax
 }
 
 // Takes the next line only if all of it has arrived and it's well formed. Anything else is left for

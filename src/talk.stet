@@ -19,7 +19,7 @@ pub const options: listener.Options = listener.Options {
 pub fn handle_connection(edit connection: listener.Connection, access: Access) {
   sign_in_and_serve(edit connection, access) catch e {
     match e {
-      BadRequest(_) => connection.send("ERR syntax\n")
+      BadRequest(reason) => connection.send("ERR {reason.name}\n")
       NoRoom(failure) => send_down(edit connection, "{failure}")
       error.Error(failure) => send_down(edit connection, "{failure}")
       listener.EndReason(reason) => fail reason
@@ -54,7 +54,7 @@ fn sign_in_and_serve(edit connection: listener.Connection, access: Access) {
 pub fn send_goodbye(socket: net.Conn, reason: listener.EndReason) {
   match reason {
     :full => _ = Net.write(socket, "ERR busy\n")
-    :too_long => _ = Net.write(socket, "ERR too_long\n")
+    :too_long => {}  // `requests.read` has made a BadRequest of this.
     :draining | :idle | :stopped(_) | :closed | :aborted => {}
   }
 }
