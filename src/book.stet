@@ -121,12 +121,6 @@ pub fn Book.at(self, time: Timestamp) -> Quote? {
 // made in that second, it returns the one that stood when the second began, whatever its price.
 pub fn Book.look_back(self, execution: Execution) -> Quote? {
   claim if result is some(quote) { @get(quote.time) == quote and ends_search(execution, quote) }
-  claim every entry in @quotes.entries() {
-    if ends_search(execution, @quote_in(entry)) {
-      result is some(quote) and entry.key <= quote.time
-    }
-  }
-
   claim every time: Timestamp {
     if @get(time) is some(stamped) and ends_search(execution, stamped) {
       result is some(quote) and time <= quote.time
@@ -240,11 +234,14 @@ pub fn Book.has_just_one_cited_quote(self) -> Bool {
   @quotes.size == 1 and @quotes.first()?.value.is_cited() == true
 }
 
-// Drops the quotes that had been replaced by `horizon`, unless they're cited. That has already been
-// done as far as `done_before`, so the evidence that has built up there needn't be searched again.
-pub fn Book.forget_before(edit self, horizon: Timestamp, done_before: Timestamp) {
+// Drops the quotes that had been replaced by `oldest_needed`, unless they're cited. That has
+// already been done as far as `done_before`, so the evidence that has built up there needn't be
+// searched again.
+pub fn Book.forget_before(edit self, oldest_needed: Timestamp, done_before: Timestamp) {
   claim every time: Timestamp {
-    if time >= horizon or (old self).keeps((old self).at(time)) { @at(time) == (old self).at(time) }
+    if time >= oldest_needed or (old self).keeps((old self).at(time)) {
+      @at(time) == (old self).at(time)
+    }
   }
 
   claim every execution: Execution {
@@ -254,10 +251,10 @@ pub fn Book.forget_before(edit self, horizon: Timestamp, done_before: Timestamp)
 
   claim every time: Timestamp { @is_cited(time) == (old self).is_cited(time) }
 
-  last_kept = min(horizon, @runs_end())  // The last run says where the next begins.
+  last_kept = min(oldest_needed, @runs_end())  // The last run says where the next begins.
   @runs.retain(run => run.widest.time >= last_kept)
 
-  end = @at(horizon)?.time else return
+  end = @at(oldest_needed)?.time else return
   size_before = @quotes.size
   var start: Timestamp = @at(done_before)?.time else 0
   while @first_time(start, end, is_cited: false) is some(first) {
@@ -311,10 +308,10 @@ pub fn Book.each_quote(self, visit: fn(Quote, Bool)) {
 
 pub fn Book.quote_count(self) -> Int { @quotes.size }
 
-// Counts the quotes, apart from those that `horizon` leaves only as evidence.
-pub fn Book.working_count(self, horizon: Timestamp) -> Int {
+// Counts the quotes, apart from those that `oldest_needed` leaves only as evidence.
+pub fn Book.working_count(self, oldest_needed: Timestamp) -> Int {
   var count: Int = @quotes.size
-  for entry in @quotes.iter().less_than(@at(horizon)?.time else 0) {
+  for entry in @quotes.iter().less_than(@at(oldest_needed)?.time else 0) {
     if entry.value.is_cited() { count -= 1 }
   }
 

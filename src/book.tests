@@ -39,22 +39,22 @@ fn rare_price(edit rng: random.Rng) -> Price? {
 }
 
 test "runs don't change what a search finds, as quotes are added and dropped" {
-  var rng = random.new(each(0..4)), book = Book.new(), plain = Book.new(), horizon = 0
+  var rng = random.new(each(0..4)), book = Book.new(), plain = Book.new(), oldest_needed = 0
   for _ in 0..6 {
     for _ in 0..1_500 {
-      time = horizon + 1_000 * rng.below(2_500)
+      time = oldest_needed + 1_000 * rng.below(2_500)
       quote = Quote { time, bid: rare_price(edit rng), offer: rare_price(edit rng) }
       book.record(quote)
       plain.record(quote)
     }
 
-    book.add_runs(horizon + 2_000_000)
+    book.add_runs(oldest_needed + 2_000_000)
     expect book.runs.size >= 5
-    horizon += 1_000 * rng.below(500)
-    book.forget_before(horizon, done_before: 0)
+    oldest_needed += 1_000 * rng.below(500)
+    book.forget_before(oldest_needed, done_before: 0)
     for _ in 0..200 {
       execution = Execution {
-        time: horizon + 1_000_000 + 1_000 * rng.below(1_500),
+        time: oldest_needed + 1_000_000 + 1_000 * rng.below(1_500),
         symbol: "ACME",
         venue: "IEX",
         side: market.Side.all[rng.below(2)],

@@ -81,10 +81,7 @@ pub fn Monitor.configure(edit self, settings: Settings) -> List<TradeThrough> {
   @settings = settings
   @quote_feeds.set_feeds(settings.quote_feeds)
   @execution_feeds.set_feeds(settings.execution_feeds)
-  found = @judge_since(judged_before)
-  @cite_all(found)
-  @forget_since(old_horizon)
-  found
+  @release_since(judged_before, old_horizon)
 }
 
 // ## Quotes
@@ -124,6 +121,31 @@ pub fn Monitor.complete_quotes(edit self, feed: Str, before: Timestamp) -> List<
   judged_before = @quote_feeds.complete_before
   old_horizon = @horizon()
   @quote_feeds.advance(feed, before)
+  @release_since(judged_before, old_horizon)
+}
+
+// Follows a move of the marks, and returns the trade-throughs among the executions that it
+// releases. They're judged and their evidence is cited first, since forgetting could drop the
+// quotes for both.
+fn Monitor.release_since(
+  edit self,
+  judged_before: Timestamp,
+  old_horizon: Timestamp,
+) -> List<TradeThrough> {
+  claim every execution: Execution {
+    times_flagged(result, execution) == Int(
+      (old self).has(execution)
+        and execution.time >= judged_before
+        and @can_judge(execution)
+        and (old self).trades_through(execution, @settings.cutoff)
+    )
+  }
+
+  claim every found in result { (old self).bears_out(found, @settings.cutoff) }
+  claim every found in result { captures(old self, self, found) and @backs(found) }
+  claim keeps_quotes(old self, self) and keeps_executions(old self, self)
+  claim keeps_evidence(old self, self)
+
   found = @judge_since(judged_before)
   @cite_all(found)
   @forget_since(old_horizon)
@@ -132,7 +154,7 @@ pub fn Monitor.complete_quotes(edit self, feed: Str, before: Timestamp) -> List<
 
 // Leaves out the quotes that are kept only as evidence.
 pub fn Monitor.quote_count(self) -> Int {
-  oldest_needed = market.second_before(@horizon())
+  oldest_needed = oldest_needed_at(@horizon())
   var count = 0
   for _, venues in @books {
     for _, book in venues { count += book.working_count(oldest_needed) }
@@ -361,6 +383,10 @@ fn Monitor.horizon(self) -> Timestamp {
   min(@quote_feeds.complete_before, @execution_feeds.complete_before)
 }
 
+// The earliest instant whose quotes are still needed, since an execution at the horizon looks back
+// a second for a flicker.
+fn oldest_needed_at(horizon: Timestamp) -> Timestamp { market.second_before(horizon) }
+
 // Whether the horizon can't move until this feed does.
 pub fn Monitor.is_slowest(self, kind: FeedKind, feed: Str) -> Bool {
   mark = match kind {
@@ -390,8 +416,8 @@ fn Monitor.forget_since(edit self, old_horizon: Timestamp) {
     forget_quotes(
       edit venues,
       edit @counted,
-      market.second_before(horizon),
-      market.second_before(last_sweep),
+      oldest_needed_at(horizon),
+      done_before: oldest_needed_at(last_sweep),
     )
   }
 }
@@ -410,11 +436,11 @@ fn forget_executions(edit executions: sorted.SortedMap<ExecutionKey, Details>, h
 fn forget_quotes(
   edit venues: Map<Code, Book>,
   edit counted: Footprint,
-  horizon: Timestamp,
+  oldest_needed: Timestamp,
   done_before: Timestamp,
 ) {
   claim every venue: Code, time: Timestamp {
-    if time >= horizon {
+    if time >= oldest_needed {
       venues.get(venue)?.at(time) == (old venues).get(venue)?.at(time)
     }
   }
@@ -432,7 +458,7 @@ fn forget_quotes(
     change_book(
       edit book,
       edit counted,
-      (edit changed) => changed.forget_before(horizon, done_before),
+      (edit changed) => changed.forget_before(oldest_needed, done_before),
     )
   }
 }
