@@ -25,8 +25,12 @@ pub data Settings {
   execution_feeds: List<Text> = [],
 }
 
-// An execution's time, venue and id.
-type ExecutionKey = (Int, Text, Text)
+// What an execution is known by, in order of time. The fields are plain, and not a Timestamp, a
+// Code and an ExecutionId, so that `first_key_at` can mark the start of a range with empty texts. A
+// key that's stored does fit those types, which `is_well_formed` claims.
+data ExecutionKey { time: Int, venue: Text, id: Text }
+
+ExecutionKey is Ordered
 
 // The rest of an execution, so that nothing is held twice.
 data Details { symbol: Code, side: Side, price: Price, is_sweep: Bool }
@@ -240,7 +244,7 @@ fn Monitor.judge_since(self, start: Timestamp) -> List<TradeThrough> {
   prove sorted.has_distinct_keys(entries)
   prove every entry in entries { is_well_formed(entry.key) }
   prove every entry in entries {
-    @has(execution_in(entry)) and start <= entry.key.0 < @quote_feeds.complete_before
+    @has(execution_in(entry)) and start <= entry.key.time < @quote_feeds.complete_before
   }
 
   prove every execution: Execution {
@@ -282,7 +286,9 @@ fn Monitor.judge(self, execution: Execution) -> TradeThrough? {
   trade_through.find(execution, try @books.get(execution.symbol), @settings.cutoff)
 }
 
-fn key_of(execution: Execution) -> ExecutionKey { (execution.time, execution.venue, execution.id) }
+fn key_of(execution: Execution) -> ExecutionKey {
+  ExecutionKey { time: execution.time, venue: execution.venue, id: execution.id }
+}
 
 fn details_of(execution: Execution) -> Details {
   // The claims about executions rest on this, so it has to lose nothing.
@@ -293,12 +299,12 @@ fn details_of(execution: Execution) -> Details {
 }
 
 fn execution_in(entry: ExecutionEntry) -> Execution {
-  (time, venue, id) = entry.key
+  ExecutionKey { time, venue, id } = entry.key
   Details { symbol, side, price, is_sweep } = entry.value
   Execution { time, symbol, venue, side, price, id, is_sweep }
 }
 
-fn first_key_at(time: Timestamp) -> ExecutionKey { (time, "", "") }
+fn first_key_at(time: Timestamp) -> ExecutionKey { ExecutionKey { time, venue: "", id: "" } }
 
 // ## Evidence
 
@@ -407,7 +413,7 @@ fn Monitor.forget_since(edit self, old_horizon: Timestamp) {
   if horizon / sweep_interval == old_horizon / sweep_interval { return }
 
   for entry in @executions.iter().less_than(first_key_at(horizon)) {
-    @counted.passing -= execution_footprint(entry.value.symbol, entry.key.1, entry.key.2)
+    @counted.passing -= execution_footprint(entry.value.symbol, entry.key.venue, entry.key.id)
   }
 
   forget_executions(edit @executions, horizon)
@@ -427,7 +433,7 @@ fn forget_executions(edit executions: sorted.SortedMap<ExecutionKey, Details>, h
   claim executions.is_valid()
   claim every entry in executions.entries() { (old executions).entries().has(entry) }
   claim every entry in (old executions).entries() {
-    entry.key.0 < horizon or executions.entries().has(entry)
+    entry.key.time < horizon or executions.entries().has(entry)
   }
 
   executions.remove_range(first_key_at(0), first_key_at(horizon))

@@ -35,9 +35,9 @@ pub spec fn adds_quote(before: Monitor, after: Monitor, quoted: VenueQuote) -> B
 // ## Executions
 
 spec fn is_well_formed(key: ExecutionKey) -> Bool {
-  Timestamp.of(key.0) is not none
-    and Code.of(key.1) is not none
-    and ExecutionId.of(key.2) is not none
+  Timestamp.of(key.time) is not none
+    and Code.of(key.venue) is not none
+    and ExecutionId.of(key.id) is not none
 }
 
 spec fn holds(entry: ExecutionEntry, execution: Execution) -> Bool {
@@ -50,8 +50,8 @@ pub spec fn Monitor.has(self, execution: Execution) -> Bool {
 
 // A different execution has the same time, venue and id.
 pub spec fn Monitor.has_rival(self, execution: Execution) -> Bool {
-  @executions.get((execution.time, execution.venue, execution.id)) is some(known)
-    and known != details_of(execution)
+  key = ExecutionKey { time: execution.time, venue: execution.venue, id: execution.id }
+  @executions.get(key) is some(known) and known != details_of(execution)
 }
 
 // Every quote for its instant has arrived.
