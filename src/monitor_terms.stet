@@ -44,6 +44,10 @@ spec fn holds(entry: ExecutionEntry, execution: Execution) -> Bool {
   entry.key == key_of(execution) and entry.value == details_of(execution)
 }
 
+spec fn copies(entries: [ExecutionEntry], execution: Execution) -> Int {
+  entries.count(entry => holds(entry, execution))
+}
+
 pub spec fn Monitor.has(self, execution: Execution) -> Bool {
   @executions.get(key_of(execution)) == details_of(execution)
 }
