@@ -13,6 +13,8 @@ pub type Note = Text where not it.is_blank() and not it.chars.any(c => c.is_unsa
 
 pub data Disposition { verdict: Verdict, note: Note, recorded_at: Moment }
 
+// Saved alerts had `closed` before a supervisor could close one, so that has a case of its own.
+// `Closing.stage` and `Alert.closing` convert to and from the two.
 pub type Stage =
   | unassigned
   | assigned(analyst: Text)
@@ -37,6 +39,30 @@ pub data Alert {
   trade_through: TradeThrough,
   raised_at: Moment,
   stage: Stage = :unassigned,
+}
+
+// Who closes which alert, and with what.
+pub data Closing { closer: Person, id: Size, disposition: Disposition }
+
+// The stage that this leaves an alert in, if `analyst` held it.
+fn Closing.stage(self, analyst: Str) -> Stage {
+  match @closer {
+    :analyst(_) => :closed(analyst, @disposition)
+    :supervisor(name) => :closed_by_supervisor(analyst, name, Frozen.of(@disposition))
+  }
+}
+
+// Returns none if it's still open.
+fn Alert.closing(self) -> Closing? {
+  match @stage {
+    :unassigned | :assigned(_) => none
+    :closed(name, disposition) => Closing { closer: :analyst(name), id: @id, disposition }
+    :closed_by_supervisor(_, name, frozen) => Closing {
+      closer: :supervisor(name),
+      id: @id,
+      disposition: frozen.value,
+    }
+  }
 }
 
 // What it holds outside the list of alerts, in bytes.
@@ -208,39 +234,32 @@ pub fn Alerts.assign(edit self, analyst: Str) -> Alert? {
 }
 
 // An analyst may close their own alert, and a supervisor any analyst's. Returns the analyst's name.
-pub fn Alerts.close(edit self, closer: Person, id: Size, disposition: Disposition) -> Text {
+pub fn Alerts.close(edit self, closing: Closing) -> Text {
   claim succeeds
-    == ((old @all).get(id - 1)?.stage is some(:assigned(holder))
-      and (if closer is :analyst(name) { name == holder }))
+    == ((old @all).get(closing.id - 1)?.stage is some(:assigned(holder))
+      and (if closing.closer is :analyst(name) { name == holder }))
   claim if succeeds {
-    (old @all)[id - 1].stage == :assigned(result)
-      and changes_only(id - 1, old @all, @all)
-      and match closer {
-        :analyst(name) => @all[id - 1].stage == :closed(name, disposition)
-        :supervisor(name) =>
-          @all[id - 1].stage == :closed_by_supervisor(result, name, Frozen.of(disposition))
+    (old @all)[closing.id - 1].stage == :assigned(result)
+      and changes_only(closing.id - 1, old @all, @all)
+      and match closing.closer {
+        :analyst(name) => @all[closing.id - 1].stage == :closed(name, closing.disposition)
+        :supervisor(name) => @all[closing.id - 1].stage
+          == :closed_by_supervisor(result, name, Frozen.of(closing.disposition))
       }
   }
 
   claim if fails { identical(self, old self) }
 
-  stage = @get(id)?.stage else fail Refusal.unknown
+  stage = @get(closing.id)?.stage else fail Refusal.unknown
   analyst = stage.analyst() else fail Refusal.not_yours
-  if closer is :analyst(name) and name != analyst { fail Refusal.not_yours }
+  if closing.closer is :analyst(name) and name != analyst { fail Refusal.not_yours }
   if not stage.is_open() { fail Refusal.closed }
 
   proof sum_bounds(@all, alert => alert.heap_size(), 0, Int.max_value())
-  @all[id - 1].stage = closed_stage(analyst, closer, disposition)
-  @heap_size += @all[id - 1].stage.heap_size()
+  @all[closing.id - 1].stage = closing.stage(analyst)
+  @heap_size += @all[closing.id - 1].stage.heap_size()
   @held.swap_remove(analyst)
   analyst
-}
-
-fn closed_stage(analyst: Str, closer: Person, disposition: Disposition) -> Stage {
-  match closer {
-    :analyst(_) => :closed(analyst, disposition)
-    :supervisor(name) => :closed_by_supervisor(analyst, name, Frozen.of(disposition))
-  }
 }
 
 pub fn Alerts.footprint(self) -> Footprint {
@@ -249,14 +268,9 @@ pub fn Alerts.footprint(self) -> Footprint {
 }
 
 // The most that `close` can add. Room for raising an alert is counted with its execution.
-pub fn Alerts.closing_growth(
-  self,
-  closer: Person,
-  id: Size,
-  disposition: Disposition,
-) -> Footprint {
-  analyst = @get(id)?.stage.analyst() else return Footprint {}
-  Footprint { kept: closed_stage(analyst, closer, disposition).heap_size() }
+pub fn Alerts.closing_growth(self, closing: Closing) -> Footprint {
+  analyst = @get(closing.id)?.stage.analyst() else return Footprint {}
+  Footprint { kept: closing.stage(analyst).heap_size() }
 }
 
 // `venue` is where the execution took place, or none for any. Only ids above `after` match.
@@ -292,14 +306,7 @@ fn Search.matches(self, alert: Alert, now: Moment) -> Bool {
 pub fn restore(edit alerts: Alerts, saved: Alert) {
   alerts.raise(saved.trade_through, saved.raised_at)
   _ = alerts.assign(saved.stage.analyst() else return)
-  (closer, disposition) = match saved.stage {
-    :unassigned | :assigned(_) => return
-    :closed(analyst, disposition) => (Person.analyst(analyst), disposition)
-    :closed_by_supervisor(_, supervisor, disposition) =>
-      (Person.supervisor(supervisor), disposition.value)
-  }
-
-  _ = alerts.close(closer, alerts.all.size, disposition) catch _ {
+  _ = alerts.close(saved.closing() else return) catch _ {
     panic("an analyst holds the alert that they were just given")
   }
 }

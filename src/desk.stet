@@ -4,7 +4,7 @@ part desk_terms
 
 import bytes { Bytes }
 import server/state_machine
-import ./alerts { Alert, Alerts, Disposition, Person, Search, Tally }
+import ./alerts { Alert, Alerts, Closing, Disposition, Person, Search, Tally }
 import ./evidence
 import ./footprint { Footprint }
 import ./market { Code, Execution, FeedKind, Report, Timestamp }
@@ -61,6 +61,32 @@ pub type Command =
 
 pub Command is Bytes
 
+// Saved logs had `close` before a supervisor could close an alert, so that has a case of its own.
+// This function and the next convert to and from the two.
+pub fn close_command(take closing: Closing) -> Command {
+  claim closing_in(result) == old closing
+
+  Closing { closer, id, disposition } = take closing
+  match take closer {
+    :analyst(name) => :close(name, id, disposition)
+    :supervisor(name) => :close_as_supervisor(name, id, disposition)
+  }
+}
+
+fn closing_in(command: Command) -> Closing {
+  proved require command is :close(_, _, _) | :close_as_supervisor(_, _, _)
+
+  match command {
+    :close(name, id, disposition) => Closing { closer: :analyst(name), id, disposition }
+    :close_as_supervisor(name, id, disposition) => Closing {
+      closer: :supervisor(name),
+      id,
+      disposition,
+    }
+    else => panic("it's proved to be one of those")
+  }
+}
+
 // When memory is full, these commands are refused. Marks go on, since they free it.
 pub fn needs_room(command: Command) -> Bool {
   match command {
@@ -90,9 +116,7 @@ fn Desk.footprint(self) -> Footprint {
 fn Desk.growth(self, command: Command) -> Footprint {
   match command {
     :report(_, reports, _) => @monitor.growth(reports)
-    :close(name, id, disposition) => @alerts.closing_growth(:analyst(name), id, disposition)
-    :close_as_supervisor(name, id, disposition) =>
-      @alerts.closing_growth(:supervisor(name), id, disposition)
+    :close(_, _, _) | :close_as_supervisor(_, _, _) => @alerts.closing_growth(closing_in(command))
     :self_help(_, _) => self_help.notice_growth
     :assign(_) | :configure(_, _) => Footprint {}
   }
@@ -181,11 +205,8 @@ pub fn Desk.execute(edit self, command: Command) -> Answer fails Refusal {
       alert = @alerts.assign(analyst)
       return :assigned(alert, @alerts.tally())
     }
-    :close(analyst, id, disposition) => {
-      return :closed(@alerts.close(:analyst(analyst), id, disposition))
-    }
-    :close_as_supervisor(supervisor, id, disposition) => {
-      return :closed(@alerts.close(:supervisor(supervisor), id, disposition))
+    :close(_, _, _) | :close_as_supervisor(_, _, _) => {
+      return :closed(@alerts.close(closing_in(command)))
     }
     :self_help(notice, now) => {
       refuse_if_future(notice.time, now)

@@ -361,11 +361,7 @@ fn refusal_to_close(
   id: Size,
   disposition: Disposition,
 ) -> Refusal? {
-  command: Command = match closer {
-    :analyst(name) => :close(name, id, disposition)
-    :supervisor(name) => :close_as_supervisor(name, id, disposition)
-  }
-
+  command = close_command(Closing { closer, id, disposition })
   _ = desk.execute_within_growth(command) catch reason { return reason }
   none
 }

@@ -1,7 +1,7 @@
 // Serves `CLOSE`, for an analyst or a supervisor.
 import logging
-import ./alerts { Person, Disposition, Verdict }
-import ./desk { Command }
+import ./alerts { Closing, Disposition, Person, Verdict }
+import ./desk
 import ./engine
 import ./refusal { Refusal }
 import ./replies
@@ -11,11 +11,7 @@ import ./requests { Close }
 pub fn record(closer: Person, request: Close) -> Text {
   Close { id, verdict, note } = request
   disposition = Disposition { verdict, note, recorded_at: Clock.now() }
-  command: Command = match closer {
-    :analyst(name) => :close(name, id, disposition)
-    :supervisor(name) => :close_as_supervisor(name, id, disposition)
-  }
-
+  command = desk.close_command(Closing { closer, id, disposition })
   answer = engine.execute(command) catch Refusal(reason) { return replies.refusal_line(reason) }
   :closed(analyst) = answer else engine.mismatch()
   log_recorded(id, analyst, closer, verdict)
