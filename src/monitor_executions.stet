@@ -61,21 +61,22 @@ pub fn Monitor.add_execution(edit self, execution: Execution) -> TradeThrough? {
   claim if succeeds and result is some(found) { captures(old self, self, found) and @backs(found) }
 
   if execution.time < @horizon() { fail Refusal.late }
-  if @executions.get(key_of(execution)) is some(known) {
+  key = key_of(execution)
+  if @executions.get(key) is some(known) {
     if known != details_of(execution) { fail Refusal.conflict }
     return none
   }
 
-  @remember(execution)
+  @remember(key, details_of(execution))
   if execution.time >= @quote_feeds.complete_before { return none }
   found = try @judge(execution)
   @cite(execution)
   found
 }
 
-fn Monitor.remember(edit self, execution: Execution) {
-  _ = @executions.put(key_of(execution), details_of(execution))
-  @counted.passing += execution_footprint(execution.symbol, execution.venue, execution.id)
+fn Monitor.remember(edit self, take key: ExecutionKey, take details: Details) {
+  @counted.passing += execution_footprint(details.symbol, key.venue, key.id)
+  _ = @executions.put(key, details)
 }
 
 pub fn Monitor.waiting_count(self) -> Int {

@@ -42,6 +42,6 @@ pub fn Monitor.restore(edit self, row: Row) {
         (edit changed) => changed.restore_waste(waste),
       )
     }
-    :execution(execution) => @remember(execution)
+    :execution(execution) => @remember(key_of(execution), details_of(execution))
   }
 }
