@@ -74,8 +74,9 @@ fn read_report(
 fn reply_line(refusal: Refusal?) -> Text { replies.refusal_line(refusal else return "OK\n") }
 
 fn warn_of_refusals(feed: Str, refusals: [Refusal?]) {
+  reasons: List<Refusal> = refusals.filter_map(refusal => refusal)
   for reason in Refusal.all {
-    count = refusals.count(refusal => refusal == reason)
+    count = reasons.count(each => each == reason)
     if count > 0 { warn(feed, reason.name, count) }
   }
 }
