@@ -60,6 +60,7 @@
   `DATA_NEW_RULES=1` get evidence.
 
 **Memory**
+- A quote, an execution, a `CLOSE` or a `SELFHELP` that doesn't fit its share gets `ERR down`.
 - Lines that arrive together, up to 1,000, are refused together if they wouldn't all fit. `NEXT`, `SHOW`,
   `EVIDENCE`, `OPEN`, `STATUS` and a `COMPLETE` that's sent by itself are never refused for memory.
 - The slowest feed is the one with the earliest `COMPLETE`, of either kind.
@@ -75,6 +76,3 @@
   note. A notice's line is the only place that names its supervisor.
 - It warns of a feed's refused reports, with the refusal's word and a count. That includes `syntax` and
   `too_long` once the feed has signed in. It never shows the line, which could hold a token.
-
-**Connections**
-- A client that has signed in is never dropped for being idle between requests.
