@@ -75,6 +75,8 @@ pub fn Monitor.add_execution(edit self, execution: Execution) -> TradeThrough? {
 }
 
 fn Monitor.remember(edit self, take key: ExecutionKey, take details: Details) {
+  proved require is_well_formed(key)
+
   @counted.passing += execution_footprint(details.symbol, key.venue, key.id)
   _ = @executions.put(key, details)
 }
