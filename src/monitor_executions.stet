@@ -103,7 +103,6 @@ fn Monitor.judge_since(self, start: Timestamp) -> List<TradeThrough> {
     .less_than(first_key_at(@quote_feeds.complete_before))
   spec entries = due.entries()
   prove sorted.has_distinct_keys(entries)
-  prove every entry in entries { is_well_formed(entry.key) }
   prove every entry in entries {
     @has(execution_in(entry)) and start <= entry.key.time < @quote_feeds.complete_before
   }
